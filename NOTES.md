@@ -1,0 +1,13 @@
+# Notes
+
+## Open questions
+- SPEC.md doesn't say how wide a coordinate or an index is. Coordinates are 32-bit floats and
+  indices are 32-bit, as STL files and graphics cards have them.
+
+## Rules that must always hold
+1. Whatever I insert and remove, and however the map grows, it answers as a plain list of pairs would.
+2. Two corners share a vertex exactly when their coordinates are equal. Both zeros count as one.
+3. Every triangle comes back in its place, with its positions, and its corners in their order.
+4. Testing eight control bytes at once finds just the bytes that testing them one by one would.
+5. Ten million triangles weld in seconds, with no allocation per entry and few wasted key comparisons.
+6. A map that I keep inserting into and removing from never hangs, and doesn't keep growing.
