@@ -1,0 +1,36 @@
+// A map takes its tag from a hash's low seven bits, and its first group from the bits above them.
+// This counts the keys in the fullest of 4,096 buckets, which cover both.
+fn fullest_bucket(hashes: [u64]) -> Int {
+  var counts = List.filled(4096, 0)
+  for hash in hashes { counts[Int(hash % 4096)] += 1 }
+  counts.max() else panic("there are buckets")
+}
+
+// Random hashes would put 4 keys in a bucket on average, and 20 in one about once in 25,000 tries.
+test "evenly spaced numbers are spread out, whichever bits they differ in" {
+  shift = each(0..50)
+  expect fullest_bucket(List.filled_by(16_384, n => hash_of(n << shift, 0))) < 20
+}
+
+test "numbered names are spread out" {
+  prefix = each("", "vertex", "a name of several words ")
+  expect fullest_bucket(List.filled_by(16_384, n => hash_of<Text>("{prefix}{n}", 0))) < 20
+}
+
+test "every byte counts, and so does the length" {
+  var seen = Set<u64>()
+  for size in 0..=24 {
+    var bytes = List.filled(size, u8(0))
+    expect seen.add(mix_bytes(1, bytes))
+    for at in 0..size {
+      bytes[at] = 1
+      expect seen.add(mix_bytes(1, bytes))
+      bytes[at] = 0
+    }
+  }
+}
+
+test "another seed gives another hash" {
+  expect hash_of(7, 0) != hash_of(7, 1)
+  expect hash_of<Text>("", 0) != hash_of<Text>("", 1)
+}
