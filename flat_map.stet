@@ -1,0 +1,133 @@
+// A hash map that keeps its entries in one flat list of slots, with no allocation per entry.
+//
+// The slots are in groups of eight, and each group has one word of control bytes. A search tests
+// that word for the key's tag, and compares keys only in the slots that match. It moves on to
+// another group only if this one has no empty slot.
+
+pub module
+
+import ./control { Lane, lane_count }
+import ./hashing { Hashable, hash_of }
+
+// The load limit is 7/8. It leaves some slots empty, which is what ends a search for a missing key.
+const usable_per_group = 7
+
+pub data Entry<K: Owned, V: Owned> { key: K, value: V }
+
+pub type FlatMap<K: Hashable + Owned, V: Owned> {
+  words: List<u64>,  // One for each group. Their number is a power of two.
+  slots: List<Entry<K, V>?>,
+  seed: u64,
+  pub readonly size: Size = 0,
+}
+
+// Makes an empty map. If other people choose its keys, give it a random seed.
+pub fn FlatMap.new(seed: u64 = 0) -> FlatMap<K, V> {
+  FlatMap { words: [0], slots: empty_slots(1), seed }
+}
+
+// How many entries the map has room for.
+pub fn FlatMap.capacity(self) -> Int { @words.size * usable_per_group }
+
+// Returns the value itself and not a copy, so `if edit map.get(key) is some(value)` can change it.
+pub fn FlatMap.get(self, key: K) -> edit V? {
+  slot = try @find(key, hash_of(key, @seed))
+  @entry_at(slot).value
+}
+
+pub fn FlatMap.has(self, key: K) -> Bool { @get(key) is not none }
+
+// Sets a key's value, and returns the value that it replaced, if any.
+pub fn FlatMap.insert(edit self, take key: K, take value: V) -> ignorable V? {
+  hash = hash_of(key, @seed)
+  if @find(key, hash) is some(slot) { return replace(edit @entry_at(slot).value, value) }
+  _ = @add(hash, Entry { key, value })
+  none
+}
+
+// Returns a key's value, after inserting `value` if the key was missing. The result can be changed
+// in place, as in `counts.get_or_insert(word, 0) += 1`.
+pub fn FlatMap.get_or_insert(edit self, take key: K, take value: V) -> edit V {
+  hash = hash_of(key, @seed)
+  slot = @find(key, hash) else { @add(hash, Entry { key, value }) }
+  @entry_at(slot).value
+}
+
+// Where a search has got to. It takes steps of 1, 2, 3 and so on, which reach every group when
+// their number is a power of two.
+type Probe { group: Int, step: Int, mask: Int }
+
+fn Probe.new(hash: u64, group_count: Int) -> Probe {
+  mask = group_count - 1
+  Probe { group: Int(hash >> 7) & mask, step: 0, mask }  // The low seven bits are the tag's.
+}
+
+fn Probe.advance(edit self) {
+  @step += 1
+  @group = (@group + @step) & @mask
+}
+
+fn Probe.slot(self, lane: Lane) -> Int { @group * lane_count + lane }
+
+fn FlatMap.find(self, key: K, hash: u64) -> Int? {
+  var probe = Probe(hash, @words.size)
+  loop {
+    word = @words[probe.group]
+    var candidates = control.lanes_with(word, control.tag_of(hash))
+    while candidates.first() is some(lane) {
+      if @entry_at(probe.slot(lane)).key == key { return probe.slot(lane) }
+      candidates = candidates.without_first()
+    }
+
+    if has_empty_slot(word) { return none }
+    probe.advance()
+  }
+}
+
+fn FlatMap.first_free_slot(self, hash: u64) -> Int {
+  var probe = Probe(hash, @words.size)
+  loop {
+    if control.free_lanes(@words[probe.group]).first() is some(lane) { return probe.slot(lane) }
+    probe.advance()
+  }
+}
+
+// Stores an entry whose key is missing, and returns its slot.
+fn FlatMap.add(edit self, hash: u64, take entry: Entry<K, V>) -> Int {
+  if @size == @capacity() { @rebuild(@words.size * 2) }
+  slot = @first_free_slot(hash)
+  @fill(slot, hash, entry)
+  @size += 1
+  slot
+}
+
+// Moves every entry to a new table.
+fn FlatMap.rebuild(edit self, group_count: Int) {
+  @words = List.filled(group_count, u64(0))
+  before = replace(edit @slots, empty_slots(group_count))
+  for held in take before {
+    entry = take held else continue
+    hash = hash_of(entry.key, @seed)
+    @fill(@first_free_slot(hash), hash, entry)
+  }
+}
+
+fn FlatMap.fill(edit self, slot: Int, hash: u64, take entry: Entry<K, V>) {
+  @set_control(slot, control.tag_of(hash))
+  @slots[slot] = entry
+}
+
+fn FlatMap.set_control(edit self, slot: Size, byte: u8) {
+  edit word = @words[slot / lane_count]
+  word = control.with_byte(word, slot % lane_count, byte)
+}
+
+fn FlatMap.entry_at(self, slot: Int) -> edit Entry<K, V> {
+  @slots[slot] else panic("a slot with a tag holds an entry")
+}
+
+fn has_empty_slot(word: u64) -> Bool { not control.lanes_with(word, control.empty).is_empty() }
+
+fn empty_slots<K: Owned, V: Owned>(group_count: Int) -> List<Entry<K, V>?> {
+  List.filled_by(group_count * lane_count, _ => none)
+}
