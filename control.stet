@@ -63,6 +63,12 @@ pub fn free_lanes(word: u64) -> Lanes {
   Lanes { bits: ~word & top_bits }
 }
 
+pub fn byte_in(word: u64, lane: Lane) -> u8 {
+  claim result == byte_at(word, lane)
+
+  u8.wrap(word >> (lane * 8))
+}
+
 pub fn with_byte(word: u64, lane: Lane, byte: u8) -> u64 {
   claim every other in 0..8 {
     byte_at(result, other) == if other == lane { byte } else { byte_at(word, other) }

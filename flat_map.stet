@@ -9,7 +9,8 @@ pub module
 import ./control { Lane, lane_count }
 import ./hashing { Hashable, hash_of }
 
-// The load limit is 7/8. It leaves some slots empty, which is what ends a search for a missing key.
+// The load limit is 7/8, and deleted slots count toward it. So some slots are always empty, which
+// is what ends a search for a missing key.
 const usable_per_group = 7
 
 pub data Entry<K: Owned, V: Owned> { key: K, value: V }
@@ -18,6 +19,7 @@ pub type FlatMap<K: Hashable + Owned, V: Owned> {
   words: List<u64>,  // One for each group. Their number is a power of two.
   slots: List<Entry<K, V>?>,
   seed: u64,
+  deleted_count: Size = 0,
   pub readonly size: Size = 0,
 }
 
@@ -51,6 +53,24 @@ pub fn FlatMap.get_or_insert(edit self, take key: K, take value: V) -> edit V {
   hash = hash_of(key, @seed)
   slot = @find(key, hash) else { @add(hash, Entry { key, value }) }
   @entry_at(slot).value
+}
+
+// Takes a key out of the map, and returns its value, if it had one.
+pub fn FlatMap.remove(edit self, key: K) -> ignorable V? {
+  slot = try @find(key, hash_of(key, @seed))
+
+  // If the group has no empty slot, another key may have been placed beyond it. A search for that
+  // key must still go on, so the slot can't become empty.
+  if has_empty_slot(@words[slot / lane_count]) {
+    @set_control(slot, control.empty)
+  } else {
+    @set_control(slot, control.deleted)
+    @deleted_count += 1
+  }
+
+  @size -= 1
+  entry = @slots[slot].take() else panic("a slot with a tag holds an entry")
+  entry.value
 }
 
 // Where a search has got to. It takes steps of 1, 2, 3 and so on, which reach every group when
@@ -94,15 +114,23 @@ fn FlatMap.first_free_slot(self, hash: u64) -> Int {
 
 // Stores an entry whose key is missing, and returns its slot.
 fn FlatMap.add(edit self, hash: u64, take entry: Entry<K, V>) -> Int {
-  if @size == @capacity() { @rebuild(@words.size * 2) }
-  slot = @first_free_slot(hash)
+  var slot = @first_free_slot(hash)
+  if @is_deleted(slot) {
+    @deleted_count -= 1
+  } else if @size + @deleted_count == @capacity() {
+    // If deleted slots take up half of the room, clearing them frees enough to pay for the rebuild.
+    @rebuild(if @size > @capacity() / 2 { @words.size * 2 } else { @words.size })
+    slot = @first_free_slot(hash)
+  }
+
   @fill(slot, hash, entry)
   @size += 1
   slot
 }
 
-// Moves every entry to a new table.
+// Moves every entry to a new table, which has no deleted slots.
 fn FlatMap.rebuild(edit self, group_count: Int) {
+  @deleted_count = 0
   @words = List.filled(group_count, u64(0))
   before = replace(edit @slots, empty_slots(group_count))
   for held in take before {
@@ -120,6 +148,10 @@ fn FlatMap.fill(edit self, slot: Int, hash: u64, take entry: Entry<K, V>) {
 fn FlatMap.set_control(edit self, slot: Size, byte: u8) {
   edit word = @words[slot / lane_count]
   word = control.with_byte(word, slot % lane_count, byte)
+}
+
+fn FlatMap.is_deleted(self, slot: Size) -> Bool {
+  control.byte_in(@words[slot / lane_count], slot % lane_count) == control.deleted
 }
 
 fn FlatMap.entry_at(self, slot: Int) -> edit Entry<K, V> {

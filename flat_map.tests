@@ -43,22 +43,25 @@ fn Pairs.insert(edit self, id: Int, value: Int) -> Int? {
   none
 }
 
+fn Pairs.remove(edit self, id: Int) -> Int? { @list.remove(try @position(id)).1 }
+
 // Checks what searches rely on, reading the control bytes one at a time.
 fn expect_sound<K: Hashable + Owned, V: Owned>(map: FlatMap<K, V>) {
   bytes = map.words.flat_map(word => word.le_bytes().list())
   expect map.words.size.is_power_of_two() and bytes.size == map.slots.size
   expect map.size == map.slots.count(held => held is not none)
+  expect map.deleted_count == bytes.count(byte => byte == control.deleted)
   expect bytes.count(byte => byte == control.empty) * 8 >= bytes.size
   for slot, held in map.slots {
     if held is some(entry) {
       expect bytes[slot] == control.tag_of(hash_of(entry.key, map.seed))
     } else {
-      expect bytes[slot] == control.empty
+      expect bytes[slot] == control.empty or bytes[slot] == control.deleted
     }
   }
 }
 
-type Step = insert(Int, Int) | get_or_insert(Int, Int)
+type Step = insert(Int, Int) | get_or_insert(Int, Int) | remove(Int)
 
 // A map and a list of pairs that take the same steps.
 type Twins { map: FlatMap<Clumped, Int>, pairs: Pairs = Pairs {}, spread: Int }
@@ -75,6 +78,7 @@ fn Twins.apply(edit self, step: Step) {
       found = @map.get_or_insert(@key(id), value)
       expect found == @pairs.get(id)
     }
+    :remove(id) => expect @map.remove(@key(id)) == @pairs.remove(id)
   }
 
   expect @map.size == @pairs.list.size
@@ -93,11 +97,72 @@ type Spread = Int where 1 <= it <= 300
 test "the map answers as a list of pairs does" (spread: Spread, seed: u64) {
   var twins = Twins(spread), rng = random.new(seed)
   for round in 0..8 {
-    for value in 0..60 {
+    // The map fills in some rounds and drains in others.
+    removal_percent = if round == 0 { 0 } else { rng.below(100) }
+    for value in 0..150 {
       id = rng.below(250)
-      twins.apply(if round % 2 == 0 { :insert(id, value) } else { :get_or_insert(id, value) })
+      if rng.below(100) < removal_percent {
+        twins.apply(:remove(id))
+      } else {
+        twins.apply(if rng.below(2) == 0 { :insert(id, value) } else { :get_or_insert(id, value) })
+      }
     }
 
     twins.expect_same_answers(250)
   }
+}
+
+test "a key that was placed beyond a full group outlives a removal from that group" {
+  var twins = Twins(1)
+  for id in 0..12 { twins.apply(:insert(id, id)) }
+  twins.apply(:remove(3))
+  expect twins.map.deleted_count == 1
+  twins.expect_same_answers(13)
+
+  // Key 10 mustn't get a second entry in the deleted slot, which a new key can then have.
+  twins.apply(:insert(10, -1))
+  expect twins.map.deleted_count == 1
+  twins.apply(:insert(12, 12))
+  expect twins.map.deleted_count == 0
+  twins.expect_same_answers(13)
+}
+
+test "a removal from a group with an empty slot leaves no mark" {
+  var map = FlatMap<Text, Text>.new()
+  map.insert("gull", "sea")
+  expect map.remove("gull") == "sea"
+  expect map.remove("gull") is none and map.words == [0]
+}
+
+test "deleted slots are cleared without growing, when they take up the room" {
+  var twins = Twins(1)
+  for id in 0..56 { twins.apply(:insert(id, id)) }
+  for id in 0..50 { twins.apply(:remove(id)) }
+  expect twins.map.deleted_count == 50
+
+  // Only a key that starts at the one group with empty slots passes the deleted ones by.
+  edit map = twins.map
+  var id = 100
+  while map.deleted_count > 1 and id < 200 {
+    key = Clumped { id, spread: 1000 }
+    map.insert(key, id)
+    map.remove(key)
+    id += 1
+  }
+
+  expect map.deleted_count == 0 and map.slots.size == 64
+  expect_sound(map)
+  expect every n in 0..56 { twins.map.get(twins.key(n)) == twins.pairs.get(n) }
+}
+
+test "a steady turnover of keys needs no more memory" {
+  kept = each(1, 7, 28, 29, 55, 56, 100)
+  var map = FlatMap<Int, Int>.new()
+  for n in 0..20_000 {
+    if n >= kept { expect map.remove(n - kept) == n - kept }
+    map.insert(n, n)
+  }
+
+  expect map.size == kept and map.capacity() <= max(7, 4 * kept)
+  expect_sound(map)
 }
