@@ -21,6 +21,10 @@ pub type FlatMap<K: Hashable + Owned, V: Owned> {
   seed: u64,
   deleted_count: Size = 0,
   pub readonly size: Size = 0,
+
+  // How often an insert or a removal has compared its key with another one. With a good hash,
+  // that's seldom. Lookups aren't counted, since they don't change the map.
+  pub readonly wasted_comparisons: Int = 0,
 }
 
 // Makes an empty map. If other people choose its keys, give it a random seed.
@@ -28,12 +32,28 @@ pub fn FlatMap.new(seed: u64 = 0) -> FlatMap<K, V> {
   FlatMap { words: [0], slots: empty_slots(1), seed }
 }
 
-// How many entries the map has room for.
+// How many entries the map has room for. Removals can use some of that up until the next rebuild.
 pub fn FlatMap.capacity(self) -> Int { @words.size * usable_per_group }
+
+// Makes room, so that the map won't allocate for the next `more` inserts.
+pub fn FlatMap.reserve(edit self, more: Size) {
+  if more <= @capacity() - @size - @deleted_count { return }
+  var group_count = @words.size
+  while group_count * usable_per_group < @size + more { group_count *= 2 }
+  @rebuild(group_count)
+}
+
+// Removes every entry, and keeps the memory.
+pub fn FlatMap.clear(edit self) {
+  @words.fill(0)
+  for edit held in @slots { held = none }
+  @size = 0
+  @deleted_count = 0
+}
 
 // Returns the value itself and not a copy, so `if edit map.get(key) is some(value)` can change it.
 pub fn FlatMap.get(self, key: K) -> edit V? {
-  slot = try @find(key, hash_of(key, @seed))
+  slot = try @search(key, hash_of(key, @seed)).slot
   @entry_at(slot).value
 }
 
@@ -89,19 +109,30 @@ fn Probe.advance(edit self) {
 
 fn Probe.slot(self, lane: Lane) -> Int { @group * lane_count + lane }
 
-fn FlatMap.find(self, key: K, hash: u64) -> Int? {
-  var probe = Probe(hash, @words.size)
+data Search { slot: Int?, wasted_comparisons: Int }
+
+fn FlatMap.search(self, key: K, hash: u64) -> Search {
+  var probe = Probe(hash, @words.size), wasted_comparisons = 0
   loop {
     word = @words[probe.group]
     var candidates = control.lanes_with(word, control.tag_of(hash))
     while candidates.first() is some(lane) {
-      if @entry_at(probe.slot(lane)).key == key { return probe.slot(lane) }
+      slot = probe.slot(lane)
+      if @entry_at(slot).key == key { return Search { slot, wasted_comparisons } }
+      wasted_comparisons += 1
       candidates = candidates.without_first()
     }
 
-    if has_empty_slot(word) { return none }
+    if has_empty_slot(word) { return Search { slot: none, wasted_comparisons } }
     probe.advance()
   }
+}
+
+// Searches for a key's slot, and keeps count of the waste.
+fn FlatMap.find(edit self, key: K, hash: u64) -> Int? {
+  search = @search(key, hash)
+  @wasted_comparisons += search.wasted_comparisons
+  search.slot
 }
 
 fn FlatMap.first_free_slot(self, hash: u64) -> Int {

@@ -61,7 +61,7 @@ fn expect_sound<K: Hashable + Owned, V: Owned>(map: FlatMap<K, V>) {
   }
 }
 
-type Step = insert(Int, Int) | get_or_insert(Int, Int) | remove(Int)
+type Step = insert(Int, Int) | get_or_insert(Int, Int) | remove(Int) | reserve(u8) | clear
 
 // A map and a list of pairs that take the same steps.
 type Twins { map: FlatMap<Clumped, Int>, pairs: Pairs = Pairs {}, spread: Int }
@@ -79,6 +79,14 @@ fn Twins.apply(edit self, step: Step) {
       expect found == @pairs.get(id)
     }
     :remove(id) => expect @map.remove(@key(id)) == @pairs.remove(id)
+    :reserve(more) => {
+      @map.reserve(more)
+      expect @map.size + @map.deleted_count + more <= @map.capacity()
+    }
+    :clear => {
+      @map.clear()
+      @pairs.list.clear()
+    }
   }
 
   expect @map.size == @pairs.list.size
@@ -97,6 +105,9 @@ type Spread = Int where 1 <= it <= 300
 test "the map answers as a list of pairs does" (spread: Spread, seed: u64) {
   var twins = Twins(spread), rng = random.new(seed)
   for round in 0..8 {
+    if rng.below(8) == 0 { twins.apply(:clear) }
+    if rng.below(4) == 0 { twins.apply(:reserve(u8(rng.below(100)))) }
+
     // The map fills in some rounds and drains in others.
     removal_percent = if round == 0 { 0 } else { rng.below(100) }
     for value in 0..150 {
@@ -165,4 +176,25 @@ test "a steady turnover of keys needs no more memory" {
 
   expect map.size == kept and map.capacity() <= max(7, 4 * kept)
   expect_sound(map)
+}
+
+test "reserving takes the smallest table that will do, and inserts then keep to it" {
+  (count, slot_count) = each((0, 8), (7, 8), (8, 16), (896, 1024), (897, 2048))
+  var map = FlatMap<Int, Int>.new()
+  map.reserve(count)
+  expect map.slots.size == slot_count
+  for n in 0..count { map.insert(n, n) }
+  expect map.slots.size == slot_count
+}
+
+test "keys with one hash are all compared with each other, and each miss is counted" {
+  var twins = Twins(1)
+  for id in 0..20 { twins.apply(:insert(id, id)) }
+  expect twins.map.wasted_comparisons == 20 * 19 / 2
+}
+
+test "a good hash wastes less than one comparison in ten inserts, up to the load limit" {
+  var map = FlatMap<Int, Int>.new()
+  for n in 0..57_344 { map.insert(n, n) }
+  expect map.size == map.capacity() and map.wasted_comparisons < map.size / 10
 }
