@@ -93,6 +93,29 @@ pub fn FlatMap.remove(edit self, key: K) -> ignorable V? {
   entry.value
 }
 
+// For `for entry in map.entries()`, which visits each entry once, in no particular order.
+pub fn FlatMap.entries(self) -> Entries<K, V> { Entries { slots: @slots } }
+
+pub type Entries<K: Owned, V: Owned> { slots: [Entry<K, V>?], visited: Size = 0 }
+
+// A loop takes the groups this far apart. If it took them in order, copying its keys to a smaller
+// map would crowd them into neighboring groups there. Any odd number reaches every group.
+const visiting_stride: u64 = 0x9e37_79b9_7f4a_7c15
+
+pub Entries<K: Owned, V: Owned> is Iterator {
+  fn next(edit self) -> read Entry<K, V>? {
+    mask = u64(@slots.size / lane_count - 1)
+    while @visited < @slots.size {
+      group = Int((u64(@visited / lane_count) *% visiting_stride) & mask)
+      slot = group * lane_count + @visited % lane_count
+      @visited += 1
+      if @slots[slot] is some(entry) { return entry }
+    }
+
+    none
+  }
+}
+
 // Where a search has got to. It takes steps of 1, 2, 3 and so on, which reach every group when
 // their number is a power of two.
 type Probe { group: Int, step: Int, mask: Int }

@@ -94,6 +94,7 @@ fn Twins.apply(edit self, step: Step) {
 
 fn Twins.expect_same_answers(self, id_count: Int) {
   expect_sound(@map)
+  expect @map.entries().map(entry => (entry.key.id, entry.value)).sorted() == @pairs.list.sorted()
   for id in 0..id_count {
     expect @map.get(@key(id)) == @pairs.get(id)
     expect @map.has(@key(id)) == (@pairs.get(id) is not none)
@@ -197,4 +198,12 @@ test "a good hash wastes less than one comparison in ten inserts, up to the load
   var map = FlatMap<Int, Int>.new()
   for n in 0..57_344 { map.insert(n, n) }
   expect map.size == map.capacity() and map.wasted_comparisons < map.size / 10
+}
+
+test "copying a map in its own order is about as cheap as filling it was" {
+  count = each(5_000, 9_000, 36_000)
+  var map = FlatMap<Int, Int>.new(), twin = FlatMap<Int, Int>.new()
+  for n in 0..count { map.insert(n, n) }
+  for entry in map.entries() { twin.insert(entry.key, entry.value) }
+  expect twin.size == count and twin.wasted_comparisons < count / 4
 }
