@@ -59,6 +59,14 @@ pub fn FlatMap.get(self, key: K) -> edit V? {
 
 pub fn FlatMap.has(self, key: K) -> Bool { @get(key) is not none }
 
+// Starts loading the memory that a search for `key` will read. In a map that's too large for the
+// cache, call it a dozen or so keys ahead, so that the waits overlap. It changes no answer.
+pub fn FlatMap.prefetch(self, key: K) {
+  probe = Probe(hash_of(key, @seed), @words.size)
+  @words.prefetch(probe.group)
+  for lane in 0..lane_count by 2 { @slots.prefetch(probe.slot(lane)) }
+}
+
 // Sets a key's value, and returns the value that it replaced, if any.
 pub fn FlatMap.insert(edit self, take key: K, take value: V) -> ignorable V? {
   hash = hash_of(key, @seed)
@@ -134,7 +142,7 @@ fn Probe.slot(self, lane: Lane) -> Int { @group * lane_count + lane }
 
 data Search { slot: Int?, wasted_comparisons: Int }
 
-fn FlatMap.search(self, key: K, hash: u64) -> Search {
+inline fn FlatMap.search(self, key: K, hash: u64) -> Search {
   var probe = Probe(hash, @words.size), wasted_comparisons = 0
   loop {
     word = @words[probe.group]
@@ -152,7 +160,7 @@ fn FlatMap.search(self, key: K, hash: u64) -> Search {
 }
 
 // Searches for a key's slot, and keeps count of the waste.
-fn FlatMap.find(edit self, key: K, hash: u64) -> Int? {
+inline fn FlatMap.find(edit self, key: K, hash: u64) -> Int? {
   search = @search(key, hash)
   @wasted_comparisons += search.wasted_comparisons
   search.slot

@@ -43,8 +43,12 @@ pub fn Welder.new(seed: u64 = 0) -> Welder { Welder { index_at: FlatMap.new(seed
 // If this fails, the mesh keeps the triangles before the one that didn't fit, and perhaps one or
 // two of that one's vertices.
 pub fn Welder.add(edit self, triangles: [Triangle]) fails TooManyVertices {
+  // A closed surface has about half as many vertices as triangles. Starting there saves most
+  // rebuilds.
+  if @index_at.size == 0 { @index_at.reserve(triangles.size / 2) }
   @mesh.indices.reserve(3 * triangles.size)
-  for triangle in triangles {
+  for at, triangle in triangles {
+    if triangles.get(at + lookahead) is some(upcoming) { @prefetch(upcoming) }
     indices = [@index_for(triangle[0]), @index_for(triangle[1]), @index_for(triangle[2])]
     @mesh.indices.extend(indices)
   }
@@ -55,8 +59,17 @@ pub fn Welder.wasted_comparisons(self) -> Int { @index_at.wasted_comparisons }
 
 pub fn Welder.finish(take self) -> Mesh { @mesh }
 
+// How many triangles ahead the map's memory is asked for.
+const lookahead = 4
+
+fn Welder.prefetch(self, triangle: Triangle) {
+  for corner in triangle {
+    if position_of(corner) is some(key) { @index_at.prefetch(key) }
+  }
+}
+
 // Returns the index of a corner's vertex, which it adds if there is none yet.
-fn Welder.index_for(edit self, corner: Point) -> u32 fails TooManyVertices {
+inline fn Welder.index_for(edit self, corner: Point) -> u32 fails TooManyVertices {
   position = position_of(corner)
   if @mesh.vertices.size == @max_vertices {
     if position is some(key) and @index_at.get(key) is some(index) { return index }
