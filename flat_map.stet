@@ -57,7 +57,11 @@ pub fn FlatMap.get(self, key: K) -> edit V? {
   @entry_at(slot).value
 }
 
-pub fn FlatMap.has(self, key: K) -> Bool { @get(key) is not none }
+pub fn FlatMap.has(self, key: K) -> Bool {
+  claim never allocates
+
+  @get(key) is not none
+}
 
 // Starts loading the memory that a search for `key` will read. In a map that's too large for the
 // cache, call it a dozen or so keys ahead, so that the waits overlap. It changes no answer.
@@ -85,6 +89,8 @@ pub fn FlatMap.get_or_insert(edit self, take key: K, take value: V) -> edit V {
 
 // Takes a key out of the map, and returns its value, if it had one.
 pub fn FlatMap.remove(edit self, key: K) -> ignorable V? {
+  claim never allocates
+
   slot = try @find(key, hash_of(key, @seed))
 
   // If the group has no empty slot, another key may have been placed beyond it. A search for that
@@ -203,6 +209,8 @@ fn FlatMap.rebuild(edit self, group_count: Int) {
 }
 
 fn FlatMap.fill(edit self, slot: Int, hash: u64, take entry: Entry<K, V>) {
+  claim never allocates
+
   @set_control(slot, control.tag_of(hash))
   @slots[slot] = entry
 }

@@ -207,3 +207,34 @@ test "copying a map in its own order is about as cheap as filling it was" {
   for entry in map.entries() { twin.insert(entry.key, entry.value) }
   expect twin.size == count and twin.wasted_comparisons < count / 4
 }
+
+// A list of pairs is too slow at this size, so std's Map stands in for it.
+test "a large map agrees with std's through growth and turnover" {
+  set_time_limit(120s)
+  var map = FlatMap<Int, Int>.new(seed: 5), model = Map<Int, Int>(), rng = random.new(5)
+  for step in 0..300_000 {
+    key = rng.below(1 + step / 4) - step / 2
+    map.prefetch(key)
+    match rng.below(3) {
+      0 => expect map.insert(key, step) == model.put(key, step)
+      1 => expect map.remove(key) == model.swap_remove(key)
+      else => expect map.get(key) == model.get(key)
+    }
+  }
+
+  expect_sound(map)
+  expect map.size == model.size and map.size > 30_000 and map.deleted_count > 0
+  expect model.all((key, value) => map.get(key) == value)
+}
+
+unique type Ticket { holder: Text }
+
+test "values that can't be copied are moved through growth and out again" {
+  var tickets = FlatMap<u8, Ticket>.new()
+  for seat in 0..100 {
+    expect tickets.insert(u8(seat), Ticket { holder: "guest {seat}" }) is none
+  }
+
+  ticket = try tickets.remove(3)
+  expect ticket.holder == "guest 3" and tickets.entries().count() == 99
+}

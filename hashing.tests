@@ -34,3 +34,14 @@ test "another seed gives another hash" {
   expect hash_of(7, 0) != hash_of(7, 1)
   expect hash_of<Text>("", 0) != hash_of<Text>("", 1)
 }
+
+test "a number has one hash, whatever its type" (n: u8, seed: u64) {
+  hashes = [
+    hash_of(u16(n), seed),
+    hash_of(u32(n), seed),
+    hash_of(u64(n), seed),
+    hash_of(i32(n), seed),
+    hash_of(Int(n), seed),
+  ]
+  expect hashes.all(hash => hash == hash_of(n, seed))
+}

@@ -26,6 +26,9 @@ TooManyVertices is Shown {
 // Welds triangles that are all in memory. If they come from strangers, pass a random seed, so that
 // they can't have been chosen to collide. The mesh is the same for every seed.
 pub fn weld(triangles: [Triangle], seed: u64 = 0) -> Mesh fails TooManyVertices {
+  tested claim if succeeds { keeps_every_corner(triangles, result) }
+  tested claim if succeeds { shares_exactly_equal_corners(triangles, result) }
+
   var welder = Welder(seed)
   welder.add(triangles)
   welder.finish()
@@ -81,4 +84,22 @@ inline fn Welder.index_for(edit self, corner: Point) -> u32 fails TooManyVertice
   index = if position is some(key) { @index_at.get_or_insert(key, next) } else { next }
   if index == next { @mesh.vertices.push(corner) }
   index
+}
+
+// The claims on `weld` are written in these terms.
+
+spec fn keeps_every_corner(triangles: [Triangle], mesh: Mesh) -> Bool {
+  mesh.indices.size == 3 * triangles.size and every at, index in mesh.indices {
+    corner = triangles[at / 3][at % 3]
+    index < mesh.vertices.size
+      and (mesh.vertices[index] == corner or identical(mesh.vertices[index], corner))
+  }
+}
+
+spec fn shares_exactly_equal_corners(triangles: [Triangle], mesh: Mesh) -> Bool {
+  every a in 0..mesh.indices.size {
+    every b in 0..a {
+      (mesh.indices[a] == mesh.indices[b]) == (triangles[a / 3][a % 3] == triangles[b / 3][b % 3])
+    }
+  }
 }
