@@ -38,7 +38,9 @@ pub fn FlatMap.capacity(self) -> Int { @words.size * usable_per_group }
 // Makes room, so that the map won't allocate for the next `more` inserts.
 pub fn FlatMap.reserve(edit self, more: Size) {
   if more <= @capacity() - @size - @deleted_count { return }
-  var group_count = @words.size
+
+  // Rebuilding at the same size only pays if that leaves half of the room free.
+  var group_count = if @size > @capacity() / 2 { @words.size * 2 } else { @words.size }
   while group_count * usable_per_group < @size + more { group_count *= 2 }
   @rebuild(group_count)
 }
@@ -186,8 +188,7 @@ fn FlatMap.add(edit self, hash: u64, take entry: Entry<K, V>) -> Int {
   if @is_deleted(slot) {
     @deleted_count -= 1
   } else if @size + @deleted_count == @capacity() {
-    // If deleted slots take up half of the room, clearing them frees enough to pay for the rebuild.
-    @rebuild(if @size > @capacity() / 2 { @words.size * 2 } else { @words.size })
+    @reserve(1)
     slot = @first_free_slot(hash)
   }
 

@@ -238,3 +238,17 @@ test "values that can't be copied are moved through growth and out again" {
   ticket = try tickets.remove(3)
   expect ticket.holder == "guest 3" and tickets.entries().count() == 99
 }
+
+test "reserving before each insert doesn't keep rebuilding a nearly full map" {
+  var map = FlatMap<Int, Int>.new(), rebuilds = 0
+  for n in 0..896 { map.insert(n, n) }
+  for n in 896..1896 {
+    map.remove(n - 896)
+    deleted_before = map.deleted_count
+    map.reserve(1)
+    if map.deleted_count < deleted_before { rebuilds += 1 }
+    map.insert(n, n)
+  }
+
+  expect rebuilds == 1
+}
