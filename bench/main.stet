@@ -1,87 +1,142 @@
-// Welds ten million generated triangles of several kinds, times that, and checks each mesh.
+// Times a sculpting program's work on ten million triangles, and checks each answer.
+//
+// With no arguments, it does each job once. `bench JOB REPEATS` does one, and reports its median.
 import random
-import weld { Mesh, Point, Triangle, Welder }
+import weld { Mesh, Triangle, Welder }
+import weld/flat_map { FlatMap }
+import weld/hashing { Hashable }
+import ./shapes { ball_vertex_count, triangle_count }
 
-const columns = 2500
-const rows = 2000
-const triangle_count = 2 * columns * rows
+type Job = ordered | shuffled | batches | patches | scattered | edges | singly | pairs
 
-// A point on rolling ground. Many have a zero coordinate, which `zero` gives a sign to.
-fn ground(column: Int, row: Int, zero: F32) -> Point {
-  x = F32(column) / 64.0
-  y = F32(row) / 64.0
-  height = x.sin() * y.cos()
-  Point { x, y, z: if height > 0.0 { height } else { zero } }
-}
+// How long a job took, and how many key comparisons it wasted.
+data Run { time: Duration, wasted: Int }
 
-// A surface, in the order that a program would write it. Most vertices belong to six triangles.
-fn terrain() -> List<Triangle> {
-  var triangles = List<Triangle>()
-  for row in 0..rows {
-    for column in 0..columns {
-      triangles.push([
-        ground(column, row, 0.0),
-        ground(column + 1, row, 0.0),
-        ground(column, row + 1, 0.0),
-      ])
-      triangles.push([
-        ground(column + 1, row, -0.0),
-        ground(column + 1, row + 1, -0.0),
-        ground(column, row + 1, -0.0),
-      ])
-    }
-  }
+data WrongAnswer { reason: Text }
 
-  triangles
-}
-
-// The map's hardest case: every corner is new. Whole numbers differ in few bits, which tests the
-// hash.
-fn confetti() -> List<Triangle> {
-  List.filled_by(triangle_count, n => [lattice(3 * n), lattice(3 * n + 1), lattice(3 * n + 2)])
-}
-
-fn lattice(n: Int) -> Point {
-  Point { x: F32(n % 320), y: F32(n / 320 % 320), z: F32(n / 320 / 320) }
-}
-
-data WrongMesh { reason: Text }
-
-// If each corner's vertex is in the right place, and there are only as many vertices as places,
-// then corners share a vertex exactly when they should.
-fn check(triangles: [Triangle], mesh: Mesh, vertex_count: Int) {
-  if mesh.vertices.size != vertex_count or mesh.indices.size != 3 * triangles.size {
-    fail WrongMesh { reason: "{mesh.vertices.size} vertices and {mesh.indices.size} indices" }
+fn check_corners(triangles: [Triangle], mesh: Mesh) {
+  if mesh.indices.size != 3 * triangles.size {
+    fail WrongAnswer { reason: "{mesh.indices.size} indices" }
   }
 
   for at, index in mesh.indices {
     if mesh.vertices[index] != triangles[at / 3][at % 3] {
-      fail WrongMesh { reason: "corner {at} has moved" }
+      fail WrongAnswer { reason: "corner {at} has moved" }
     }
   }
 }
 
-fn measure(name: Str, triangles: [Triangle], vertex_count: Int, batch_size: Int = triangle_count) {
+fn weld_together(triangles: [Triangle], batch_size: Int, vertex_count: Int) -> Run {
   start = Clock.monotonic()
   var welder = Welder()
   for batch in triangles.chunks(batch_size) { welder.add(batch) }
-  wasted = F64(welder.wasted_comparisons()) / F64(3 * triangles.size)
+  wasted = welder.wasted_comparisons()
   mesh = welder.finish()
-  seconds = (Clock.monotonic() - start).float_seconds()
+  time = Clock.monotonic() - start
 
-  check(triangles, mesh, vertex_count)
+  // If each corner's vertex is in the right place, and there are only as many vertices as places,
+  // then corners share a vertex exactly when they should.
+  check_corners(triangles, mesh)
+  if mesh.vertices.size != vertex_count {
+    fail WrongAnswer { reason: "{mesh.vertices.size} vertices" }
+  }
+
+  Run { time, wasted }
+}
+
+fn weld_apart(triangles: [Triangle], patch_size: Int) -> Run {
+  start = Clock.monotonic()
+  var vertex_count = 0, wasted = 0
+  for patch in triangles.chunks(patch_size) { vertex_count += weld.weld(patch).vertices.size }
+  time = Clock.monotonic() - start
+
+  // Keeping the meshes would add to the time, so they're made again to be checked.
+  for patch in triangles.chunks(patch_size) {
+    var welder = Welder()
+    welder.add(patch)
+    wasted += welder.wasted_comparisons()
+    mesh = welder.finish()
+    check_corners(patch, mesh)
+    vertex_count -= mesh.vertices.size
+  }
+
+  if vertex_count != 0 {
+    fail WrongAnswer { reason: "{vertex_count} vertices too many" }
+  }
+
+  Run { time, wasted }
+}
+
+data Edge { low: u32, high: u32 }
+
+Edge is Hashable {
+  fn hash(self, state: u64) -> u64 { @high.hash(@low.hash(state)) }
+}
+
+// Finds the two faces of each edge. The map holds the edges that have met only one so far.
+fn pair_edges(mesh: Mesh) -> Run {
+  start = Clock.monotonic()
+  var waiting = FlatMap<Edge, u32>.new(), pair_count = 0
+  for face in 0..mesh.indices.size / 3 {
+    for corner in 0..3 {
+      a = mesh.indices[3 * face + corner]
+      b = mesh.indices[3 * face + (corner + 1) % 3]
+      edge = Edge { low: min(a, b), high: max(a, b) }
+      if waiting.get(edge) is some(neighbor) {
+        pair_count += Int(neighbor < face)
+        waiting.remove(edge)
+      } else {
+        waiting.insert(edge, u32(face))
+      }
+    }
+  }
+
+  time = Clock.monotonic() - start
+  if waiting.size != 0 or 2 * pair_count != mesh.indices.size {
+    fail WrongAnswer { reason: "{pair_count} pairs, and {waiting.size} edges left over" }
+  }
+
+  Run { time, wasted: waiting.wasted_comparisons }
+}
+
+fn run(job: Job, triangles: [Triangle]) -> Run {
+  match job {
+    :ordered | :shuffled => weld_together(triangles, triangle_count, ball_vertex_count)
+    :batches => weld_together(triangles, 4000, ball_vertex_count)
+    :patches => weld_apart(triangles, 500)
+    :scattered => weld_together(triangles, triangle_count, 3 * triangle_count)
+    :edges => pair_edges(weld.weld(triangles))
+    :singly => weld_together(triangles, 1, ball_vertex_count)
+    :pairs => weld_apart(triangles, 2)
+  }
+}
+
+fn measure(job: Job, repeats: Int) {
+  var triangles = if job is :scattered { shapes.confetti() } else { shapes.ball() }
+  var rng = random.new(1)
+  if job is :shuffled { rng.shuffle(edit triangles) }
+
+  runs = List.filled_by(repeats, _ => run(job, triangles)).sorted_by(one => one.time)
+  median = runs[repeats / 2]
+  wasted = F64(median.wasted) / F64(3 * triangles.size)
   Console.print(
-    "{name}: {triangles.size} triangles, {mesh.vertices.size} vertices, {seconds.to_fixed(2)} s, {wasted.to_fixed(3)} wasted comparisons per corner"
+    "{job.name}: {triangles.size} triangles, {median.time.ms()} ms, {wasted.to_fixed(3)} wasted comparisons per corner"
   )
 }
 
-fn main() {
-  var triangles = terrain(), rng = random.new(1)
-  terrain_vertices = (columns + 1) * (rows + 1)
-  measure("terrain", triangles, terrain_vertices)
-  measure("singly", triangles, terrain_vertices, batch_size: 1)
-  rng.shuffle(edit triangles)
-  measure("shuffled", triangles, terrain_vertices)
-  triangles = confetti()
-  measure("confetti", triangles, 3 * triangle_count)
+fn main() -> u8 {
+  match Env.args() {
+    [] => {
+      for job in Job.all { measure(job, 1) }
+    }
+    [name, count]
+      if Job.from_name(name.utf8_lossy()) is some(job) and count.to_int() is some(n) and n > 0 =>
+        measure(job, n)
+    else => {
+      Log.line("usage: bench [JOB REPEATS]")
+      return 2
+    }
+  }
+
+  0
 }

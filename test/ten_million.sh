@@ -1,5 +1,5 @@
 #!/bin/sh
-# Welds ten million triangles in each of the benchmark's ways. The benchmark fails on a wrong mesh.
+# Does each of the benchmark's jobs on ten million triangles. The benchmark fails on a wrong answer.
 set -eu
 
 folder=$(mktemp -d)
@@ -10,6 +10,6 @@ cat "$folder/report"
 
 # Each should take a second or two. The limit leaves room for a slow, busy machine.
 awk '
-  $2 == 10000000 && $6 < 20 && $8 < 0.1 { passed++ }
-  END { exit !(NR == 4 && passed == 4) }
+  $2 == 10000000 && $4 < 20000 && $6 < 0.1 { passed++ }
+  END { exit !(NR == 8 && passed == 8) }
 ' "$folder/report"
