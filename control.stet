@@ -45,15 +45,21 @@ pub fn Lanes.without_first(self) -> Lanes {
   Lanes { bits: @bits & (@bits -% 1) }
 }
 
-// The lanes whose control byte is `byte`.
-pub fn lanes_with(word: u64, byte: u8) -> Lanes {
-  claim every lane in 0..8 { result.has(lane) == (byte_at(word, lane) == byte) }
+// The lanes whose control byte is `tag`.
+pub fn lanes_with(word: u64, tag: Tag) -> Lanes {
+  tested claim every lane in 0..8 { result.has(lane) == (byte_at(word, lane) == tag) }
 
-  // Adding 0x7f to a byte's low seven bits carries into its top bit unless they're all zero, and
-  // never into the next byte. The usual shorter test subtracts, and its borrow gives false matches.
-  difference = word ^ (u64(byte) *% low_bits)
-  is_nonzero = ((difference & ~top_bits) +% ~top_bits) | difference
-  Lanes { bits: ~is_nonzero & top_bits }
+  // Taking seven bits from 0x80 leaves its top bit only if they're all zero, and never borrows from
+  // the next byte. The usual test for a zero byte does borrow, which gives false matches.
+  difference = (word ^ (u64(tag) *% low_bits)) & ~top_bits
+  Lanes { bits: (top_bits -% difference) & word & top_bits }
+}
+
+// The lanes that have neither a tag's bit nor the one that marks them deleted.
+pub fn empty_lanes(word: u64) -> Lanes {
+  tested claim every lane in 0..8 { result.has(lane) == (byte_at(word, lane) < deleted) }
+
+  Lanes { bits: ~(word | (word <<% 1)) & top_bits }
 }
 
 // The lanes that hold no tag, and so are empty or deleted.
@@ -63,18 +69,29 @@ pub fn free_lanes(word: u64) -> Lanes {
   Lanes { bits: ~word & top_bits }
 }
 
-pub fn byte_in(word: u64, lane: Lane) -> u8 {
-  claim result == byte_at(word, lane)
-
-  u8.wrap(word >> (lane * 8))
-}
-
 pub fn with_byte(word: u64, lane: Lane, byte: u8) -> u64 {
   claim every other in 0..8 {
     byte_at(result, other) == if other == lane { byte } else { byte_at(word, other) }
   }
 
   (word & ~(u64(0xff) << (lane * 8))) | (u64(byte) << (lane * 8))
+}
+
+// Like `with_byte`, in fewer steps, for a caller that knows what the lane holds now.
+pub fn with_byte_changed(word: u64, lane: Lane, before: u8, after: u8) -> u64 {
+  tested claim if byte_at(word, lane) == before { result == with_byte(word, lane, after) }
+
+  word ^ (u64(before ^ after) << (lane * 8))
+}
+
+// Makes every deleted lane empty.
+pub fn without_deleted(word: u64) -> u64 {
+  tested claim every lane in 0..8 {
+    byte = byte_at(word, lane)
+    byte_at(result, lane) == if deleted <= byte < 0x80 { byte - deleted } else { byte }
+  }
+
+  word & ~(free_lanes(word).bits >> 1)
 }
 
 // The claims above read a word one byte at a time, through these.

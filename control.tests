@@ -15,8 +15,9 @@ test "a byte that differs by one bit from its matching neighbor isn't a match" {
 test "empty and deleted slots are both free, and neither looks like the other" {
   word: u64 = 0x00c0_40ff_8000_4080
   expect free_lanes(word).list() == [1, 2, 5, 7]
-  expect lanes_with(word, empty).list() == [2, 7]
-  expect lanes_with(word, deleted).list() == [1, 5]
+  expect empty_lanes(word).list() == [2, 7]
+  expect lanes_with(word, 0x80 | deleted).list() == [6]
+  expect without_deleted(word) == 0x00c0_00ff_8000_0080
 }
 
 test "a tag is found where it was put, and nowhere else" (hash: u64, lane: Lane) {

@@ -45,20 +45,34 @@ fn Pairs.insert(edit self, id: Int, value: Int) -> Int? {
 
 fn Pairs.remove(edit self, id: Int) -> Int? { @list.remove(try @position(id)).1 }
 
+fn FlatMap.deleted_count(self) -> Int {
+  @words.sum(word => word.le_bytes().count(byte => byte == control.deleted))
+}
+
 // Checks what searches rely on, reading the control bytes one at a time.
 fn expect_sound<K: Hashable + Owned, V: Owned>(map: FlatMap<K, V>) {
   bytes = map.words.flat_map(word => word.le_bytes().list())
   expect map.words.size.is_power_of_two() and bytes.size == map.slots.size
   expect map.size == map.slots.count(held => held is not none)
-  expect map.deleted_count == bytes.count(byte => byte == control.deleted)
+  expect map.room >= 0 and map.size + map.deleted_count() + map.room <= map.capacity()
   expect bytes.count(byte => byte == control.empty) * 8 >= bytes.size
+  var overflows = List.filled(map.words.size, u32(0))
   for slot, held in map.slots {
     if held is some(entry) {
-      expect bytes[slot] == control.tag_of(hash_of(entry.key, map.seed))
+      hash = hash_of(entry.key, map.seed)
+      expect bytes[slot] == tag_of(hash)
+      var probe = map.probe(hash)
+      while probe.group != slot / 8 {
+        overflows[probe.group] += 1
+        probe.advance()
+      }
     } else {
-      expect bytes[slot] == control.empty or bytes[slot] == control.deleted
+      expect bytes[slot]
+        == if map.overflows[slot / 8] == 0 { control.empty } else { control.deleted }
     }
   }
+
+  expect map.overflows == overflows
 }
 
 type Step = insert(Int, Int) | get_or_insert(Int, Int) | remove(Int) | reserve(u8) | clear
@@ -81,7 +95,7 @@ fn Twins.apply(edit self, step: Step) {
     :remove(id) => expect @map.remove(@key(id)) == @pairs.remove(id)
     :reserve(more) => {
       @map.reserve(more)
-      expect @map.size + @map.deleted_count + more <= @map.capacity()
+      expect @map.size + @map.deleted_count() + more <= @map.capacity()
     }
     :clear => {
       @map.clear()
@@ -128,15 +142,25 @@ test "a key that was placed beyond a full group outlives a removal from that gro
   var twins = Twins(1)
   for id in 0..12 { twins.apply(:insert(id, id)) }
   twins.apply(:remove(3))
-  expect twins.map.deleted_count == 1
+  expect twins.map.deleted_count() == 1
   twins.expect_same_answers(13)
 
   // Key 10 mustn't get a second entry in the deleted slot, which a new key can then have.
   twins.apply(:insert(10, -1))
-  expect twins.map.deleted_count == 1
+  expect twins.map.deleted_count() == 1
   twins.apply(:insert(12, 12))
-  expect twins.map.deleted_count == 0
+  expect twins.map.deleted_count() == 0
   twins.expect_same_answers(13)
+}
+
+test "deleted slots become empty when the last key that passed them is removed" {
+  var twins = Twins(1)
+  for id in 0..10 { twins.apply(:insert(id, id)) }
+  for id in [2, 5, 8] { twins.apply(:remove(id)) }
+  expect twins.map.deleted_count() == 2
+  twins.apply(:remove(9))
+  expect twins.map.deleted_count() == 0
+  twins.expect_same_answers(10)
 }
 
 test "a removal from a group with an empty slot leaves no mark" {
@@ -150,19 +174,18 @@ test "deleted slots are cleared without growing, when they take up the room" {
   var twins = Twins(1)
   for id in 0..56 { twins.apply(:insert(id, id)) }
   for id in 0..50 { twins.apply(:remove(id)) }
-  expect twins.map.deleted_count == 50
+  expect twins.map.deleted_count() == 48  // No key went beyond the seventh group.
 
-  // Only a key that starts at the one group with empty slots passes the deleted ones by.
   edit map = twins.map
   var id = 100
-  while map.deleted_count > 1 and id < 200 {
+  while map.deleted_count() > 1 and id < 200 {
     key = Clumped { id, spread: 1000 }
     map.insert(key, id)
     map.remove(key)
     id += 1
   }
 
-  expect map.deleted_count == 0 and map.slots.size == 64
+  expect map.deleted_count() == 0 and map.slots.size == 64
   expect_sound(map)
   expect every n in 0..56 { twins.map.get(twins.key(n)) == twins.pairs.get(n) }
 }
@@ -223,7 +246,7 @@ test "a large map agrees with std's through growth and turnover" {
   }
 
   expect_sound(map)
-  expect map.size == model.size and map.size > 30_000 and map.deleted_count > 0
+  expect map.size == model.size and map.size > 30_000 and map.deleted_count() > 0
   expect model.all((key, value) => map.get(key) == value)
 }
 
@@ -244,9 +267,9 @@ test "reserving before each insert doesn't keep rebuilding a nearly full map" {
   for n in 0..896 { map.insert(n, n) }
   for n in 896..1896 {
     map.remove(n - 896)
-    deleted_before = map.deleted_count
+    deleted_before = map.deleted_count()
     map.reserve(1)
-    if map.deleted_count < deleted_before { rebuilds += 1 }
+    if map.deleted_count() < deleted_before { rebuilds += 1 }
     map.insert(n, n)
   }
 
