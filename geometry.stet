@@ -5,6 +5,7 @@ must not panic
 import ./hashing { Hashable, mix }
 
 pub data Point { x: F32, y: F32, z: F32 }
+pub type Triangle = [Point; 3]
 
 // A point's coordinates as bits, which are equal exactly when the coordinates are.
 pub type Position { x: u32, y: u32, z: u32 }

@@ -7,9 +7,10 @@ pub module
 
 import ./flat_map { FlatMap }
 import ./geometry { Position, position_of }
+import ./patch { weld_patch }
 
 pub type Point = geometry.Point
-pub type Triangle = [Point; 3]
+pub type Triangle = geometry.Triangle
 
 // Corner `c` of triangle `t` is at `vertices[indices[3 * t + c]]`. The vertices are in the order
 // that they were first met, and each is a copy of the first corner that was there.
@@ -23,11 +24,20 @@ TooManyVertices is Shown {
   }
 }
 
+// Fewer than this are welded soonest a corner at a time.
+const few_triangles = 16
+
 // Welds triangles that are all in memory. If they come from strangers, pass a random seed, so that
 // they can't have been chosen to collide. The mesh is the same for every seed.
 pub fn weld(triangles: [Triangle], seed: u64 = 0) -> Mesh fails TooManyVertices {
   tested claim if succeeds { keeps_every_corner(triangles, result) }
   tested claim if succeeds { shares_exactly_equal_corners(triangles, result) }
+
+  if few_triangles <= triangles.size <= patch.max_triangles {
+    var indices = List.filled(3 * triangles.size, u32(0))
+    vertices = weld_patch(triangles, edit indices, seed).vertices
+    return Mesh { vertices, indices }
+  }
 
   var welder = Welder(seed)
   welder.add(triangles)

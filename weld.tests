@@ -1,11 +1,5 @@
 import random
-
-fn at(x: F32, y: F32, z: F32 = 0.0) -> Point { Point { x, y, z } }
-
-fn is_same_place(a: Point, b: Point) -> Bool { a.x == b.x and a.y == b.y and a.z == b.z }
-
-// Unlike `==`, this tells the zeros apart, and matches a NaN with a NaN.
-fn bits(point: Point) -> [u32; 3] { [point.x.bits(), point.y.bits(), point.z.bits()] }
+import ./plain { at, bits, corners_of, crowded_triangles, expect_same_mesh, is_same_place }
 
 const square: [Triangle; 2] = [
   [at(0.0, 0.0), at(1.0, 0.0), at(0.0, 1.0)],
@@ -49,21 +43,9 @@ test "a mesh at the limit still takes triangles on its vertices, and fails on a 
   expect mesh.vertices.size == 4 and mesh.indices == [0, 1, 2, 1, 3, 2, 0, 1, 2]
 }
 
-// The plain welder, which compares each corner with every vertex so far.
-fn plain_weld(corners: [Point]) -> Mesh {
-  var vertices = List<Point>(), indices = List<u32>()
-  for corner in corners {
-    index = vertices.find_where(vertex => is_same_place(vertex, corner)) else vertices.size
-    if index == vertices.size { vertices.push(corner) }
-    indices.push(u32(index))
-  }
-
-  Mesh { vertices, indices }
-}
-
 // Checks the spec's rules on the mesh itself, and then that it's the plain welder's.
 fn expect_welded(triangles: [Triangle], mesh: Mesh) {
-  corners = triangles.flat_map(triangle => triangle.list())
+  corners = corners_of(triangles)
   expect mesh.indices.size == corners.size
   for i, corner in corners {
     vertex = mesh.vertices[mesh.indices[i]]
@@ -73,21 +55,11 @@ fn expect_welded(triangles: [Triangle], mesh: Mesh) {
     }
   }
 
-  plain = plain_weld(corners)
-  expect mesh.indices == plain.indices and mesh.vertices.map(bits) == plain.vertices.map(bits)
+  expect_same_mesh(mesh, plain.plain_weld(corners))
 }
 
 test "any triangles are welded by the rules" (triangles: List<Triangle>, seed: u64) {
   expect_welded(triangles, weld(triangles, seed))
-}
-
-// With so few coordinates, many corners coincide, and many more differ on only one axis.
-const coordinates: [F32; 7] = [0.0, -0.0, 1.0, -1.0, F32.from_bits(1), F32.infinity(), F32.nan()]
-
-fn crowded_triangles(edit rng: random.Rng, count: Size) -> List<Triangle> {
-  values = List.filled_by(9 * count, _ => coordinates[rng.below(coordinates.size)])
-  corners = values.chunks(3).map(xyz => at(xyz[0], xyz[1], xyz[2]))
-  corners.chunks(3).map(three => [three[0], three[1], three[2]])
 }
 
 test "crowded triangles are welded by the rules, in batches of any size" (seed: u64) {

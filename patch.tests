@@ -1,0 +1,22 @@
+import random
+import ./plain { corners_of, expect_same_mesh, lookalike }
+import ./weld { Mesh }
+
+// Returns how many comparisons were wasted.
+fn expect_welded(triangles: [Triangle], seed: u64) -> ignorable Int {
+  var indices = List.filled(3 * triangles.size, u32(0))
+  Patch { vertices, wasted_comparisons } = weld_patch(triangles, edit indices, seed)
+  expect_same_mesh(Mesh { vertices, indices }, plain.weld_by_std(corners_of(triangles)))
+  wasted_comparisons
+}
+
+test "a patch is welded as the plain welder does it" (seed: u64) {
+  var rng = random.new(seed)
+  expect_welded(plain.mixed_triangles(edit rng, rng.below(200)), seed)
+  expect_welded(plain.crowded_triangles(edit rng, rng.below(200)), seed)
+}
+
+test "points with one fingerprint are told apart, and counted as waste" {
+  triangles = plain.triangles_of(List.filled_by(90, n => lookalike(n % 20)))
+  expect expect_welded(triangles, 0) >= 85
+}
