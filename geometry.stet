@@ -6,6 +6,7 @@ import ./hashing { Hashable, mix }
 
 pub data Point { x: F32, y: F32, z: F32 }
 pub type Triangle = [Point; 3]
+pub data Mesh { vertices: List<Point>, indices: List<u32> }
 
 // A point's coordinates as bits, which are equal exactly when the coordinates are.
 pub type Position { x: u32, y: u32, z: u32 }

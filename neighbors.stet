@@ -162,3 +162,15 @@ pub simd fn weld_neighbors(triangles: [Triangle], edit indices: [u32]) -> List<P
 
   kept
 }
+
+// Judges by a few samples whether many corners have an equal just before them.
+pub fn is_in_order(triangles: [Triangle]) -> Bool {
+  var corner_count = 0, kept_count = 0, indices = [u32(0); step_corners]
+  for part in triangles.chunks(1 + triangles.size / 16) {
+    sample = part.first_items(step)
+    corner_count += 3 * sample.size
+    kept_count += weld_neighbors(sample, edit indices[..3 * sample.size]).size
+  }
+
+  kept_count < corner_count * 7 / 8
+}

@@ -22,7 +22,7 @@ pub simd fn weld_patch(triangles: [Triangle], edit indices: [u32], seed: u64) ->
   // front of `points`.
   var renumbered = points.map(point => fingerprint_of(hasher.hash(point)).bits)
   var index_of = FlatMap<Fingerprint, u32>.new(), lookalikes = Lookalikes(seed), count: u32 = 0
-  index_of.reserve(points.size * 3 / 2)  // With room to spare, few groups fill up.
+  index_of.reserve(points.size * 5 / 4)  // With room to spare, few groups fill up.
   for at, edit number in renumbered {
     var index = copy index_of.get_or_insert(Fingerprint { bits: number }, count)
     if index != count and points[index] != points[at] {
@@ -39,7 +39,7 @@ pub simd fn weld_patch(triangles: [Triangle], edit indices: [u32], seed: u64) ->
 
   if count < points.size {
     points.truncate(count)
-    for edit index in indices { index = renumbered[index] }
+    renumber(edit indices, renumbered)
   }
 
   points.shrink_to_fit()
@@ -47,4 +47,8 @@ pub simd fn weld_patch(triangles: [Triangle], edit indices: [u32], seed: u64) ->
     vertices: points,
     wasted_comparisons: index_of.wasted_comparisons + lookalikes.wasted_comparisons(),
   }
+}
+
+pub simd fn renumber(edit indices: [u32], renumbered: [u32]) {
+  for edit index in indices { index = renumbered[index] }
 }

@@ -5,16 +5,16 @@
 
 pub module
 
+import ./bulk { BulkWelder }
 import ./flat_map { FlatMap }
 import ./geometry { Position, position_of }
-import ./patch { weld_patch }
 
 pub type Point = geometry.Point
 pub type Triangle = geometry.Triangle
 
 // Corner `c` of triangle `t` is at `vertices[indices[3 * t + c]]`. The vertices are in the order
 // that they were first met, and each is a copy of the first corner that was there.
-pub data Mesh { vertices: List<Point>, indices: List<u32> }
+pub type Mesh = geometry.Mesh
 
 pub data TooManyVertices {}
 
@@ -33,58 +33,101 @@ pub fn weld(triangles: [Triangle], seed: u64 = 0) -> Mesh fails TooManyVertices 
   tested claim if succeeds { keeps_every_corner(triangles, result) }
   tested claim if succeeds { shares_exactly_equal_corners(triangles, result) }
 
-  if few_triangles <= triangles.size <= patch.max_triangles {
-    var indices = List.filled(3 * triangles.size, u32(0))
-    vertices = weld_patch(triangles, edit indices, seed).vertices
-    return Mesh { vertices, indices }
+  var welder = if triangles.size < few_triangles {
+    Welder { method: :by_corner(CornerWelder(Mesh { vertices: [], indices: [] }, seed)) }
+  } else {
+    Welder(seed)
   }
 
-  var welder = Welder(seed)
   welder.add(triangles)
   welder.finish()
 }
 
 // Welds triangles that arrive in batches, as from a file, so that they needn't all be kept.
 pub type Welder {
-  index_at: FlatMap<Position, u32>,
-  mesh: Mesh = Mesh { vertices: [], indices: [] },
+  method: Method,
   max_vertices: Int = 1 << 32,  // Only a test lowers this.
 }
 
-pub fn Welder.new(seed: u64 = 0) -> Welder { Welder { index_at: FlatMap.new(seed) } }
+// Welding in bulk puts work off, so it can't tell which triangle would be one too many. A welder
+// that gets near the limit goes on a corner at a time.
+type Method = in_bulk(BulkWelder) | by_corner(CornerWelder)
+
+pub fn Welder.new(seed: u64 = 0) -> Welder { Welder { method: :in_bulk(BulkWelder(seed)) } }
 
 // If this fails, the mesh keeps the triangles before the one that didn't fit, and perhaps one or
 // two of that one's vertices.
 pub fn Welder.add(edit self, triangles: [Triangle]) fails TooManyVertices {
-  // A closed surface has about half as many vertices as triangles. Starting there saves most
-  // rebuilds.
-  if @index_at.size == 0 { @index_at.reserve(triangles.size / 2) }
-  @mesh.indices.reserve(3 * triangles.size)
-  for at, triangle in triangles {
-    if triangles.get(at + lookahead) is some(upcoming) { @prefetch(upcoming) }
-    indices = [@index_for(triangle[0]), @index_for(triangle[1]), @index_for(triangle[2])]
-    @mesh.indices.extend(indices)
+  if edit @method is :in_bulk(bulk) and not bulk.has_room(triangles.size, @max_vertices) {
+    mesh = bulk.take_mesh()
+    @method = :by_corner(CornerWelder(mesh, bulk.seed, bulk.wasted_comparisons))
+  }
+
+  match edit @method {
+    :in_bulk(bulk) => bulk.add(triangles)
+    :by_corner(welder) => welder.add(triangles, @max_vertices)
   }
 }
 
-// How often a corner has been compared with a vertex that turned out to be somewhere else.
-pub fn Welder.wasted_comparisons(self) -> Int { @index_at.wasted_comparisons }
+// Does the work that `add` has put off. `finish` does that too, so this is only for a caller that
+// wants the full count of wasted comparisons. It may go over every vertex, so call it seldom.
+pub fn Welder.flush(edit self) {
+  if edit @method is :in_bulk(bulk) { bulk.flush() }
+}
 
-pub fn Welder.finish(take self) -> Mesh { @mesh }
+// How often, in the work done so far, a map has matched a corner with a vertex that turned out to
+// be somewhere else.
+pub fn Welder.wasted_comparisons(self) -> Int {
+  match @method {
+    :in_bulk(bulk) => bulk.wasted_comparisons
+    :by_corner(welder) => welder.wasted_before + welder.index_at.wasted_comparisons
+  }
+}
+
+pub fn Welder.finish(take self) -> Mesh {
+  match edit @method {
+    :in_bulk(bulk) => bulk.take_mesh()
+    :by_corner(welder) => replace(edit welder.mesh, Mesh { vertices: [], indices: [] })
+  }
+}
+
+// Welds a corner at a time, with one map of every vertex.
+type CornerWelder { mesh: Mesh, index_at: FlatMap<Position, u32>, wasted_before: Int }
+
+// Goes on from a mesh that's welded already.
+fn CornerWelder.new(take mesh: Mesh, seed: u64, wasted_before: Int = 0) -> CornerWelder {
+  var index_at = FlatMap<Position, u32>.new(seed)
+  for index, vertex in mesh.vertices {
+    if position_of(vertex) is some(key) { index_at.insert(key, u32(index)) }
+  }
+
+  CornerWelder { mesh, index_at, wasted_before }
+}
 
 // How many triangles ahead the map's memory is asked for.
 const lookahead = 4
 
-fn Welder.prefetch(self, triangle: Triangle) {
+fn CornerWelder.add(edit self, triangles: [Triangle], max_vertices: Int) fails TooManyVertices {
+  @mesh.indices.reserve(3 * triangles.size)
+  for at, triangle in triangles {
+    if triangles.get(at + lookahead) is some(upcoming) { @prefetch(upcoming) }
+    var indices = [u32(0); 3]
+    for number, corner in triangle { indices[number] = @index_for(corner, max_vertices) }
+    @mesh.indices.extend(indices)
+  }
+}
+
+fn CornerWelder.prefetch(self, triangle: Triangle) {
   for corner in triangle {
     if position_of(corner) is some(key) { @index_at.prefetch(key) }
   }
 }
 
 // Returns the index of a corner's vertex, which it adds if there is none yet.
-inline fn Welder.index_for(edit self, corner: Point) -> u32 fails TooManyVertices {
+inline fn CornerWelder.index_for(edit self, corner: Point, max_vertices: Int) -> u32
+    fails TooManyVertices {
   position = position_of(corner)
-  if @mesh.vertices.size == @max_vertices {
+  if @mesh.vertices.size == max_vertices {
     if position is some(key) and @index_at.get(key) is some(index) { return index }
     fail TooManyVertices {}
   }

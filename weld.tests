@@ -27,9 +27,10 @@ test "there's no tolerance, so the next float along is another vertex" {
 
 test "each corner with a NaN gets its own vertex, without a search" {
   lost = at(1.0, F32.nan())
-  var welder = Welder()
+  var welder = Welder { ..Welder(), max_vertices: each(2001, 1 << 32) }
   welder.add(List.filled(1000, [lost, at(1.0, 2.0), lost]))
-  expect welder.index_at.size == 1 and welder.wasted_comparisons() == 0
+  if welder.method is :by_corner(inner) { expect inner.index_at.size == 1 }
+  expect welder.wasted_comparisons() == 0
   mesh = welder.finish()
   expect mesh.vertices.size == 2001 and mesh.indices[..6] == [0, 1, 2, 3, 1, 4]
 }

@@ -30,6 +30,7 @@ fn weld_together(triangles: [Triangle], batch_size: Int, vertex_count: Int) -> R
   start = Clock.monotonic()
   var welder = Welder()
   for batch in triangles.chunks(batch_size) { welder.add(batch) }
+  welder.flush()
   wasted = welder.wasted_comparisons()
   mesh = welder.finish()
   time = Clock.monotonic() - start

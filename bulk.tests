@@ -1,0 +1,33 @@
+import random
+import ./plain { corners_of, expect_same_mesh, weld_by_std }
+
+test "any sizes and batches give the plain welder's mesh, in order or shuffled" (seed: u64) {
+  var rng = random.new(seed)
+  var corners = corners_of(plain.mixed_triangles(edit rng, rng.below(200)))
+  if rng.below(2) == 0 { rng.shuffle(edit corners) }
+
+  sizes = Sizes {
+    patch: 10 + rng.below(70),
+    round: 1 + rng.below(3),
+    backlog: rng.below(300),
+    shard: 1 + rng.below(40),
+  }
+
+  var welder = BulkWelder(seed, sizes), rest = corners[..]
+  while not rest.is_empty() {
+    batch = rest.first_items(3 * rng.below(2 << rng.below(8)))
+    welder.add(plain.triangles_of(batch))
+    rest = rest[batch.size..]
+    if rng.below(20) == 0 { welder.flush() }
+  }
+
+  expect_same_mesh(welder.take_mesh(), weld_by_std(corners))
+}
+
+test "a long stream over few places doesn't pile up unjoined vertices" {
+  var rng = random.new(1), welder = BulkWelder(0, Sizes { patch: 20, round: 2, backlog: 200 })
+  for _ in 0..100 {
+    welder.add(plain.triangles_of(List.filled_by(30, _ => plain.at(F32(rng.below(50)), 1.0))))
+    expect welder.unjoined.sum(welded => welded.vertices.size) <= 200
+  }
+}
