@@ -1,6 +1,6 @@
 // A large mesh's points are handled in blocks, each on one core.
 
-import ./geometry { Point, Triangle }
+import ./geometry { Point, Triangle, origin }
 
 // The vertices of a patch that's been welded, or the corners of loose triangles where they lie.
 pub type Block = vertices([Point]) | corners([Triangle])
@@ -52,7 +52,7 @@ pub inline fn Block.each_run(self, visit: fn(Size, [Point])) {
       for number, run in points.chunks(run_size) { visit(number * run_size, run) }
     }
     :corners(triangles) => {
-      var corners = [Point { x: 0.0, y: 0.0, z: 0.0 }; run_size]
+      var corners = [origin; run_size]
       for number, run in triangles.chunks(run_size / 3) {
         for at, triangle in run {
           triangles.prefetch((number + 1) * (run_size / 3) + at)

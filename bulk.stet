@@ -2,15 +2,16 @@
 
 import parallel
 import ./block { Block }
-import ./geometry { Mesh, Point, Triangle }
+import ./geometry { Mesh, Point, Triangle, origin }
 import ./join { Join }
 import ./neighbors
 import ./patch { renumber, weld_patch }
+import ./pile { Pile }
 
 // How the work is divided, which changes no answer. Only tests make these smaller.
 pub data Sizes {
   patch: Int = patch.max_triangles,
-  round: Int = 8,          // Small batches are collected until they fill this many patches.
+  round: Int = 32,         // Small batches are collected until they fill this many patches.
   backlog: Int = 1 << 23,  // Patches aren't joined early unless they have this many vertices.
   shard: Int = 24_000,     // A map of this many fingerprints fits in a core's cache.
 }
@@ -21,10 +22,9 @@ pub type BulkWelder {
   pub readonly seed: u64,
   sizes: Sizes,
   vertices: List<Point> = [],  // Those of the triangles that have been joined.
-  indices: List<u32> = [],
+  indices: Pile<u32> = Pile.new(0),
   unjoined: List<Unjoined> = [],
-  waiting: List<Triangle> = [],  // Its first `waiting_count`. The rest are from the last round.
-  waiting_count: Size = 0,
+  waiting: Pile<Triangle> = Pile.new([origin; 3]),
   pub readonly wasted_comparisons: Int = 0,
 }
 
@@ -40,14 +40,14 @@ pub fn BulkWelder.new(seed: u64, sizes: Sizes = Sizes {}) -> BulkWelder {
 pub fn BulkWelder.has_room(self, triangle_count: Size, max_vertices: Int) -> Bool {
   block_count = @vertices.size.ceil_div(block.max_points)
     + @unjoined.size
-    + (@waiting_count + triangle_count) / @sizes.patch
+    + (@waiting.size + triangle_count) / @sizes.patch
     + 2  // Those that are waiting, and the new ones, may each end in a short patch.
   block_count <= max_vertices / block.max_points
 }
 
 pub fn BulkWelder.add(edit self, triangles: [Triangle]) {
   // A join goes over every vertex again, so one batch only gets its own if it outweighs the rest.
-  if triangles.size > 2 * (@indices.size / 3 + @waiting_count) {
+  if triangles.size > 2 * (@indices.size / 3 + @waiting.size) {
     @weld_at_once(triangles)
     return
   }
@@ -55,10 +55,10 @@ pub fn BulkWelder.add(edit self, triangles: [Triangle]) {
   round_size = @sizes.round * @sizes.patch
   var rest = triangles
   while not rest.is_empty() {
-    some_more = rest.first_items(round_size - @waiting_count)
-    @collect(some_more)
+    some_more = rest.first_items(round_size - @waiting.size)
+    @waiting.extend(some_more)
     rest = rest[some_more.size..]
-    if @waiting_count == round_size {
+    if @waiting.size == round_size {
       @weld_waiting()
       backlog = @unjoined.sum(welded => welded.vertices.size)
       if backlog > max(@sizes.backlog, 2 * @vertices.size) { @join([]) }
@@ -68,20 +68,27 @@ pub fn BulkWelder.add(edit self, triangles: [Triangle]) {
 
 pub fn BulkWelder.flush(edit self) {
   @weld_waiting()
-  @waiting = []
+  _ = @waiting.take_items()  // This frees its memory before the join needs more.
   @join([])
 }
 
 pub fn BulkWelder.take_mesh(edit self) -> Mesh {
   @flush()
-  Mesh { vertices: @vertices.take(), indices: @indices.take() }
+  Mesh { vertices: @vertices.take(), indices: @indices.take_items() }
 }
 
 fn BulkWelder.weld_at_once(edit self, triangles: [Triangle]) {
   @weld_waiting()
+  if @indices.size == 0 and triangles.size <= @sizes.patch {
+    @indices.grow_by(3 * triangles.size)
+    welded = weld_patch(triangles, edit @indices.items(), @seed)
+    @wasted_comparisons += welded.wasted_comparisons
+    @vertices = take welded.vertices
+    return
+  }
 
   // In no order, a patch would have nearly as many vertices as corners, and only be a copy of them.
-  if triangles.size <= @sizes.patch or neighbors.is_in_order(triangles) {
+  if neighbors.is_in_order(triangles) {
     @weld_patches(triangles)
     @join([])
   } else {
@@ -89,35 +96,18 @@ fn BulkWelder.weld_at_once(edit self, triangles: [Triangle]) {
   }
 }
 
-// One core can't copy as fast as the others weld, so each takes this many triangles at a time.
-const copy_size = 500
-
-fn BulkWelder.collect(edit self, triangles: [Triangle]) {
-  start = @waiting_count
-  @waiting_count += triangles.size
-  if @waiting_count > @waiting.size {
-    @waiting.truncate(start)
-    @waiting.extend(triangles)
-  } else if triangles.size <= copy_size {
-    @waiting[start..@waiting_count].copy_from(triangles)
-  } else {
-    @waiting[start..@waiting_count].parallel_chunks(copy_size, (at, edit part) => {
-      part.copy_from(triangles[at..at + part.size])
-    })
-  }
-}
-
 fn BulkWelder.weld_waiting(edit self) {
-  if @waiting_count == 0 { return }
-  waiting = @waiting.take()
-  @weld_patches(waiting[..@waiting_count])
-  (@waiting, @waiting_count) = (waiting, 0)
+  if @waiting.size == 0 { return }
+  waiting = replace(edit @waiting, Pile.new([origin; 3]))
+  @weld_patches(waiting.items())
+  @waiting = waiting
+  @waiting.clear()
 }
 
 // Makes room for the triangles' indices, and returns where each patch's begin and the last's end.
 fn BulkWelder.add_indices(edit self, triangle_count: Size) -> List<Int> {
   start = @indices.size
-  @indices.grow_by(3 * triangle_count, 0)
+  @indices.grow_by(3 * triangle_count)
   List.filled_by(triangle_count.ceil_div(@sizes.patch) + 1, number => {
     start + 3 * min(number * @sizes.patch, triangle_count)
   })
@@ -126,7 +116,7 @@ fn BulkWelder.add_indices(edit self, triangle_count: Size) -> List<Int> {
 fn BulkWelder.weld_patches(edit self, triangles: [Triangle]) {
   (seed, size) = (@seed, @sizes.patch)
   bounds = @add_indices(triangles.size)
-  patches = parallel.map_parts(edit @indices, bounds, (number, edit indices) => {
+  patches = parallel.map_parts(edit @indices.items(), bounds, (number, edit indices) => {
     weld_patch(triangles.chunk_up_to(number, size), edit indices, seed)
   })
 
@@ -138,10 +128,7 @@ fn BulkWelder.weld_patches(edit self, triangles: [Triangle]) {
 
 // Welds the vertices so far, the patches and then some loose triangles into one mesh.
 fn BulkWelder.join(edit self, loose: [Triangle]) {
-  if loose.is_empty() and @unjoined.size + Int(@vertices.size > 0) <= 1 {
-    if @unjoined.pop() is some(only) { @vertices = take only.vertices }
-    return
-  }
+  if loose.is_empty() and @unjoined.is_empty() { return }
 
   (known, patches) = (@vertices.take(), @unjoined.take())
   var blocks = List<Block>()
@@ -155,7 +142,7 @@ fn BulkWelder.join(edit self, loose: [Triangle]) {
   @vertices = joined.vertices(blocks)
 
   bounds = patches.map(welded => welded.start) + @add_indices(loose.size)
-  parallel.parts(edit @indices, bounds, (part, edit indices) => {
+  parallel.parts(edit @indices.items(), bounds, (part, edit indices) => {
     number = first_new + part
     match blocks[number] {
       :corners(_) => joined.write_indices(number, edit indices)

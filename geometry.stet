@@ -8,6 +8,8 @@ pub data Point { x: F32, y: F32, z: F32 }
 pub type Triangle = [Point; 3]
 pub data Mesh { vertices: List<Point>, indices: List<u32> }
 
+pub const origin = Point { x: 0.0, y: 0.0, z: 0.0 }
+
 // A point's coordinates as bits, which are equal exactly when the coordinates are.
 pub type Position { x: u32, y: u32, z: u32 }
 

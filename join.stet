@@ -2,7 +2,7 @@
 
 import parallel
 import ./block { Block, id_of }
-import ./geometry { Point }
+import ./geometry { Point, origin }
 import ./shards { Matches }
 
 // Which of 32 neighboring ids are vertices, as the first point at each position is, and how many
@@ -60,7 +60,7 @@ simd fn count_vertices(edit tallies: [Tally]) -> List<Int> {
 
 // Copies out the first point at each position, in order.
 pub fn Join.vertices(self, blocks: [Block]) -> List<Point> {
-  var vertices = List.filled(@starts[blocks.size], Point { x: 0.0, y: 0.0, z: 0.0 })
+  var vertices = List.filled(@starts[blocks.size], origin)
   parallel.parts(edit vertices, @starts, (number, edit part) => {
     copy_vertices(blocks[number], @tallies.chunk(number, tallies_per_block), edit part)
   })

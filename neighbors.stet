@@ -2,7 +2,7 @@
 // a natural order, that settles about two corners in three. What it misses is left to a map.
 
 import hint
-import ./geometry { Point, Triangle }
+import ./geometry { Point, Triangle, origin }
 
 // The lanes in a row, which is also how far back a corner looks.
 const width = 8
@@ -49,11 +49,11 @@ inline fn Window.distances(self, start: Size) -> [u32; width] {
   require start + width <= step_corners
 
   // Two marks with one hash differ by their distance, and other differences wrap to more than that.
-  var least = [u32(width); width], origin = [u32(0); width]
-  for k in 0..width { origin[k] = @marks[start + width + k] -% width }
+  var least = [u32(width); width], bases = [u32(0); width]
+  for k in 0..width { bases[k] = @marks[start + width + k] -% width }
   for offset in 0..width {
     for k in 0..width {
-      least[k] = min(least[k], @marks[start + offset + k] -% origin[k])
+      least[k] = min(least[k], @marks[start + offset + k] -% bases[k])
     }
   }
 
@@ -133,7 +133,7 @@ pub simd fn weld_neighbors(triangles: [Triangle], edit indices: [u32]) -> List<P
   require indices.size == 3 * triangles.size
 
   var kept = List<Point>(), window = Window {}, numbering = Numbering {}
-  var corners = [Point { x: 0.0, y: 0.0, z: 0.0 }; step_corners]
+  var corners = [origin; step_corners]
   var found = [u32(0); step_corners], masks = [u8(0); step_corners / width]
   kept.reserve(indices.size)
   for number, part in triangles.chunks(step) {
