@@ -27,7 +27,7 @@ pub type FlatMap<K: Hashable + Owned, V: Owned> {
   // slots are marked deleted, and otherwise they're empty.
   overflows: List<u32>,
   seed: u64,
-  room: Int,  // How many more inserts there can be before a rebuild.
+  size_limit: Size,  // The map is rebuilt before it gets any larger than this.
   pub readonly size: Size = 0,
 
   // How often an insert or a removal has compared its key with another one. With a good hash,
@@ -37,7 +37,7 @@ pub type FlatMap<K: Hashable + Owned, V: Owned> {
 
 // Makes an empty map. If other people choose its keys, give it a random seed.
 pub fn FlatMap.new(seed: u64 = 0) -> FlatMap<K, V> {
-  FlatMap { words: [0], slots: empty_slots(1), overflows: [0], seed, room: usable_per_group }
+  FlatMap { words: [0], slots: empty_slots(1), overflows: [0], seed, size_limit: usable_per_group }
 }
 
 // How many entries the map has room for. Removals can use some of that up until the next rebuild.
@@ -45,7 +45,7 @@ pub fn FlatMap.capacity(self) -> Int { @words.size * usable_per_group }
 
 // Makes room, so that the map won't allocate for the next `more` inserts.
 pub fn FlatMap.reserve(edit self, more: Size) {
-  if more <= @room { return }
+  if more <= @size_limit - @size { return }
 
   // Rebuilding at the same size only pays if that leaves half of the room free.
   var group_count = if @size > @capacity() / 2 { @words.size * 2 } else { @words.size }
@@ -59,7 +59,7 @@ pub fn FlatMap.clear(edit self) {
   for edit held in @slots { held = none }
   @overflows.fill(0)
   @size = 0
-  @room = @capacity()
+  @size_limit = @capacity()
 }
 
 // Returns the value itself and not a copy, so `if edit map.get(key) is some(value)` can change it.
@@ -97,7 +97,7 @@ pub inline fn FlatMap.insert(edit self, take key: K, take value: V) -> ignorable
   hash = hash_of(key, @seed)
   group = @first_group(hash)
   word = @words[group]
-  if control.lanes_with(word, tag_of(hash)).is_empty() and @room > 0 {
+  if control.lanes_with(word, tag_of(hash)).is_empty() and @size < @size_limit {
     if control.empty_lanes(word).first() is some(lane) {
       @fill_empty(group, word, lane, hash, Entry { key, value })
       return none
@@ -118,7 +118,7 @@ pub fn FlatMap.get_or_insert(edit self, take key: K, take value: V) -> edit V {
   word = @words[group]
   if control.lanes_with(word, tag_of(hash)).first() is some(lane) {
     if edit @slots[slot_of(group, lane)] is some(entry) and entry.key == key { return entry.value }
-  } else if @room > 0 and control.empty_lanes(word).first() is some(lane) {
+  } else if @size < @size_limit and control.empty_lanes(word).first() is some(lane) {
     @fill_empty(group, word, lane, hash, Entry { key, value })
     return @entry_at(slot_of(group, lane)).value
   }
@@ -139,7 +139,6 @@ pub inline fn FlatMap.remove(edit self, key: K) -> ignorable V? {
     if @slots[slot_of(group, lane)] is some(entry) and entry.key == key {
       value = @take_value(slot_of(group, lane))
       @words[group] = control.with_byte_changed(word, lane, tag_of(hash), control.empty)
-      @room += 1
       return value
     }
   }
@@ -227,7 +226,6 @@ inline fn FlatMap.fill_empty(
 ) {
   claim never allocates
 
-  @room -= 1
   @size += 1
   @words[group] = control.with_byte_changed(word, lane, control.empty, tag_of(hash))
   @slots[slot_of(group, lane)] = entry
@@ -237,7 +235,6 @@ inline fn FlatMap.fill_empty(
 fn FlatMap.add(edit self, hash: u64, take entry: Entry<K, V>) -> Int {
   hint.no_inline()
   @reserve(1)
-  @room -= 1
   @size += 1
   @place(hash, entry)
 }
@@ -276,7 +273,7 @@ fn FlatMap.remove_at(edit self, slot: Size, hash: u64) -> V {
 
   // A removal from a crowded group gives no room back, even if its slot can become empty. So a map
   // whose keys keep turning over in crowded groups is rebuilt, and grows if it's over half full.
-  if has_empty_slot(@words[group]) { @room += 1 }
+  if not has_empty_slot(@words[group]) { @size_limit -= 1 }
   @set_control(slot, if @overflows[group] == 0 { control.empty } else { control.deleted })
   @take_value(slot)
 }
@@ -293,7 +290,7 @@ fn FlatMap.rebuild(edit self, group_count: Int) {
   @words = List.filled(group_count, u64(0))
   @overflows = List.filled(group_count, u32(0))
   before = replace(edit @slots, empty_slots(group_count))
-  @room = @capacity() - @size
+  @size_limit = @capacity()
   for held in take before {
     entry = take held else continue
     _ = @place(hash_of(entry.key, @seed), entry)

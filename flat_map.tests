@@ -54,7 +54,7 @@ fn expect_sound<K: Hashable + Owned, V: Owned>(map: FlatMap<K, V>) {
   bytes = map.words.flat_map(word => word.le_bytes().list())
   expect map.words.size.is_power_of_two() and bytes.size == map.slots.size
   expect map.size == map.slots.count(held => held is not none)
-  expect map.room >= 0 and map.size + map.deleted_count() + map.room <= map.capacity()
+  expect map.size <= map.size_limit <= map.capacity() - map.deleted_count()
   expect bytes.count(byte => byte == control.empty) * 8 >= bytes.size
   var overflows = List.filled(map.words.size, u32(0))
   for slot, held in map.slots {

@@ -144,7 +144,7 @@ pub simd fn weld_neighbors(triangles: [Triangle], edit indices: [u32]) -> List<P
     window.slide(corners[..row_count * width])
 
     for row in 0..row_count {
-      triangles.prefetch(start + step + row * 21 / 8)
+      triangles.prefetch(start + 2 * step + row * 21 / 8)  // A row is about 21/8 triangles.
       masks[row] = numbering.advance(window.distances(row * width))
       for k in 0..width { found[row * width + k] = numbering.row[k] }
     }
