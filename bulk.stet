@@ -47,8 +47,8 @@ pub fn BulkWelder.has_room(self, triangle_count: Size, max_vertices: Int) -> Boo
 
 pub fn BulkWelder.add(edit self, triangles: [Triangle]) {
   // A join goes over every vertex again, so one batch only gets its own if it outweighs the rest.
-  if triangles.size > 2 * (@indices.size / 3 + @waiting.size) {
-    @weld_at_once(triangles)
+  if triangles.size > max(@sizes.patch, 2 * (@indices.size / 3 + @waiting.size)) {
+    @add_at_once(triangles)
     return
   }
 
@@ -67,6 +67,11 @@ pub fn BulkWelder.add(edit self, triangles: [Triangle]) {
 }
 
 pub fn BulkWelder.flush(edit self) {
+  if @indices.size == 0 and @waiting.size > 0 {
+    @add_at_once(@waiting.take_items())
+    return
+  }
+
   @weld_waiting()
   _ = @waiting.take_items()  // This frees its memory before the join needs more.
   @join([])
@@ -77,7 +82,8 @@ pub fn BulkWelder.take_mesh(edit self) -> Mesh {
   Mesh { vertices: @vertices.take(), indices: @indices.take_items() }
 }
 
-fn BulkWelder.weld_at_once(edit self, triangles: [Triangle]) {
+// Like `add`, but puts no work off, and doesn't copy the triangles.
+pub fn BulkWelder.add_at_once(edit self, triangles: [Triangle]) {
   @weld_waiting()
   if @indices.size == 0 and triangles.size <= @sizes.patch {
     @indices.grow_by(3 * triangles.size)

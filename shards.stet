@@ -80,10 +80,13 @@ simd fn deal(block: Block, hasher: PointHasher, shard_count: Int, edit cards: [C
   shards.reserve_exact(cards.size)
   block.each_run((start, run) => {
     prefetch_all(cards[start..start + run.size])
-    for point in run {
+    for at, point in run {
       hash = hasher.hash(point)
       fingerprints.push(fingerprint_of(hash).bits)
-      shards.push(u16((u32(u16.wrap(hash >> 32)) * u32(shard_count)) >> 16))
+
+      // A NaN has no equal to meet, so those are spread out, and can't all fall to one core.
+      fraction = if point == point { u16.wrap(hash >> 32) } else { u16.wrap(start + at) }
+      shards.push(u16((u32(fraction) * u32(shard_count)) >> 16))
     }
   })
 

@@ -25,7 +25,9 @@ TooManyVertices is Shown {
 }
 
 // Fewer than this are welded soonest a corner at a time.
-const few_triangles = 16
+const few_triangles = 6
+
+const vertex_limit = 1 << 32
 
 // Welds triangles that are all in memory. If they come from strangers, pass a random seed, so that
 // they can't have been chosen to collide. The mesh is the same for every seed.
@@ -33,20 +35,23 @@ pub fn weld(triangles: [Triangle], seed: u64 = 0) -> Mesh fails TooManyVertices 
   tested claim if succeeds { keeps_every_corner(triangles, result) }
   tested claim if succeeds { shares_exactly_equal_corners(triangles, result) }
 
-  var welder = if triangles.size < few_triangles {
-    Welder { method: :by_corner(CornerWelder(Mesh { vertices: [], indices: [] }, seed)) }
-  } else {
-    Welder(seed)
+  if triangles.size >= few_triangles {
+    var bulk = BulkWelder(seed)
+    if bulk.has_room(triangles.size, vertex_limit) {
+      bulk.add_at_once(triangles)
+      return bulk.take_mesh()
+    }
   }
 
-  welder.add(triangles)
-  welder.finish()
+  var welder = CornerWelder(Mesh { vertices: [], indices: [] }, seed)
+  welder.add(triangles, vertex_limit)
+  welder.mesh
 }
 
 // Welds triangles that arrive in batches, as from a file, so that they needn't all be kept.
 pub type Welder {
   method: Method,
-  max_vertices: Int = 1 << 32,  // Only a test lowers this.
+  max_vertices: Int = vertex_limit,  // Only a test lowers this.
 }
 
 // Welding in bulk puts work off, so it can't tell which triangle would be one too many. A welder

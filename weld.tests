@@ -29,6 +29,7 @@ test "each corner with a NaN gets its own vertex, without a search" {
   lost = at(1.0, F32.nan())
   var welder = Welder { ..Welder(), max_vertices: each(2001, 1 << 32) }
   welder.add(List.filled(1000, [lost, at(1.0, 2.0), lost]))
+  welder.flush()
   if welder.method is :by_corner(inner) { expect inner.index_at.size == 1 }
   expect welder.wasted_comparisons() == 0
   mesh = welder.finish()
