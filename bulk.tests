@@ -31,3 +31,19 @@ test "a long stream over few places doesn't pile up unjoined vertices" {
     expect welder.unjoined.sum(welded => welded.vertices.size) <= 200
   }
 }
+
+test "a mesh of several real patches is the plain welder's, in order or shuffled" {
+  set_time_limit(120s)
+  is_shuffled = each(false, true)
+  var rng = random.new(2), welder = BulkWelder(0)
+  var corners = corners_of(plain.mixed_triangles(edit rng, 100_000))
+  if is_shuffled { rng.shuffle(edit corners) }
+  triangles = plain.triangles_of(corners)
+  expect neighbors.is_in_order(triangles) != is_shuffled
+
+  // The second join starts from more than a block of vertices.
+  welder.add(triangles[..95_000])
+  expect welder.vertices.size > block.max_points
+  welder.add(triangles[95_000..])
+  expect_same_mesh(welder.take_mesh(), weld_by_std(corners))
+}

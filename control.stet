@@ -47,7 +47,7 @@ pub fn Lanes.without_first(self) -> Lanes {
 
 // The lanes whose control byte is `tag`.
 pub fn lanes_with(word: u64, tag: Tag) -> Lanes {
-  tested claim every lane in 0..8 { result.has(lane) == (byte_at(word, lane) == tag) }
+  claim every lane in 0..8 { result.has(lane) == (byte_at(word, lane) == tag) }
 
   // Taking seven bits from 0x80 leaves its top bit only if they're all zero, and never borrows from
   // the next byte. The usual test for a zero byte does borrow, which gives false matches.
@@ -57,7 +57,7 @@ pub fn lanes_with(word: u64, tag: Tag) -> Lanes {
 
 // The lanes that have neither a tag's bit nor the one that marks them deleted.
 pub fn empty_lanes(word: u64) -> Lanes {
-  tested claim every lane in 0..8 { result.has(lane) == (byte_at(word, lane) < deleted) }
+  claim every lane in 0..8 { result.has(lane) == (byte_at(word, lane) < deleted) }
 
   Lanes { bits: ~(word | (word <<% 1)) & top_bits }
 }
@@ -79,14 +79,14 @@ pub fn with_byte(word: u64, lane: Lane, byte: u8) -> u64 {
 
 // Like `with_byte`, in fewer steps, for a caller that knows what the lane holds now.
 pub fn with_byte_changed(word: u64, lane: Lane, before: u8, after: u8) -> u64 {
-  tested claim if byte_at(word, lane) == before { result == with_byte(word, lane, after) }
+  claim if byte_at(word, lane) == before { result == with_byte(word, lane, after) }
 
   word ^ (u64(before ^ after) << (lane * 8))
 }
 
 // Makes every deleted lane empty.
 pub fn without_deleted(word: u64) -> u64 {
-  tested claim every lane in 0..8 {
+  claim every lane in 0..8 {
     byte = byte_at(word, lane)
     byte_at(result, lane) == if deleted <= byte < 0x80 { byte - deleted } else { byte }
   }

@@ -24,13 +24,28 @@ pub fn PointHasher.new(seed: u64) -> PointHasher {
   }
 }
 
-// Equal points have equal hashes, since adding zero turns -0 into 0.
 pub inline fn PointHasher.hash(self, point: Point) -> u64 {
-  x = (point.x + 0.0).bits() +% @x_offset
-  y = (point.y + 0.0).bits() +% @y_offset
-  z = (point.z + 0.0).bits()
-  sum = (u64(x) * u64(y)) +% (u64(z) * u64(@z_factor))
+  @hash_bits(bits_of(point.x), bits_of(point.y), bits_of(point.z))
+}
+
+// Adding zero turns -0 into 0.
+inline fn bits_of(coordinate: F32) -> u32 { (coordinate + 0.0).bits() }
+
+inline fn PointHasher.hash_bits(self, x: u32, y: u32, z: u32) -> u64 {
+  sum = (u64(x +% @x_offset) * u64(y +% @y_offset)) +% (u64(z) * u64(@z_factor))
   (sum ^ (sum >> 32)) *% 0x9e37_79b1
 }
 
 pub inline fn fingerprint_of(hash: u64) -> Fingerprint { Fingerprint { bits: u32.wrap(hash) } }
+
+pub proof fn equal_points_have_one_hash(hasher: PointHasher, a: Point, b: Point) {
+  claim if a.x == b.x and a.y == b.y and a.z == b.z { hasher.hash(a) == hasher.hash(b) }
+
+  equal_numbers_have_the_same_bits(a.x, b.x)
+  equal_numbers_have_the_same_bits(a.y, b.y)
+  equal_numbers_have_the_same_bits(a.z, b.z)
+}
+
+proof fn equal_numbers_have_the_same_bits(a: F32, b: F32) {
+  claim if a == b { bits_of(a) == bits_of(b) }
+}

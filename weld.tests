@@ -70,3 +70,24 @@ test "crowded triangles are welded by the rules, in batches of any size" (seed: 
   for batch in triangles.chunks(1 + rng.below(100)) { welder.add(batch) }
   expect_welded(triangles, welder.finish())
 }
+
+test "a welder that nears the limit goes on a corner at a time, with the same mesh" (seed: u64) {
+  var rng = random.new(seed)
+  var welder = Welder {
+    method: :in_bulk(BulkWelder(seed, bulk.Sizes { patch: 10, round: 2 })),
+    max_vertices: 6 << 16,
+  }
+
+  triangles = plain.mixed_triangles(edit rng, 70)
+  for batch in triangles[..35].chunks(7) { welder.add(batch) }
+  expect welder.method is :in_bulk(_)
+  welder.add(triangles[35..])
+  expect welder.method is :by_corner(_)
+  expect_welded(triangles, welder.finish())
+}
+
+test "mixed triangles are welded whole by the rules" (seed: u64) {
+  var rng = random.new(seed)
+  triangles = plain.mixed_triangles(edit rng, rng.below(80))
+  expect_welded(triangles, weld(triangles, seed))
+}

@@ -19,7 +19,13 @@ fn check_corners(triangles: [Triangle], mesh: Mesh) {
     fail WrongAnswer { reason: "{mesh.indices.size} indices" }
   }
 
+  var met_count = 0
   for at, index in mesh.indices {
+    if index > met_count {
+      fail WrongAnswer { reason: "vertex {index} is out of order" }
+    }
+
+    met_count += Int(index == met_count)
     if mesh.vertices[index] != triangles[at / 3][at % 3] {
       fail WrongAnswer { reason: "corner {at} has moved" }
     }
