@@ -3,6 +3,8 @@
 ## Open questions
 - SPEC.md doesn't say how wide a coordinate or an index is. Coordinates are 32-bit floats and
   indices are 32-bit, as STL files and graphics cards have them.
+- SPEC.md asks for few wasted key comparisons, which is taken to mean the maps'. The welder also
+  screens each corner against the eight before it, with one comparison on vectors that isn't counted.
 
 ## Rules that must always hold
 1. Whatever I insert and remove, and however the map grows, it answers as a plain list of pairs would.
@@ -18,3 +20,4 @@
 - Infinities are ordinary coordinates, and are welded.
 - When `Welder.add` fails, the triangles before the one that didn't fit stay in the mesh.
 - A map never shrinks, and the order of its entries changes with its seed and as it grows.
+- A map that's over half full may double while its keys turn over, though its size stays the same.

@@ -41,6 +41,7 @@ pub inline fn fingerprint_of(hash: u64) -> Fingerprint { Fingerprint { bits: u32
 pub proof fn equal_points_have_one_hash(hasher: PointHasher, a: Point, b: Point) {
   claim if a.x == b.x and a.y == b.y and a.z == b.z { hasher.hash(a) == hasher.hash(b) }
 
+  // The hash reads nothing of a point but these bits.
   equal_numbers_have_the_same_bits(a.x, b.x)
   equal_numbers_have_the_same_bits(a.y, b.y)
   equal_numbers_have_the_same_bits(a.z, b.z)

@@ -61,6 +61,7 @@ fn weld_apart(triangles: [Triangle], patch_size: Int) -> Run {
   for patch in triangles.chunks(patch_size) {
     var welder = Welder()
     welder.add(patch)
+    welder.flush()
     wasted += welder.wasted_comparisons()
     mesh = welder.finish()
     check_corners(patch, mesh)

@@ -8,7 +8,7 @@ stet build bench/main.stet -o "$folder/bench"
 "$folder/bench" > "$folder/report"
 cat "$folder/report"
 
-# Each should take a second or two. The limit leaves room for a slow, busy machine.
+# Each should take under a second. The limit leaves room for a slow, busy machine.
 awk '
   $2 == 10000000 && $4 < 20000 && $6 < 0.1 { passed++ }
   END { exit !(NR == 8 && passed == 8) }
