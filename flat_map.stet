@@ -9,7 +9,6 @@
 
 pub module
 
-import hint
 import ./control { Lane, lane_count, tag_of }
 import ./hashing { Hashable, hash_of }
 
@@ -73,7 +72,6 @@ pub fn FlatMap.get(self, key: K) -> edit V? {
     return none
   }
 
-  hint.cold_path()
   slot = try @search(key, hash).slot
   @entry_at(slot).value
 }
@@ -104,7 +102,6 @@ pub inline fn FlatMap.insert(edit self, take key: K, take value: V) -> ignorable
     }
   }
 
-  hint.cold_path()
   if @find(key, hash) is some(slot) { return replace(edit @entry_at(slot).value, value) }
   _ = @add(hash, Entry { key, value })
   none
@@ -123,7 +120,6 @@ pub fn FlatMap.get_or_insert(edit self, take key: K, take value: V) -> edit V {
     return @entry_at(slot_of(group, lane)).value
   }
 
-  hint.cold_path()
   slot = @find(key, hash) else { @add(hash, Entry { key, value }) }
   @entry_at(slot).value
 }
@@ -143,7 +139,6 @@ pub inline fn FlatMap.remove(edit self, key: K) -> ignorable V? {
     }
   }
 
-  hint.cold_path()
   @remove_at(try @find(key, hash), hash)
 }
 
@@ -191,7 +186,6 @@ inline fn slot_of(group: Int, lane: Lane) -> Int { group * lane_count + lane }
 data Search { slot: Int?, wasted_comparisons: Int }
 
 fn FlatMap.search(self, key: K, hash: u64) -> Search {
-  hint.no_inline()
   var probe = @probe(hash), wasted_comparisons = 0
   loop {
     word = @words[probe.group]
@@ -233,7 +227,6 @@ inline fn FlatMap.fill_empty(
 
 // Stores an entry whose key is missing, and returns its slot.
 fn FlatMap.add(edit self, hash: u64, take entry: Entry<K, V>) -> Int {
-  hint.no_inline()
   @reserve(1)
   @size += 1
   @place(hash, entry)
@@ -259,7 +252,6 @@ inline fn FlatMap.place(edit self, hash: u64, take entry: Entry<K, V>) -> Int {
 
 // Removes the entry in a slot, given its key's hash.
 fn FlatMap.remove_at(edit self, slot: Size, hash: u64) -> V {
-  hint.no_inline()
   group = slot / lane_count
   var probe = @probe(hash)
   while probe.group != group {
@@ -286,7 +278,6 @@ inline fn FlatMap.take_value(edit self, slot: Int) -> V {
 
 // Moves every entry to a new table, which has no deleted slots.
 fn FlatMap.rebuild(edit self, group_count: Int) {
-  hint.no_inline()
   @words = List.filled(group_count, u64(0))
   @overflows = List.filled(group_count, u32(0))
   before = replace(edit @slots, empty_slots(group_count))

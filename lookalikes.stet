@@ -1,7 +1,6 @@
 // The few points that aren't equal to the first one with their fingerprint. Any point that equals
 // one of them is another, so they only need to be welded with each other.
 
-import hint
 import ./flat_map { FlatMap }
 import ./geometry { Point, Position, position_of }
 
@@ -15,8 +14,6 @@ pub fn Lookalikes.new(seed: u64) -> Lookalikes { Lookalikes { seed } }
 
 // Returns the number that an equal point was given, or else gives this one `next`.
 pub fn Lookalikes.number_for(edit self, point: Point, next: u32) -> u32 {
-  hint.no_inline()
-
   // NaNs stay out of the map, where each would be compared in vain with all of those before it.
   position = position_of(point) else return next
   @count += 1

@@ -1,7 +1,6 @@
 // Welds each corner with the eight before it, on vectors and without a map. On a surface that's in
 // a natural order, that settles about two corners in three. What it misses is left to a map.
 
-import hint
 import ./geometry { Point, Triangle, origin }
 
 // The lanes in a row, which is also how far back a corner looks.
@@ -24,7 +23,6 @@ type Window {
 simd fn Window.slide(edit self, corners: [Point]) {
   require corners.size <= step_corners
 
-  hint.no_inline()
   for k in 0..width {
     @xs[k] = @xs[step_corners + k]
     @ys[k] = @ys[step_corners + k]
