@@ -2,7 +2,6 @@
 import random
 import ./fingerprints { PointHasher }
 import ./geometry { Point, Triangle }
-import ./hashing
 import ./weld { Mesh }
 
 pub fn at(x: F32, y: F32, z: F32 = 0.0) -> Point { Point { x, y, z } }
@@ -81,9 +80,26 @@ pub fn mixed_triangles(edit rng: random.Rng, count: Size) -> List<Triangle> {
   triangles_of(corners)
 }
 
-// With seed 0, all points on this line have one hash, since it multiplies x by zero.
+// A flat sheet of `side` by `side` squares, 0.01 apart, at `height` along one axis.
+pub fn sheet(side: Size, axis: Size, height: F32) -> List<Triangle> {
+  var corners = List<Point>()
+  for square in 0..side * side {
+    for (right, up) in [(0, 0), (1, 0), (0, 1), (1, 0), (1, 1), (0, 1)] {
+      var place = [height; 3]
+      place[(axis + 1) % 3] = F32(square % side + right) * 0.01
+      place[(axis + 2) % 3] = F32(square / side + up) * 0.01
+      corners.push(at(place[0], place[1], place[2]))
+    }
+  }
+
+  triangles_of(corners)
+}
+
+// With seed 0, all of these points have one hash, since the steps times its factors add up to zero.
+// The steps were found by lattice reduction.
 pub fn lookalike(n: Int) -> Point {
-  at(F32(n), F32.from_bits(0 -% u32.wrap(hashing.hash_of(2, 0))))
+  place = [-39_525, 19_374, 9289].map(step => F32.from_bits(u32(0x4000_0000 + n * step)))
+  at(place[0], place[1], place[2])
 }
 
 test "the lookalikes do have one hash" {

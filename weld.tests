@@ -91,3 +91,22 @@ test "mixed triangles are welded whole by the rules" (seed: u64) {
   triangles = plain.mixed_triangles(edit rng, rng.below(80))
   expect_welded(triangles, weld(triangles, seed))
 }
+
+fn waste_of(triangles: [Triangle], take welder: Welder = Welder()) -> Int {
+  welder.add(triangles)
+  welder.flush()
+  welder.wasted_comparisons()
+}
+
+// An earlier hash multiplied x by zero at this height, and so gave each row one fingerprint.
+const blind_height = F32.from_bits(0xbaba_ed98)
+
+test "a flat sheet wastes few comparisons, whichever way it faces" {
+  sheet = plain.sheet(40, each(0..3), each(blind_height, 0.0, 1.0, F32.infinity()))
+  expect waste_of(sheet) < 3 * sheet.size / 50
+}
+
+test "a flat sheet wastes few comparisons at any height" (height: u32) {
+  sheet = plain.sheet(24, each(0..3), F32.from_bits(height))
+  expect waste_of(sheet) < 3 * sheet.size / 50
+}
