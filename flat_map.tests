@@ -275,3 +275,19 @@ test "reserving before each insert doesn't keep rebuilding a nearly full map" {
 
   expect rebuilds == 1
 }
+
+test "keys that were chosen to collide are parted by another seed, through growth and clearing" {
+  keys = List.filled_by(40_000, n => n).filter(n => hash_of(n, 0) % 512 == 0)
+  seed = each(u64(0), 1, 1 << 63)
+  var map = FlatMap<Int, Int>.new(seed)
+  for _ in 0..2 {
+    map.clear()
+    for key in keys[..24] { map.insert(key, key) }
+  }
+
+  if seed == 0 {
+    expect map.wasted_comparisons == 24 * 23
+  } else {
+    expect map.wasted_comparisons <= 6
+  }
+}

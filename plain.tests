@@ -1,7 +1,8 @@
 // Plain welders for the tests to compare with, and triangles to compare them on.
 import random
 import ./fingerprints { PointHasher }
-import ./geometry { Point, Triangle }
+import ./geometry { Point, Triangle, position_of }
+import ./hashing { hash_of }
 import ./weld { Mesh }
 
 pub fn at(x: F32, y: F32, z: F32 = 0.0) -> Point { Point { x, y, z } }
@@ -111,4 +112,16 @@ test "the two plain welders agree" (seed: u64) {
   var rng = random.new(seed)
   corners = corners_of(mixed_triangles(edit rng, 60))
   expect_same_mesh(weld_by_std(corners), plain_weld(corners))
+}
+
+// Lookalikes whose full keys also have one tag and one first group, in a small map with seed 0.
+pub fn colliding_points(count: Size) -> List<Point> {
+  var points = List<Point>(), n = 0
+  while points.size < count {
+    point = lookalike(n)
+    if position_of(point) is some(key) and hash_of(key, 0) % 512 == 0 { points.push(point) }
+    n += 1
+  }
+
+  points
 }

@@ -35,6 +35,10 @@ pub fn weld(triangles: [Triangle], seed: u64 = 0) -> Mesh fails TooManyVertices 
   tested claim if succeeds { keeps_every_corner(triangles, result) }
   tested claim if succeeds { shares_exactly_equal_corners(triangles, result) }
 
+  // The mesh doesn't show which seed was used, so no test would notice if it were dropped here.
+  claim before BulkWelder.new(given, _) { given == seed }
+  claim before CornerWelder.new(_, given, _) { given == seed }
+
   if triangles.size >= few_triangles {
     var bulk = BulkWelder(seed)
     if bulk.has_room(triangles.size, vertex_limit) {

@@ -110,3 +110,49 @@ test "a flat sheet wastes few comparisons at any height" (height: u32) {
   sheet = plain.sheet(24, each(0..3), F32.from_bits(height))
   expect waste_of(sheet) < 3 * sheet.size / 50
 }
+
+// The ways that a welder's triangles can go.
+type Route = one_patch | patches | loose | by_corner
+
+fn waste_by(route: Route, points: [Point], seed: u64) -> Int {
+  small_patches = Welder { method: :in_bulk(BulkWelder(seed, bulk.Sizes { patch: 4 })) }
+  match route {
+    :one_patch => waste_of(plain.triangles_of(points), Welder(seed))
+    :patches => waste_of(points.map(point => [point; 3]), small_patches)
+    :loose => waste_of(plain.triangles_of(points), small_patches)
+    :by_corner => waste_of(plain.triangles_of(points), Welder { ..Welder(seed), max_vertices: 99 })
+  }
+}
+
+test "points that were chosen to collide have each miss counted, and another seed parts them" {
+  points = plain.colliding_points(24)
+
+  // All but the first miss by their fingerprint, and then miss each other by their full keys.
+  together = 23 + 23 * 22 / 2
+  (route, expected) = each(
+    (Route.one_patch, together),
+    (Route.patches, 6 * (3 + 3) + together),
+    (Route.loose, together),
+    (Route.by_corner, 24 * 23 / 2),
+  )
+
+  expect waste_by(route, points, 0) == expected
+  expect waste_by(route, points, each(u64(1), 1 << 32, 1 << 63)) <= 3
+}
+
+test "the waste so far is kept when a welder goes on a corner at a time" {
+  var welder = Welder()
+  welder.add(plain.triangles_of(plain.colliding_points(24)))
+  welder.flush()
+  expect welder.wasted_comparisons() == 276
+
+  // Its new map compares all of the vertices again.
+  welder.max_vertices = 24
+  welder.add([])
+  expect welder.method is :by_corner(_) and welder.wasted_comparisons() == 2 * 276
+}
+
+test "a match of tags is counted as waste, though the fingerprints differ" {
+  points = List.filled_by(3000, n => at(F32(n), 1.0))
+  expect 10 < waste_by(each(Route.one_patch, Route.loose), points, 0) < 300
+}
