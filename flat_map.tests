@@ -1,4 +1,5 @@
 import random
+import sim
 
 test "inserting a key again replaces its value" {
   var ages = FlatMap<Text, Int>.new()
@@ -290,4 +291,29 @@ test "keys that were chosen to collide are parted by another seed, through growt
   } else {
     expect map.wasted_comparisons <= 6
   }
+}
+
+test "an insert allocates only if the map grows, by the short path or the long one" {
+  (spread, is_plain) = (each(3, 1000), each(true, false))
+  var map = FlatMap<Clumped, Int>.new()
+  for n in 0..400 {
+    (key, capacity) = (Clumped { id: n / 2, spread }, map.capacity())
+    bytes = sim.bytes_allocated(() => {
+      if is_plain { map.insert(key, n) } else { map.get_or_insert(key, 0) += 1 }
+    })
+
+    expect (bytes > 0) == (map.capacity() > capacity)
+  }
+}
+
+test "a map that has been reserved can be filled, cleared and filled without allocating" {
+  var map = FlatMap<Int, Int>.new()
+  map.reserve(896)
+  bytes = sim.bytes_allocated(() => {
+    for n in 0..896 { map.insert(n, n) }
+    map.clear()
+    for n in 0..896 { map.get_or_insert(-n, 0) += 1 }
+  })
+
+  expect bytes == 0 and map.size == 896
 }

@@ -1,4 +1,5 @@
 import random
+import sim
 import ./plain { at, bits, corners_of, crowded_triangles, expect_same_mesh, is_same_place }
 
 const square: [Triangle; 2] = [
@@ -98,11 +99,8 @@ fn waste_of(triangles: [Triangle], take welder: Welder = Welder()) -> Int {
   welder.wasted_comparisons()
 }
 
-// An earlier hash multiplied x by zero at this height, and so gave each row one fingerprint.
-const blind_height = F32.from_bits(0xbaba_ed98)
-
 test "a flat sheet wastes few comparisons, whichever way it faces" {
-  sheet = plain.sheet(40, each(0..3), each(blind_height, 0.0, 1.0, F32.infinity()))
+  sheet = plain.sheet(40, each(0..3), each(plain.blind_height, 0.0, 1.0, F32.infinity()))
   expect waste_of(sheet) < 3 * sheet.size / 50
 }
 
@@ -114,14 +112,23 @@ test "a flat sheet wastes few comparisons at any height" (height: u32) {
 // The ways that a welder's triangles can go.
 type Route = one_patch | patches | loose | by_corner
 
-fn waste_by(route: Route, points: [Point], seed: u64) -> Int {
-  small_patches = Welder { method: :in_bulk(BulkWelder(seed, bulk.Sizes { patch: 4 })) }
+fn welder_for(route: Route, seed: u64, patch: Int) -> Welder {
   match route {
-    :one_patch => waste_of(plain.triangles_of(points), Welder(seed))
-    :patches => waste_of(points.map(point => [point; 3]), small_patches)
-    :loose => waste_of(plain.triangles_of(points), small_patches)
-    :by_corner => waste_of(plain.triangles_of(points), Welder { ..Welder(seed), max_vertices: 99 })
+    :one_patch => Welder(seed)
+    :patches | :loose => Welder { method: :in_bulk(BulkWelder(seed, bulk.Sizes { patch })) }
+    :by_corner => Welder { ..Welder(seed), max_vertices: 60_000 }
   }
+}
+
+fn waste_by(route: Route, points: [Point], seed: u64) -> Int {
+  // Repeats make the triangles look as if they're in order.
+  triangles = if route is :patches {
+    points.map(one => [one; 3])
+  } else {
+    plain.triangles_of(points)
+  }
+
+  waste_of(triangles, welder_for(route, seed, 4))
 }
 
 test "points that were chosen to collide have each miss counted, and another seed parts them" {
@@ -155,4 +162,23 @@ test "the waste so far is kept when a welder goes on a corner at a time" {
 test "a match of tags is counted as waste, though the fingerprints differ" {
   points = List.filled_by(3000, n => at(F32(n), 1.0))
   expect 10 < waste_by(each(Route.one_patch, Route.loose), points, 0) < 300
+}
+
+// Only bytes can be counted, and not calls. Each budget is what the welder's lists and maps take,
+// rounded up, so it's overspent by one more byte for each corner, or six for each vertex.
+test "the welder allocates nothing for each corner or vertex, beyond its share of the lists" {
+  set_time_limit(120s)
+  (route, bytes_per_corner) =
+    each((Route.one_patch, 39), (Route.patches, 43), (Route.loose, 38), (Route.by_corner, 20))
+
+  var corners = corners_of(plain.sheet(100, 0, 1.0)), rng = random.new(1)
+  if route is :loose { rng.shuffle(edit corners) }
+  triangles = plain.triangles_of(corners)
+  var welder = welder_for(route, 0, 5000)
+  bytes = sim.bytes_allocated(() => {
+    welder.add(triangles)
+    welder.flush()
+  })
+
+  expect bytes <= bytes_per_corner * corners.size
 }

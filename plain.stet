@@ -1,0 +1,112 @@
+// Plain welders for the tests and scripts to compare with, and triangles to compare them on.
+import random
+import ./geometry { Mesh, Point, Triangle, position_of }
+import ./hashing { hash_of }
+
+pub fn at(x: F32, y: F32, z: F32 = 0.0) -> Point { Point { x, y, z } }
+
+pub fn is_same_place(a: Point, b: Point) -> Bool { a.x == b.x and a.y == b.y and a.z == b.z }
+
+// Unlike `==`, this tells the zeros apart, and matches a NaN with a NaN.
+pub fn bits(point: Point) -> [u32; 3] { [point.x.bits(), point.y.bits(), point.z.bits()] }
+
+pub fn corners_of(triangles: [Triangle]) -> List<Point> {
+  triangles.flat_map(triangle => triangle.list())
+}
+
+pub fn triangles_of(corners: [Point]) -> List<Triangle> {
+  corners.chunks(3).map(three => [three[0], three[1], three[2]])
+}
+
+// The plain welder, which compares each corner with every vertex so far.
+pub fn plain_weld(corners: [Point]) -> Mesh {
+  var vertices = List<Point>(), indices = List<u32>()
+  for corner in corners {
+    index = vertices.find_where(vertex => is_same_place(vertex, corner)) else vertices.size
+    if index == vertices.size { vertices.push(corner) }
+    indices.push(u32(index))
+  }
+
+  Mesh { vertices, indices }
+}
+
+// That's too slow for many corners, so this one has std's Map.
+pub fn weld_by_std(corners: [Point]) -> Mesh {
+  var vertices = List<Point>(), indices = List<u32>(), index_at = Map<[u32; 3], Int>()
+  for corner in corners {
+    key = bits(at(0.0 - corner.x, 0.0 - corner.y, 0.0 - corner.z))
+    if not index_at.has(key) or not is_same_place(corner, corner) {
+      index_at[key] = vertices.size
+      vertices.push(corner)
+    }
+
+    indices.push(u32(index_at.get(key) else panic("it has been added")))
+  }
+
+  Mesh { vertices, indices }
+}
+
+// With so few coordinates, many corners coincide, and many more differ on only one axis.
+const coordinates: [F32; 7] = [0.0, -0.0, 1.0, -1.0, F32.from_bits(1), F32.infinity(), F32.nan()]
+
+fn awkward_point(edit rng: random.Rng) -> Point {
+  at(coordinates[rng.below(7)], coordinates[rng.below(7)], coordinates[rng.below(7)])
+}
+
+pub fn crowded_triangles(edit rng: random.Rng, count: Size) -> List<Triangle> {
+  triangles_of(List.filled_by(3 * count, _ => awkward_point(edit rng)))
+}
+
+// Each corner is awkward, new, a repeat of any earlier one, or a repeat of one just before it.
+pub fn mixed_triangles(edit rng: random.Rng, count: Size) -> List<Triangle> {
+  var corners = List<Point>()
+  for n in 0..3 * count {
+    corner = match rng.below(8) {
+      0 => awkward_point(edit rng)
+      1..=2 if n > 0 => corners[rng.below(n)]
+      3..=5 if n > 0 => corners[n - 1 - rng.below(min(n, 10))]
+      else => at(F32(n), F32(rng.float()), F32(rng.below(3)))
+    }
+
+    corners.push(corner)
+  }
+
+  triangles_of(corners)
+}
+
+// A flat sheet of `side` by `side` squares, 0.01 apart, at `height` along one axis.
+pub fn sheet(side: Size, axis: Size, height: F32) -> List<Triangle> {
+  var corners = List<Point>()
+  for square in 0..side * side {
+    for (right, up) in [(0, 0), (1, 0), (0, 1), (1, 0), (1, 1), (0, 1)] {
+      var place = [height; 3]
+      place[(axis + 1) % 3] = F32(square % side + right) * 0.01
+      place[(axis + 2) % 3] = F32(square / side + up) * 0.01
+      corners.push(at(place[0], place[1], place[2]))
+    }
+  }
+
+  triangles_of(corners)
+}
+
+// An earlier hash multiplied x by zero at this height, and so gave each row one fingerprint.
+pub const blind_height = F32.from_bits(0xbaba_ed98)
+
+// With seed 0, all of these points have one hash, since the steps times its factors add up to zero.
+// The steps were found by lattice reduction.
+pub fn lookalike(n: Int) -> Point {
+  place = [-39_525, 19_374, 9289].map(step => F32.from_bits(u32(0x4000_0000 + n * step)))
+  at(place[0], place[1], place[2])
+}
+
+// Lookalikes whose full keys also have one tag and one first group, in a small map with seed 0.
+pub fn colliding_points(count: Size) -> List<Point> {
+  var points = List<Point>(), n = 0
+  while points.size < count {
+    point = lookalike(n)
+    if position_of(point) is some(key) and hash_of(key, 0) % 512 == 0 { points.push(point) }
+    n += 1
+  }
+
+  points
+}
