@@ -11,6 +11,8 @@ pub module
 
 import ./control { Lane, lane_count, tag_of }
 import ./hashing { Hashable, hash_of }
+import ./proofs/layout { Layout, layout_of, turn }
+import ./proofs/probing { is_group_count }
 
 // The load limit is 7/8, and deleted slots count toward it. So some slots are always empty, which
 // is what ends a search for a missing key.
@@ -32,10 +34,18 @@ pub type FlatMap<K: Hashable + Owned, V: Owned> {
   // How often an insert or a removal has compared its key with another one. With a good hash,
   // that's seldom. Lookups aren't counted, since they don't change the map.
   pub readonly wasted_comparisons: Int = 0,
+  hashes: ProofOnly<List<u64?>> = proof_only(layout.no_hashes(1)),
 } where words.size > 0 and slots.size == words.size * lane_count
+  claim has_hashes(@slots, @hashes, @seed)
+  claim layout_of(@words, @overflows, @hashes).is_sound()
+  claim @size == @slots.count(held => held is not none)
+  claim @size <= @size_limit <= @words.size * usable_per_group
+  // Even at its limit, one slot in eight will be empty.
+  claim layout_of(@words, @overflows, @hashes).empty_count() - (@size_limit - @size) >= @words.size
 
 // Makes an empty map. If other people choose its keys, give it a random seed.
 pub fn FlatMap.new(seed: u64 = 0) -> FlatMap<K, V> {
+  proof layout.starts_sound(layout_of([0], [0], layout.no_hashes(1)))
   FlatMap { words: [0], slots: empty_slots(1), overflows: [0], seed, size_limit: usable_per_group }
 }
 
@@ -44,11 +54,20 @@ pub fn FlatMap.capacity(self) -> Int { @words.size * usable_per_group }
 
 // Makes room, so that the map won't allocate for the next `more` inserts.
 pub fn FlatMap.reserve(edit self, more: Size) {
+  claim @size == old @size and @size + more <= @size_limit
+
   if more <= @size_limit - @size { return }
 
   // Rebuilding at the same size only pays if that leaves half of the room free.
+  proof probing.doubles(@words.size)
   var group_count = if @size > @capacity() / 2 { @words.size * 2 } else { @words.size }
-  while group_count * usable_per_group < @size + more { group_count *= 2 }
+  while group_count * usable_per_group < @size + more {
+    invariant is_group_count(group_count)
+
+    proof probing.doubles(group_count)
+    group_count *= 2
+  }
+
   @rebuild(group_count)
 }
 
@@ -58,7 +77,9 @@ pub fn FlatMap.clear(edit self) {
   for edit held in @slots { held = none }
   @overflows.fill(0)
   @size = 0
-  @size_limit = @capacity()
+  @size_limit = @words.size * usable_per_group
+  @hashes = proof_only(layout.no_hashes(@words.size))
+  proof layout.starts_sound(layout_of(@words, @overflows, @hashes))
 }
 
 // Returns the value itself and not a copy, so `if edit map.get(key) is some(value)` can change it.
@@ -133,8 +154,19 @@ pub inline fn FlatMap.remove(edit self, key: K) -> ignorable V? {
   word = @words[group]
   if has_empty_slot(word) and control.lanes_with(word, tag_of(hash)).first() is some(lane) {
     if @slots[slot_of(group, lane)] is some(entry) and entry.key == key {
-      value = @take_value(slot_of(group, lane))
+      spec before = @layout()
+      proof layout.reads_group(before, group)
+      value = take_value(edit @slots[slot_of(group, lane)])
+      @size -= 1
       @words[group] = control.with_byte_changed(word, lane, tag_of(hash), control.empty)
+      @hashes = proof_only(@hashes.with_item_at(slot_of(group, lane), none))
+      proof layout.removing(
+        before,
+        before,
+        layout_of(@words, @overflows, @hashes),
+        slot_of(group, lane),
+        hash,
+      )
       return value
     }
   }
@@ -179,18 +211,33 @@ inline fn Probe.advance(edit self) {
 }
 
 // The hash's low seven bits are the tag's.
-inline fn FlatMap.first_group(self, hash: u64) -> Int { Int(hash >> 7) & (@words.size - 1) }
+inline fn FlatMap.first_group(self, hash: u64) -> Int {
+  claim 0 <= result < @words.size and turn(hash, @words.size, result) == 0
+
+  proof layout.sets_out(hash, @words.size)
+  Int(hash >> 7) & (@words.size - 1)
+}
 
 inline fn slot_of(group: Int, lane: Lane) -> Int { group * lane_count + lane }
 
 data Search { slot: Int?, wasted_comparisons: Int }
 
 fn FlatMap.search(self, key: K, hash: u64) -> Search {
+  claim terminates
+  claim if result.slot is some(slot) { holds(@slots, slot, key) }
+
+  spec count = @words.size
+  spec end = @layout().an_empty_slot() / lane_count
   var probe = @probe(hash), wasted_comparisons = 0
   loop {
+    invariant probe.is_on_way(hash, count, end)
+    decreases turn(hash, count, end) - probe.step
+
     word = @words[probe.group]
     var candidates = control.lanes_with(word, tag_of(hash))
     while candidates.first() is some(lane) {
+      decreases lane_count - (candidates.first() else lane_count)
+
       slot = slot_of(probe.group, lane)
       if @entry_at(slot).key == key { return Search { slot, wasted_comparisons } }
       wasted_comparisons += 1
@@ -198,6 +245,7 @@ fn FlatMap.search(self, key: K, hash: u64) -> Search {
     }
 
     if has_empty_slot(word) { return Search { slot: none, wasted_comparisons } }
+    proof layout.moves_on(hash, count, probe.group, end)
     probe.advance()
   }
 }
@@ -218,33 +266,63 @@ inline fn FlatMap.fill_empty(
   hash: u64,
   take entry: Entry<K, V>,
 ) {
+  proved require hash == hashed(entry.key, @seed), @size < @size_limit
+  proved require 0 <= group < @words.size and turn(hash, @words.size, group) == 0
+  proved require word == @words[group] and control.byte_at(word, lane) < control.deleted
   claim never allocates
+  claim identical(@slots, (old @slots).with_item_at(slot_of(group, lane), entry))
+  claim (old @slots)[slot_of(group, lane)] is none and @size == old @size + 1
 
+  spec before = @layout()
   @size += 1
   @words[group] = control.with_byte_changed(word, lane, control.empty, tag_of(hash))
   @slots[slot_of(group, lane)] = entry
+  @hashes = proof_only(@hashes.with_item_at(slot_of(group, lane), hash))
+  proof layout.placing(before, layout_of(@words, @overflows, @hashes), slot_of(group, lane), hash)
 }
 
 // Stores an entry whose key is missing, and returns its slot.
 fn FlatMap.add(edit self, hash: u64, take entry: Entry<K, V>) -> Int {
+  proved require hash == hashed(entry.key, @seed)
+
   @reserve(1)
-  @size += 1
   @place(hash, entry)
 }
 
 // Puts an entry in the first free slot that a search for it comes to, and returns that slot.
 inline fn FlatMap.place(edit self, hash: u64, take entry: Entry<K, V>) -> Int {
+  proved require hash == hashed(entry.key, @seed), @size < @size_limit
   claim never allocates
+  claim terminates
+  claim 0 <= result < old @slots.size and (old @slots)[result] is none
+  claim identical(@slots, (old @slots).with_item_at(result, entry)) and @size == old @size + 1
 
+  spec (before, count) = (@layout(), @words.size)
+  spec end = before.an_empty_slot() / lane_count
   var probe = @probe(hash)
   loop {
+    invariant probe.is_on_way(hash, count, end)
+    invariant every slot in 0..@slots.size {
+      if turn(hash, count, slot / lane_count) < probe.step { @hashes[slot] is not none }
+    }
+
+    invariant @overflows.size == count and every group in 0..count {
+      @overflows[group] == before.overflows[group] + Int(turn(hash, count, group) < probe.step)
+    }
+
+    decreases turn(hash, count, end) - probe.step
+
     if control.free_lanes(@words[probe.group]).first() is some(lane) {
       slot = slot_of(probe.group, lane)
-      @set_control(slot, tag_of(hash))
+      set_control(edit @words, slot, tag_of(hash))
       @slots[slot] = entry
+      @size += 1
+      @hashes = proof_only(@hashes.with_item_at(slot, hash))
+      proof layout.placing(before, layout_of(@words, @overflows, @hashes), slot, hash)
       return slot
     }
 
+    proof layout.moves_on(hash, count, probe.group, end)
     @overflows[probe.group] += 1
     probe.advance()
   }
@@ -252,9 +330,24 @@ inline fn FlatMap.place(edit self, hash: u64, take entry: Entry<K, V>) -> Int {
 
 // Removes the entry in a slot, given its key's hash.
 fn FlatMap.remove_at(edit self, slot: Size, hash: u64) -> V {
+  proved require slot < @slots.size and @hashes[slot] == hash
+  claim terminates
+  claim (old @slots)[slot] is some(entry) and identical(result, entry.value)
+  claim identical(@slots, (old @slots).with_item_at(slot, none)) and @size == old @size - 1
+
+  spec (before, count) = (@layout(), @words.size)
   group = slot / lane_count
   var probe = @probe(hash)
   while probe.group != group {
+    invariant probe.is_on_way(hash, count, group)
+    invariant layout_of(@words, @overflows, @hashes).has_right_bytes()
+    invariant every other in 0..count {
+      @overflows[other] == before.overflows[other] - Int(turn(hash, count, other) < probe.step)
+    }
+
+    decreases turn(hash, count, group) - probe.step
+
+    proof layout.moves_on(hash, count, probe.group, group)
     @overflows[probe.group] -= 1
     if @overflows[probe.group] == 0 {
       @words[probe.group] = control.without_deleted(@words[probe.group])
@@ -263,33 +356,52 @@ fn FlatMap.remove_at(edit self, slot: Size, hash: u64) -> V {
     probe.advance()
   }
 
+  spec between = layout_of(@words, @overflows, @hashes)
+  proof layout.reads_group(between, group)
+
   // A removal from a crowded group gives no room back, even if its slot can become empty. So a map
   // whose keys keep turning over in crowded groups is rebuilt, and grows if it's over half full.
   if not has_empty_slot(@words[group]) { @size_limit -= 1 }
-  @set_control(slot, if @overflows[group] == 0 { control.empty } else { control.deleted })
-  @take_value(slot)
+  set_control(
+    edit @words,
+    slot,
+    if @overflows[group] == 0 { control.empty } else { control.deleted },
+  )
+  @size -= 1
+  @hashes = proof_only(@hashes.with_item_at(slot, none))
+  proof layout.removing(before, between, layout_of(@words, @overflows, @hashes), slot, hash)
+  take_value(edit @slots[slot])
 }
 
-inline fn FlatMap.take_value(edit self, slot: Int) -> V {
-  entry = @slots[slot].take() else panic("a slot with a tag holds an entry")
-  @size -= 1
+inline fn take_value<K: Owned, V: Owned>(edit held: Entry<K, V>?) -> V {
+  entry = held.take() else panic("a slot with a tag holds an entry")
   entry.value
 }
 
 // Moves every entry to a new table, which has no deleted slots.
 fn FlatMap.rebuild(edit self, group_count: Int) {
+  proved require is_group_count(group_count), @size <= group_count * usable_per_group
+  claim @size == old @size and @size_limit == group_count * usable_per_group
+  claim @words.size == group_count
+
   @words = List.filled(group_count, u64(0))
   @overflows = List.filled(group_count, u32(0))
   before = replace(edit @slots, empty_slots(group_count))
-  @size_limit = @capacity()
-  for held in take before {
+  @size = 0
+  @size_limit = group_count * usable_per_group
+  @hashes = proof_only(layout.no_hashes(group_count))
+  proof layout.starts_sound(layout_of(@words, @overflows, @hashes))
+  for at, held in take before {
+    invariant @size == (old @slots)[..at].count(one => one is not none)
+    invariant @words.size == group_count
+
     entry = take held else continue
     _ = @place(hash_of(entry.key, @seed), entry)
   }
 }
 
-fn FlatMap.set_control(edit self, slot: Size, byte: u8) {
-  edit word = @words[slot / lane_count]
+fn set_control(edit words: [u64], slot: Size, byte: u8) {
+  edit word = words[slot / lane_count]
   word = control.with_byte(word, slot % lane_count, byte)
 }
 
@@ -301,4 +413,36 @@ fn has_empty_slot(word: u64) -> Bool { not control.empty_lanes(word).is_empty() 
 
 fn empty_slots<K: Owned, V: Owned>(group_count: Int) -> List<Entry<K, V>?> {
   List.filled_by(group_count * lane_count, _ => none)
+}
+
+// The claims above are written in these terms.
+
+spec fn FlatMap.layout(self) -> Layout { layout_of(@words, @overflows, @hashes) }
+
+// Whether this is a search for `hash` that hasn't gone beyond the group `end`.
+spec fn Probe.is_on_way(self, hash: u64, group_count: Int, end: Int) -> Bool {
+  @mask == group_count - 1
+    and 0 <= @group < group_count
+    and @step == turn(hash, group_count, @group)
+    and @step <= turn(hash, group_count, end)
+}
+
+spec fn hashed<K: Hashable>(key: K, seed: u64) -> u64 {
+  opaque
+
+  hash_of(key, seed)
+}
+
+spec fn has_hashes<K: Hashable + Owned, V: Owned>(
+  slots: [Entry<K, V>?],
+  hashes: [u64?],
+  seed: u64,
+) -> Bool {
+  hashes.size == slots.size and every slot, held in slots {
+    if held is some(entry) { hashes[slot] == hashed(entry.key, seed) } else { hashes[slot] is none }
+  }
+}
+
+spec fn holds<K: Hashable + Owned, V: Owned>(slots: [Entry<K, V>?], slot: Int, key: K) -> Bool {
+  0 <= slot < slots.size and slots[slot] is some(entry) and entry.key == key
 }

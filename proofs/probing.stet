@@ -30,6 +30,14 @@ pub spec fn is_group_count(count: Int) -> Bool {
   0 < count <= 1 << 62 and count.is_power_of_two()
 }
 
+pub proof fn doubles(count: Int) {
+  require is_group_count(count)
+  claim count == 1 << 62 or is_group_count(2 * count)
+
+  unfold is_group_count(count)
+  unfold is_group_count(2 * count)
+}
+
 pub proof fn reaches(first: Int, group_count: Int, group: Int) {
   require is_group_count(group_count), 0 <= first < group_count, 0 <= group < group_count
   claim steps_to(first, group_count, group) < group_count
