@@ -11,6 +11,7 @@ pub module
 
 import ./control { Lane, lane_count, tag_of }
 import ./hashing { Hashable, hash_of }
+import ./proofs/contents { holds, keys_differ, lacks, value_in }
 import ./proofs/layout { Layout, layout_of, turn }
 import ./proofs/probing { is_group_count }
 
@@ -36,6 +37,7 @@ pub type FlatMap<K: Hashable + Owned, V: Owned> {
   pub readonly wasted_comparisons: Int = 0,
   hashes: ProofOnly<List<u64?>> = proof_only(layout.no_hashes(1)),
 } where words.size > 0 and slots.size == words.size * lane_count
+  claim keys_differ(@slots)
   claim has_hashes(@slots, @hashes, @seed)
   claim layout_of(@words, @overflows, @hashes).is_sound()
   claim @size == @slots.count(held => held is not none)
@@ -45,6 +47,8 @@ pub type FlatMap<K: Hashable + Owned, V: Owned> {
 
 // Makes an empty map. If other people choose its keys, give it a random seed.
 pub fn FlatMap.new(seed: u64 = 0) -> FlatMap<K, V> {
+  claim result.size == 0 and every key: K { result.value_of(key) is none }
+
   proof layout.starts_sound(layout_of([0], [0], layout.no_hashes(1)))
   FlatMap { words: [0], slots: empty_slots(1), overflows: [0], seed, size_limit: usable_per_group }
 }
@@ -55,6 +59,7 @@ pub fn FlatMap.capacity(self) -> Int { @words.size * usable_per_group }
 // Makes room, so that the map won't allocate for the next `more` inserts.
 pub fn FlatMap.reserve(edit self, more: Size) {
   claim @size == old @size and @size + more <= @size_limit
+  claim every other: K { identical(@value_of(other), (old self).value_of(other)) }
 
   if more <= @size_limit - @size { return }
 
@@ -73,6 +78,8 @@ pub fn FlatMap.reserve(edit self, more: Size) {
 
 // Removes every entry, and keeps the memory.
 pub fn FlatMap.clear(edit self) {
+  claim @size == 0 and every key: K { @value_of(key) is none }
+
   @words.fill(0)
   for edit held in @slots { held = none }
   @overflows.fill(0)
@@ -99,6 +106,7 @@ pub fn FlatMap.get(self, key: K) -> edit V? {
 
 pub inline fn FlatMap.has(self, key: K) -> Bool {
   claim never allocates
+  claim result == (@value_of(key) is not none)
 
   @get(key) is not none
 }
@@ -113,6 +121,13 @@ pub fn FlatMap.prefetch(self, key: K) {
 
 // Sets a key's value, and returns the value that it replaced, if any.
 pub inline fn FlatMap.insert(edit self, take key: K, take value: V) -> ignorable V? {
+  claim identical(result, (old self).value_of(key)) and identical(@value_of(key), some(value))
+  claim every other: K {
+    other == key or identical(@value_of(other), (old self).value_of(other))
+  }
+
+  claim @size == old @size + Int(result is none)
+
   hash = hash_of(key, @seed)
   group = @first_group(hash)
   word = @words[group]
@@ -148,6 +163,12 @@ pub fn FlatMap.get_or_insert(edit self, take key: K, take value: V) -> edit V {
 // Takes a key out of the map, and returns its value, if it had one.
 pub inline fn FlatMap.remove(edit self, key: K) -> ignorable V? {
   claim never allocates
+  claim identical(result, (old self).value_of(key)) and @value_of(key) is none
+  claim every other: K {
+    other == key or identical(@value_of(other), (old self).value_of(other))
+  }
+
+  claim @size == old @size - Int(result is not none)
 
   hash = hash_of(key, @seed)
   group = @first_group(hash)
@@ -213,6 +234,11 @@ inline fn Probe.advance(edit self) {
 // The hash's low seven bits are the tag's.
 inline fn FlatMap.first_group(self, hash: u64) -> Int {
   claim 0 <= result < @words.size and turn(hash, @words.size, result) == 0
+  claim every key: K {
+    if hashed(key, @seed) == hash and rules_out(@words[result], hash) { lacks(@slots, key) }
+  } by {
+    first_group_tells(self, key, result)
+  }
 
   proof layout.sets_out(hash, @words.size)
   Int(hash >> 7) & (@words.size - 1)
@@ -223,25 +249,37 @@ inline fn slot_of(group: Int, lane: Lane) -> Int { group * lane_count + lane }
 data Search { slot: Int?, wasted_comparisons: Int }
 
 fn FlatMap.search(self, key: K, hash: u64) -> Search {
+  proved require hash == hashed(key, @seed)
   claim terminates
-  claim if result.slot is some(slot) { holds(@slots, slot, key) }
+  claim if result.slot is some(slot) { holds(@slots, slot, key) } else { lacks(@slots, key) }
 
-  spec count = @words.size
+  spec (count, wanted) = (@words.size, contents.slot_with(@slots, key))
   spec end = @layout().an_empty_slot() / lane_count
   var probe = @probe(hash), wasted_comparisons = 0
   loop {
     invariant probe.is_on_way(hash, count, end)
+    invariant if wanted is some(slot) { probe.is_on_way(hash, count, slot / lane_count) }
     decreases turn(hash, count, end) - probe.step
 
     word = @words[probe.group]
     var candidates = control.lanes_with(word, tag_of(hash))
     while candidates.first() is some(lane) {
+      invariant if wanted is some(slot) and slot / lane_count == probe.group {
+        candidates.has(slot % lane_count)
+      }
+
       decreases lane_count - (candidates.first() else lane_count)
 
       slot = slot_of(probe.group, lane)
       if @entry_at(slot).key == key { return Search { slot, wasted_comparisons } }
       wasted_comparisons += 1
       candidates = candidates.without_first()
+    }
+
+    proof if wanted is some(slot) {
+      layout.moves_on(hash, count, probe.group, slot / lane_count)
+      prove layout.passes(@hashes, slot, probe.group)
+      layout.ends_searches(@layout(), probe.group)
     }
 
     if has_empty_slot(word) { return Search { slot: none, wasted_comparisons } }
@@ -252,6 +290,8 @@ fn FlatMap.search(self, key: K, hash: u64) -> Search {
 
 // Searches for a key's slot, and keeps count of the waste.
 inline fn FlatMap.find(edit self, key: K, hash: u64) -> Int? {
+  proved require hash == hashed(key, @seed)
+
   search = @search(key, hash)
   @wasted_comparisons += search.wasted_comparisons
   search.slot
@@ -266,7 +306,7 @@ inline fn FlatMap.fill_empty(
   hash: u64,
   take entry: Entry<K, V>,
 ) {
-  proved require hash == hashed(entry.key, @seed), @size < @size_limit
+  proved require hash == hashed(entry.key, @seed), lacks(@slots, entry.key), @size < @size_limit
   proved require 0 <= group < @words.size and turn(hash, @words.size, group) == 0
   proved require word == @words[group] and control.byte_at(word, lane) < control.deleted
   claim never allocates
@@ -283,7 +323,13 @@ inline fn FlatMap.fill_empty(
 
 // Stores an entry whose key is missing, and returns its slot.
 fn FlatMap.add(edit self, hash: u64, take entry: Entry<K, V>) -> Int {
-  proved require hash == hashed(entry.key, @seed)
+  proved require hash == hashed(entry.key, @seed), lacks(@slots, entry.key)
+  claim 0 <= result < @slots.size
+    and identical(@slots[result], some(entry))
+    and @size == old @size + 1
+  claim every other: K {
+    other == entry.key or identical(@value_of(other), (old self).value_of(other))
+  }
 
   @reserve(1)
   @place(hash, entry)
@@ -291,11 +337,14 @@ fn FlatMap.add(edit self, hash: u64, take entry: Entry<K, V>) -> Int {
 
 // Puts an entry in the first free slot that a search for it comes to, and returns that slot.
 inline fn FlatMap.place(edit self, hash: u64, take entry: Entry<K, V>) -> Int {
-  proved require hash == hashed(entry.key, @seed), @size < @size_limit
+  proved require hash == hashed(entry.key, @seed), lacks(@slots, entry.key), @size < @size_limit
   claim never allocates
   claim terminates
   claim 0 <= result < old @slots.size and (old @slots)[result] is none
   claim identical(@slots, (old @slots).with_item_at(result, entry)) and @size == old @size + 1
+  claim every other: K {
+    other == entry.key or identical(@value_of(other), (old self).value_of(other))
+  }
 
   spec (before, count) = (@layout(), @words.size)
   spec end = before.an_empty_slot() / lane_count
@@ -383,6 +432,7 @@ fn FlatMap.rebuild(edit self, group_count: Int) {
   proved require is_group_count(group_count), @size <= group_count * usable_per_group
   claim @size == old @size and @size_limit == group_count * usable_per_group
   claim @words.size == group_count
+  claim every other: K { identical(@value_of(other), (old self).value_of(other)) }
 
   @words = List.filled(group_count, u64(0))
   @overflows = List.filled(group_count, u32(0))
@@ -394,6 +444,13 @@ fn FlatMap.rebuild(edit self, group_count: Int) {
   for at, held in take before {
     invariant @size == (old @slots)[..at].count(one => one is not none)
     invariant @words.size == group_count
+    invariant every key: K {
+      if contents.slot_with(old @slots, key) is some(slot) and slot < at {
+        identical(value_in(@slots, key), value_in(old @slots, key))
+      } else {
+        lacks(@slots, key)
+      }
+    }
 
     entry = take held else continue
     _ = @place(hash_of(entry.key, @seed), entry)
@@ -416,6 +473,9 @@ fn empty_slots<K: Owned, V: Owned>(group_count: Int) -> List<Entry<K, V>?> {
 }
 
 // The claims above are written in these terms.
+
+// The value of the one entry that has `key`, found by looking through all of them.
+pub spec fn FlatMap.value_of(self, key: K) -> V? { value_in(@slots, key) }
 
 spec fn FlatMap.layout(self) -> Layout { layout_of(@words, @overflows, @hashes) }
 
@@ -443,6 +503,22 @@ spec fn has_hashes<K: Hashable + Owned, V: Owned>(
   }
 }
 
-spec fn holds<K: Hashable + Owned, V: Owned>(slots: [Entry<K, V>?], slot: Int, key: K) -> Bool {
-  0 <= slot < slots.size and slots[slot] is some(entry) and entry.key == key
+// A key is missing if its first group has an empty slot, and none with its tag.
+spec fn rules_out(word: u64, hash: u64) -> Bool {
+  has_empty_slot(word) and control.lanes_with(word, tag_of(hash)).is_empty()
+}
+
+proof fn first_group_tells<K: Hashable + Owned, V: Owned>(map: FlatMap<K, V>, key: K, group: Int) {
+  spec hash = hashed(key, map.seed)
+
+  require 0 <= group < map.words.size, turn(hash, map.words.size, group) == 0
+
+  claim if rules_out(map.words[group], hash) { lacks(map.slots, key) }
+
+  layout.sets_out(hash, map.words.size)
+  layout.ends_searches(map.layout(), group)
+  if contents.slot_with(map.slots, key) is some(slot) {
+    prove map.hashes[slot] == hash
+    prove slot / lane_count == group or layout.passes(map.hashes, slot, group)
+  }
 }

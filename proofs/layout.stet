@@ -150,11 +150,14 @@ pub proof fn reads_group(layout: Layout, group: Int) {
   }
 }
 
-// No key lies beyond a group that hasn't overflowed.
+// No key lies beyond a group that has an empty slot.
 pub proof fn ends_searches(layout: Layout, group: Int) {
-  require layout.is_sound(), 0 <= group < layout.words.size, layout.overflows[group] == 0
-  claim every slot in 0..layout.hashes.size { not passes(layout.hashes, slot, group) } by {
-    if passes(layout.hashes, slot, group) { is_counted(layout.hashes, slot, group) }
+  require layout.is_sound(), 0 <= group < layout.words.size
+  claim every slot in 0..layout.hashes.size {
+    if passes(layout.hashes, slot, group) { control.empty_lanes(layout.words[group]).is_empty() }
+  } by {
+    reads_group(layout, group)
+    is_counted(layout.hashes, slot, group)
   }
 }
 
