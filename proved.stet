@@ -45,3 +45,65 @@ pub fn replace_through_get_or_insert<K: Hashable + Owned, V: Owned>(
 
   replace(edit map.get_or_insert(key, value), next)
 }
+
+pub type Step<K: Owned> =
+  | get(K)
+  | insert(K, Int)
+  | get_or_insert(K, Int, Int)
+  | remove(K)
+  | reserve(Size)
+  | clear
+
+// Whatever the steps, a map gives the answers that a plain list of pairs does, and has its size.
+pub fn answers_as_pairs<K: Hashable + Owned + Copy>(steps: [Step<K>], seed: u64) -> Bool {
+  claim result
+
+  var map = FlatMap<K, Int>.new(seed), pairs = Pairs<K> { list: [] }
+  for step in steps {
+    invariant map.size == pairs.list.size and every key: K { map.value_of(key) == pairs.get(key) }
+
+    match step {
+      :get(key) => if get(map, key) != pairs.get(key) { return false }
+      :insert(key, value) => if map.insert(key, value) != pairs.insert(key, value) { return false }
+      :get_or_insert(key, value, next) => {
+        lent = replace_through_get_or_insert(edit map, key, value, next)
+        if lent != (pairs.insert(key, next) else value) { return false }
+      }
+      :remove(key) => if map.remove(key) != pairs.remove(key) { return false }
+      :reserve(more) => map.reserve(more)
+      :clear => {
+        map.clear()
+        pairs.list.clear()
+      }
+    }
+
+    if map.size != pairs.list.size { return false }
+  }
+
+  true
+}
+
+type Pairs<K: Hashable + Owned> { list: List<(K, Int)> }
+  claim @list.all_distinct(pair => pair.0)
+
+fn Pairs.position(self, key: K) -> Int? { @list.find_where(pair => pair.0 == key) }
+
+fn Pairs.get(self, key: K) -> Int? { @list[try @position(key)].1 }
+
+fn Pairs.insert(edit self, take key: K, value: Int) -> Int? {
+  claim result == (old self).get(key) and @get(key) == value
+  claim every other: K { other == key or @get(other) == (old self).get(other) }
+  claim @list.size == old @list.size + Int(result is none)
+
+  if @position(key) is some(at) { return replace(edit @list[at].1, value) }
+  @list.push((key, value))
+  none
+}
+
+fn Pairs.remove(edit self, key: K) -> Int? {
+  claim result == (old self).get(key) and @get(key) is none
+  claim every other: K { other == key or @get(other) == (old self).get(other) }
+  claim @list.size == old @list.size - Int(result is not none)
+
+  @list.remove(try @position(key)).1
+}
