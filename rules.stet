@@ -31,7 +31,7 @@ pub spec fn numbers_as_first_met(corners: [Point], indices: [u32], vertices: [Po
   }
 }
 
-pub spec fn corners_of(triangles: [Triangle]) -> [Point] {
+pub spec fn all_corners(triangles: [Triangle]) -> [Point] {
   opaque
 
   claim result.size == 3 * triangles.size

@@ -8,6 +8,8 @@ pub module
 import ./bulk { BulkWelder }
 import ./flat_map { FlatMap }
 import ./geometry { Position, position_of }
+import ./proofs/covering { is_welded }
+import ./rules { all_corners, follows_rules }
 
 pub type Point = geometry.Point
 pub type Triangle = geometry.Triangle
@@ -32,8 +34,10 @@ const vertex_limit = 1 << 32
 // Welds triangles that are all in memory. If they come from strangers, pass a random seed, so that
 // they can't have been chosen to collide. The mesh is the same for every seed.
 pub fn weld(triangles: [Triangle], seed: u64 = 0) -> Mesh fails TooManyVertices {
-  tested claim if succeeds { keeps_every_corner(triangles, result) }
-  tested claim if succeeds { shares_exactly_equal_corners(triangles, result) }
+  tested claim if succeeds { follows_rules(all_corners(triangles), result) }
+  claim if triangles.size < few_triangles {
+    succeeds and follows_rules(all_corners(triangles), result)
+  }
 
   // The mesh doesn't show which seed was used, so no test would notice if it were dropped here.
   claim before BulkWelder.new(given, _) { given == seed }
@@ -48,7 +52,9 @@ pub fn weld(triangles: [Triangle], seed: u64 = 0) -> Mesh fails TooManyVertices 
   }
 
   var welder = CornerWelder(Mesh { vertices: [], indices: [] }, seed)
-  welder.add(triangles, vertex_limit)
+  proof covering.begins([], 0)
+  welder.add(triangles, vertex_limit, proof_only([]))
+  proof covering.gives_the_rules(all_corners(triangles), welder.mesh)
   welder.mesh
 }
 
@@ -74,7 +80,7 @@ pub fn Welder.add(edit self, triangles: [Triangle]) fails TooManyVertices {
 
   match edit @method {
     :in_bulk(bulk) => bulk.add(triangles)
-    :by_corner(welder) => welder.add(triangles, @max_vertices)
+    :by_corner(welder) => welder.add(triangles, @max_vertices, proof_only([]))
   }
 }
 
@@ -102,11 +108,27 @@ pub fn Welder.finish(take self) -> Mesh {
 
 // Welds a corner at a time, with one map of every vertex.
 type CornerWelder { mesh: Mesh, index_at: FlatMap<Position, u32>, wasted_before: Int }
+  claim is_index_of(@index_at, @mesh.vertices)
+
+spec fn is_index_of(index_at: FlatMap<Position, u32>, vertices: [Point]) -> Bool {
+  (every vertex in vertices {
+    if position_of(vertex) is some(key) { index_at.value_of(key) is not none }
+  })
+    and every key: Position {
+      if index_at.value_of(key) is some(index) {
+        index < vertices.size and position_of(vertices[index]) == key
+      }
+    }
+}
 
 // Goes on from a mesh that's welded already.
 fn CornerWelder.new(take mesh: Mesh, seed: u64, wasted_before: Int = 0) -> CornerWelder {
+  claim identical(result.mesh, mesh)
+
   var index_at = FlatMap<Position, u32>.new(seed)
   for index, vertex in mesh.vertices {
+    invariant is_index_of(index_at, mesh.vertices[..index])
+
     if position_of(vertex) is some(key) { index_at.insert(key, u32(index)) }
   }
 
@@ -116,12 +138,43 @@ fn CornerWelder.new(take mesh: Mesh, seed: u64, wasted_before: Int = 0) -> Corne
 // How many triangles ahead the map's memory is asked for.
 const lookahead = 4
 
-fn CornerWelder.add(edit self, triangles: [Triangle], max_vertices: Int) fails TooManyVertices {
+fn CornerWelder.add(
+  edit self,
+  triangles: [Triangle],
+  max_vertices: Int,
+  earlier: ProofOnly<List<Point>>,
+) fails TooManyVertices {
+  spec was_welded = is_welded(earlier, old @mesh.indices, old @mesh.vertices)
+  spec corners = earlier + all_corners(triangles)
+
+  claim if succeeds and was_welded { is_welded(corners, @mesh.indices, @mesh.vertices) }
+  claim if fails { @mesh.vertices.size == max_vertices }
+  claim if old @mesh.vertices.size + 3 * triangles.size <= max_vertices { succeeds }
+  claim if old @mesh.vertices.size <= max_vertices { @mesh.vertices.size <= max_vertices }
+
   @mesh.indices.reserve(3 * triangles.size)
   for at, triangle in triangles {
+    spec done = earlier.size + 3 * at
+
+    invariant if was_welded { is_welded(corners[..done], @mesh.indices, @mesh.vertices) }
+    invariant @mesh.vertices.size <= old @mesh.vertices.size + 3 * at
+
     if triangles.get(at + lookahead) is some(upcoming) { @prefetch(upcoming) }
     var indices = [u32(0); 3]
-    for number, corner in triangle { indices[number] = @index_for(corner, max_vertices) }
+    for number, corner in triangle {
+      invariant if was_welded {
+        is_welded(corners[..done + number], @mesh.indices + indices[..number], @mesh.vertices)
+      }
+
+      invariant @mesh.vertices.size <= old @mesh.vertices.size + 3 * at + number
+
+      spec before = @mesh.vertices
+      indices[number] = @index_for(corner, max_vertices)
+      proof if was_welded {
+        covering.welds_one(corners, @mesh.indices + indices, done + number, before, @mesh.vertices)
+      }
+    }
+
     @mesh.indices.extend(indices)
   }
 }
@@ -135,6 +188,22 @@ fn CornerWelder.prefetch(self, triangle: Triangle) {
 // Returns the index of a corner's vertex, which it adds if there is none yet.
 inline fn CornerWelder.index_for(edit self, corner: Point, max_vertices: Int) -> u32
     fails TooManyVertices {
+  claim if succeeds {
+    covering.is_next_index(result, corner, old @mesh.vertices, @mesh.vertices)
+  }
+
+  claim fails
+    == (old @mesh.vertices.size == max_vertices
+      and every vertex in old @mesh.vertices { vertex != corner })
+  claim if fails { identical(@mesh.vertices, old @mesh.vertices) }
+
+  prove every vertex in @mesh.vertices {
+    (vertex == corner)
+      == (position_of(vertex) is not none and position_of(vertex) == position_of(corner))
+  } by {
+    geometry.positions_match_exactly_when_coordinates_do(vertex, corner)
+  }
+
   position = position_of(corner)
   if @mesh.vertices.size == max_vertices {
     if position is some(key) and @index_at.get(key) is some(index) { return index }
@@ -146,22 +215,4 @@ inline fn CornerWelder.index_for(edit self, corner: Point, max_vertices: Int) ->
   index = if position is some(key) { @index_at.get_or_insert(key, next) } else { next }
   if index == next { @mesh.vertices.push(corner) }
   index
-}
-
-// The claims on `weld` are written in these terms.
-
-spec fn keeps_every_corner(triangles: [Triangle], mesh: Mesh) -> Bool {
-  mesh.indices.size == 3 * triangles.size and every at, index in mesh.indices {
-    corner = triangles[at / 3][at % 3]
-    index < mesh.vertices.size
-      and (mesh.vertices[index] == corner or identical(mesh.vertices[index], corner))
-  }
-}
-
-spec fn shares_exactly_equal_corners(triangles: [Triangle], mesh: Mesh) -> Bool {
-  every a in 0..mesh.indices.size {
-    every b in 0..a {
-      (mesh.indices[a] == mesh.indices[b]) == (triangles[a / 3][a % 3] == triangles[b / 3][b % 3])
-    }
-  }
 }

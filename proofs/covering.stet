@@ -89,6 +89,26 @@ pub proof fn carries_over(
   )
 }
 
+// Whether a corner got the vertex that equals it, or else a new one at the end.
+pub spec fn is_next_index(index: u32, corner: Point, before: [Point], after: [Point]) -> Bool {
+  if index < before.size {
+    before[index] == corner and identical(after, before)
+  } else {
+    index == before.size
+      and identical(after, before + [corner])
+      and every vertex in before { vertex != corner }
+  }
+}
+
+pub proof fn welds_one(corners: [Point], indices: [u32], at: Int, before: [Point], after: [Point]) {
+  require 0 <= at < corners.size, at < indices.size, is_welded(corners[..at], indices[..at], before)
+  require is_next_index(indices[at], corners[at], before, after)
+  claim is_welded(corners[..at + 1], indices[..at + 1], after)
+
+  carries_over(corners[..at], indices[..at], before, after, 0, before.size)
+  goes_on(corners, indices, at, after, 0, before.size, after.size)
+}
+
 // How many points there were before the last corner.
 spec fn count_before(corners: [Point], indices: [u32], points: [Point], from: Int, to: Int) -> Int {
   opaque
