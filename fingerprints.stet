@@ -42,8 +42,20 @@ inline fn scramble(sum: u64) -> u64 { (sum ^ (sum >> 32)) *% 0x9e37_79b1 }
 
 pub inline fn fingerprint_of(hash: u64) -> Fingerprint { Fingerprint { bits: u32.wrap(hash) } }
 
+// Proofs of the welder need to know nothing about the hash, except that equal points have one.
+pub spec fn PointHasher.hashed(self, point: Point) -> u64 {
+  opaque
+
+  @hash(point)
+}
+
+pub spec fn PointHasher.fingerprint(self, point: Point) -> Fingerprint {
+  fingerprint_of(@hashed(point))
+}
+
 pub proof fn equal_points_have_one_hash(hasher: PointHasher, a: Point, b: Point) {
   claim if a.x == b.x and a.y == b.y and a.z == b.z { hasher.hash(a) == hasher.hash(b) }
+  claim if a == b { hasher.hashed(a) == hasher.hashed(b) }
 
   // The hash reads nothing of a point but these bits.
   equal_numbers_have_the_same_bits(a.x, b.x)

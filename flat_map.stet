@@ -160,6 +160,21 @@ pub fn FlatMap.get_or_insert(edit self, take key: K, take value: V) -> edit V {
   @entry_at(slot).value
 }
 
+// `get_or_insert` for the welders, which only read the value. This form can have claims.
+internal inline fn FlatMap.copy_or_insert<K: Hashable + Owned, V: Plain>(
+  edit self,
+  take key: K,
+  value: V,
+) -> V {
+  claim identical(result, (old self).value_of(key) else value)
+    and identical(@value_of(key), some(result))
+  claim every other: K {
+    other == key or identical(@value_of(other), (old self).value_of(other))
+  }
+
+  @get_or_insert(key, value)
+}
+
 // Takes a key out of the map, and returns its value, if it had one.
 pub inline fn FlatMap.remove(edit self, key: K) -> ignorable V? {
   claim never allocates

@@ -212,7 +212,7 @@ inline fn CornerWelder.index_for(edit self, corner: Point, max_vertices: Int) ->
 
   // NaNs stay out of the map, where each would be compared in vain with all of those before it.
   next = u32(@mesh.vertices.size)
-  index = if position is some(key) { @index_at.get_or_insert(key, next) } else { next }
+  index = if position is some(key) { @index_at.copy_or_insert(key, next) } else { next }
   if index == next { @mesh.vertices.push(corner) }
   index
 }

@@ -182,6 +182,18 @@ pub proof fn keeps_positions(
   )
 }
 
+// If there are as many points as corners, each corner is the point with its own number.
+pub proof fn keeps_all(corners: [Point], indices: [u32], points: [Point]) {
+  require covers(corners, indices, points, 0, corners.size)
+  decreases corners.size
+  claim every at, index in indices { index == at and identical(points[at], corners[at]) }
+
+  if corners.size == 0 { return }
+  last = corners.size - 1
+  prove count_before(corners, indices, points, 0, corners.size) == last
+  keeps_all(corners[..last], indices[..last], points)
+}
+
 // A second stage can take the points that the first one kept, and renumber the first one's indices.
 pub proof fn composes(
   corners: [Point],
