@@ -1,6 +1,7 @@
 // A large mesh's points are handled in blocks, each on one core.
 
 import ./geometry { Point, Triangle, origin }
+import ./rules { all_corners }
 
 // The vertices of a patch that's been welded, or the corners of loose triangles where they lie.
 pub type Block = vertices([Point]) | corners([Triangle])
@@ -16,7 +17,16 @@ pub inline fn block_of(id: u32) -> Int { id >> 16 }
 
 pub inline fn place_of(id: u32) -> u16 { u16.wrap(id) }
 
+pub spec fn Block.points(self) -> [Point] {
+  match self {
+    :vertices(points) => points
+    :corners(triangles) => all_corners(triangles)
+  }
+}
+
 pub fn Block.size(self) -> Size {
+  claim result == @points().size
+
   match self {
     :vertices(points) => points.size
     :corners(triangles) => 3 * triangles.size
@@ -24,6 +34,8 @@ pub fn Block.size(self) -> Size {
 }
 
 pub inline fn Block.point(self, place: u16) -> Point {
+  claim place < @points().size and identical(result, @points()[place])
+
   match self {
     :vertices(points) => points[place]
     :corners(triangles) => triangles[place / 3][place % 3]
@@ -46,7 +58,7 @@ pub inline fn Block.prefetch(self, place: u16) {
 const run_size = 384
 
 // Calls `visit` with the place and the points of each run, in order.
-pub inline fn Block.each_run(self, visit: fn(Size, [Point])) {
+pub inline fn Block.each_run(self, visit: fn(Int, [Point])) {
   match self {
     :vertices(points) => {
       for number, run in points.chunks(run_size) { visit(number * run_size, run) }
@@ -55,6 +67,8 @@ pub inline fn Block.each_run(self, visit: fn(Size, [Point])) {
       var corners = [origin; run_size]
       for number, run in triangles.chunks(run_size / 3) {
         for at, triangle in run {
+          invariant every k in 0..3 * at { identical(corners[k], @points()[number * run_size + k]) }
+
           triangles.prefetch((number + 1) * (run_size / 3) + at)
           corners[3 * at..3 * at + 3].copy_from(triangle)
         }

@@ -3,6 +3,8 @@
 // One map of millions of points would miss the cache at every search. So the points are dealt into
 // shards by their hashes, and each shard is searched with a small map of its own.
 
+part proofs/dealing
+
 import parallel
 import ./block { Block, block_of, id_of, place_of }
 import ./fingerprints { Fingerprint, PointHasher, fingerprint_of }
@@ -73,32 +75,80 @@ type Deck { cards: List<Card>, starts: List<Int>, bounds: List<List<u32>> }
 
 // Sorts a block's cards by shard, keeping their order within each, and returns the shards' bounds.
 simd fn deal(block: Block, hasher: PointHasher, shard_count: Int, edit cards: [Card]) -> List<u32> {
+  spec dealer = Dealer { points: block.points(), hasher, shard_count }
+
   require 0 < shard_count <= max_shards, cards.size <= 1 << 16
+  proved require cards.size == block.points().size
+  claim cards.size <= 1 << 16 and dealer.has_dealt(cards, result)
 
   var fingerprints = List<u32>(), shards = List<u16>()
   fingerprints.reserve_exact(cards.size)
   shards.reserve_exact(cards.size)
   block.each_run((start, run) => {
+    invariant shards.size == min(start, cards.size) and dealer.begins_with(fingerprints, shards)
+
+    prove identical(run, block.points()[start..start + run.size])
     prefetch_all(cards[start..start + run.size])
     for at, point in run {
+      invariant shards.size == start + at and dealer.begins_with(fingerprints, shards)
+
       hash = hasher.hash(point)
       fingerprints.push(fingerprint_of(hash).bits)
-
-      // A NaN has no equal to meet, so those are spread out, and can't all fall to one core.
-      fraction = if point == point { u16.wrap(hash >> 32) } else { u16.wrap(start + at) }
-      shards.push(u16((u32(fraction) * u32(shard_count)) >> 16))
+      shards.push(shard_of(hash, point, start + at, shard_count))
     }
   })
 
+  sort_cards(fingerprints, shards, shard_count, edit cards, proof_only(dealer))
+}
+
+inline fn shard_of(hash: u64, point: Point, place: Int, shard_count: Int) -> u16 {
+  // A NaN has no equal to meet, so those are spread out, and can't all fall to one core.
+  fraction = if point == point { u16.wrap(hash >> 32) } else { u16.wrap(place) }
+  u16((u32(fraction) * u32(shard_count)) >> 16)
+}
+
+inline fn sort_cards(
+  fingerprints: [u32],
+  shards: [u16],
+  shard_count: Int,
+  edit cards: [Card],
+  dealer: ProofOnly<Dealer>,
+) -> List<u32> {
+  proved require 0 < shard_count <= max_shards, shard_count == dealer.shard_count
+  proved require dealer.begins_with(fingerprints, shards), shards.size == dealer.points.size
+  claim dealer.has_dealt(cards, result)
+
+  proof dealer.starts()
   var next = [u32(0); max_shards]
-  for shard in shards { next[shard] += 1 }
+  for place, shard in shards {
+    invariant every other in 0..shard_count { next[other] == dealer.hand(other, place).size }
+
+    proof dealer.deals_one(place, shard)
+    next[shard] += 1
+  }
 
   var bounds: List<u32> = [0]
   for shard in 0..shard_count {
+    invariant bounds.size == shard + 1 and dealer.has_bounds(bounds)
+    invariant every other in 0..shard { next[other] == bounds[other] }
+    invariant every other in shard..shard_count {
+      next[other] == dealer.hand(other, shards.size).size
+    }
+
     bounds.push(bounds[shard] + replace(edit next[shard], bounds[shard]))
   }
 
   for place, shard in shards {
+    invariant every other in 0..shard_count {
+      next[other] == bounds[other] + dealer.hand(other, place).size
+        and next[other] <= bounds[other + 1]
+    }
+
+    invariant every other in 0..shard_count {
+      every at, card in dealer.hand(other, place) { cards.get(bounds[other] + at) == card }
+    }
+
+    proof dealer.deals_one(place, shard)
     cards[next[shard]] = Card {
       fingerprint: Fingerprint { bits: fingerprints[place] },
       place: u16(place),
