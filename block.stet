@@ -11,7 +11,11 @@ pub const max_blocks = 1 << 16
 
 // A point's id has its block's number above its place in the block, so ids are in the points'
 // order.
-pub inline fn id_of(number: Int, place: u16) -> u32 { (u32(number) << 16) | place }
+pub inline fn id_of(number: Int, place: u16) -> u32 {
+  claim result == number * max_points + place
+
+  (u32(number) << 16) | place
+}
 
 pub inline fn block_of(id: u32) -> Int { id >> 16 }
 

@@ -36,11 +36,15 @@ simd fn mark_vertices(number: Size, point_count: Size, matches: Matches, edit ta
     tallies[at].is_vertex = u32.max_value() >> max(0, 32 * (at + 1) - point_count)
   }
 
-  matches.each_in_block(number, one => {
-    if one.first != id_of(number, one.place) {
-      tallies[one.place / 32].is_vertex &= ~(u32(1) << Int(one.place % 32))
+  parts = matches.in_block(number)
+  for at, part in parts {
+    shards.prefetch_after(parts, at)
+    for one in part {
+      if one.first != id_of(number, one.place) {
+        tallies[one.place / 32].is_vertex &= ~(u32(1) << Int(one.place % 32))
+      }
     }
-  })
+  }
 }
 
 // Sets each tally's count, and returns the counts at the blocks' bounds.
@@ -88,7 +92,11 @@ inline fn each_vertex(tallies: [Tally], visit: fn(Int)) {
 
 // Writes the index of each of a block's points among the vertices.
 pub simd fn Join.write_indices(self, number: Size, edit indices: [u32]) {
-  @matches.each_in_block(number, one => { indices[one.place] = @index_of(one.first) })
+  parts = @matches.in_block(number)
+  for at, part in parts {
+    shards.prefetch_after(parts, at)
+    for one in part { indices[one.place] = @index_of(one.first) }
+  }
 
   var next = @starts[number]
   each_vertex(@tallies.chunk(number, tallies_per_block), place => {

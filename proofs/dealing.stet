@@ -82,3 +82,21 @@ proof fn Dealer.hands_grow(self, shard: Int, start: Int, end: Int) {
   unfold @hand(shard, end)
   if start < end { @hands_grow(shard, start, end - 1) }
 }
+
+// A hand has the right cards, and none is missing before, between or after them.
+proof fn Dealer.skips_none(self, shard: Int, end: Int, at: Int) {
+  spec cards = @hand(shard, end)
+  spec from = if at == 0 { 0 } else { cards[at - 1].place + 1 }
+  spec to = if at == cards.size { end } else { Int(cards[at].place) }
+
+  require end >= 0, 0 <= at <= cards.size
+  decreases end
+
+  claim from <= to and every place in from..to { not @gives(place, shard) }
+  claim if at < cards.size {
+    @gives(to, shard) and cards[at].fingerprint == @hasher.fingerprint(@points[to])
+  }
+
+  unfold @hand(shard, end)
+  if end > 0 and at <= @hand(shard, end - 1).size { @skips_none(shard, end - 1, at) }
+}
