@@ -52,3 +52,29 @@ pub proof fn takes_lowest_bit(word: u64) {
     has_bit(word & (word - 1), bit) == (has_bit(word, bit) and bit != lowest)
   }
 }
+
+pub proof fn takes_lowest_bit32(word: u32) {
+  spec lowest = word.trailing_zeros()
+
+  require word != 0
+
+  claim has_bit32(word, lowest)
+  claim every bit in 0..32 { bit >= lowest or not has_bit32(word, bit) }
+  claim every bit in 0..32 {
+    has_bit32(word & (word - 1), bit) == (has_bit32(word, bit) and bit != lowest)
+  }
+}
+
+pub proof fn clears_bit(word: u32, cleared: Int) {
+  require 0 <= cleared < 32
+  claim every bit in 0..32 {
+    has_bit32(word & ~(u32(1) << cleared), bit) == (has_bit32(word, bit) and bit != cleared)
+  }
+}
+
+pub proof fn sets_all_but_top(count: Int) {
+  require 0 <= count < 32
+  claim every bit in 0..32 {
+    has_bit32(u32.max_value() >> count, bit) == (bit < 32 - count)
+  }
+}

@@ -2,6 +2,7 @@
 
 import ../block { Block, max_blocks, max_points }
 import ../geometry { Point, origin }
+import ./covering { all_differ, covers }
 
 // Each block's points.
 pub spec data Cloud { rows: List<List<Point>> }
@@ -52,4 +53,109 @@ pub proof fn Cloud.equals_share_a_leader(self, a: Int, b: Int) {
 
   @leads_all(a, @leader(b))
   @leads_all(b, @leader(a))
+}
+
+pub spec fn Cloud.is_vertex(self, id: Int) -> Bool { @has(id) and @leader(id) == id }
+
+// The vertices whose ids are below `end`.
+pub spec fn Cloud.vertices(self, end: Int) -> [Point] {
+  opaque
+
+  decreases max(end, 0)
+  claim if end <= 0 { result.size == 0 }
+
+  if end <= 0 { return [] }
+  if @is_vertex(end - 1) { @vertices(end - 1) + [@point(end - 1)] } else { @vertices(end - 1) }
+}
+
+// A vertex's index.
+pub spec fn Cloud.rank(self, id: Int) -> Int { @vertices(id).size }
+
+pub proof fn Cloud.only_grows(self, start: Int, end: Int) {
+  require 0 <= start <= end
+  decreases end
+  claim @rank(start) <= @rank(end) <= @rank(start) + end - start
+  claim identical(@vertices(end)[..@rank(start)], @vertices(start))
+
+  unfold @vertices(end)
+  if start < end { @only_grows(start, end - 1) }
+}
+
+pub proof fn Cloud.skips(self, start: Int, end: Int) {
+  require 0 <= start <= end, every id in start..end { not @is_vertex(id) }
+  decreases end
+  claim identical(@vertices(end), @vertices(start))
+
+  unfold @vertices(end)
+  if start < end { @skips(start, end - 1) }
+}
+
+pub proof fn Cloud.has_no_two_alike(self, end: Int) {
+  require end >= 0
+  decreases end
+  claim all_differ(@vertices(end))
+
+  unfold @vertices(end)
+  if end == 0 { return }
+  @has_no_two_alike(end - 1)
+  if @is_vertex(end - 1) { @is_new(end - 1, end - 1) }
+}
+
+proof fn Cloud.is_new(self, id: Int, end: Int) {
+  require 0 <= end <= id, @is_vertex(id)
+  decreases end
+  claim every vertex in @vertices(end) { vertex != @point(id) }
+
+  unfold @vertices(end)
+  if end == 0 { return }
+  @is_new(id, end - 1)
+  if @has(end - 1) and @point(end - 1) == @point(id) { @leads_all(id, end - 1) }
+}
+
+// Giving each of a block's first points its leader's index covers them.
+pub proof fn Cloud.covers_row(self, number: Int, indices: [u32], count: Int) {
+  spec start = number * max_points
+  spec end = @rows.size * max_points
+
+  require 0 <= number < @rows.size,
+    0 <= count <= indices.size,
+    indices.size == @rows[number].size,
+    @has_ids_for_all()
+  require every place, index in indices { index == @rank(@leader(start + place)) }
+  decreases count
+
+  claim covers(
+    @rows[number][..count],
+    indices[..count],
+    @vertices(end),
+    @rank(start),
+    @rank(start + count),
+  )
+
+  @only_grows(start + count, end)
+  if count == 0 {
+    covering.begins(@vertices(end), @rank(start))
+    return
+  }
+
+  id = start + count - 1
+  @covers_row(number, indices, count - 1)
+  prove identical(@point(id), @rows[number][count - 1])
+  if @leader(id) != id {
+    @equals_share_a_leader(@leader(id), id)
+    @only_grows(@leader(id) + 1, id)
+  }
+
+  @only_grows(@leader(id) + 1, end)
+  unfold @vertices(@leader(id) + 1)
+  unfold @vertices(id + 1)
+  covering.goes_on(
+    @rows[number],
+    indices,
+    count - 1,
+    @vertices(end),
+    @rank(start),
+    @rank(id),
+    @rank(id + 1),
+  )
 }
