@@ -35,6 +35,7 @@ pub spec fn Join.all_vertices(self) -> [Point] {
 pub spec fn Join.count_before(self, number: Int) -> Int { @cloud().rank(number * block.max_points) }
 
 pub fn Join.new(blocks: [Block], seed: u64, shard_size: Int) -> Join {
+  proved require blocks.size <= block.max_blocks  // Or some points would have no id.
   claim identical(result.cloud(), cloud_of(blocks))
 
   matches = shards.find_matches(blocks, seed, shard_size)

@@ -12,6 +12,8 @@ pub fn Pile.items(self) -> edit [T] { @room[..@size] }
 
 // Adds items, which the caller has to set.
 pub fn Pile.grow_by(edit self, count: Size) {
+  claim @size == old @size + count and identical(@items()[..old @size], (old self).items())
+
   if @size + count > @room.size {
     factor = if @size < 1 << 24 { 4 } else { 2 }  // A system may refuse a huge list, even unused.
     earlier = replace(edit @room, List.filled(max(@size + count, factor * @size), @zero))
@@ -22,6 +24,8 @@ pub fn Pile.grow_by(edit self, count: Size) {
 }
 
 pub fn Pile.extend(edit self, more: [T]) {
+  claim identical(@items(), (old self).items() + more)
+
   @grow_by(more.size)
   copy_on_all_cores(more, edit @room[@size - more.size..@size])
 }
@@ -30,6 +34,8 @@ pub fn Pile.extend(edit self, more: [T]) {
 pub fn Pile.clear(edit self) { @size = 0 }
 
 pub fn Pile.take_items(edit self) -> List<T> {
+  claim identical(result, (old self).items()) and @size == 0
+
   @room.truncate(replace(edit @size, 0))
   @room.take()
 }
@@ -37,6 +43,8 @@ pub fn Pile.take_items(edit self) -> List<T> {
 const items_per_copy = 500
 
 inline fn copy_on_all_cores<T: Plain>(from: [T], edit to: [T]) {
+  claim if from.size == to.size { identical(to, from) }
+
   if from.size <= items_per_copy {
     to.copy_from(from)
   } else {

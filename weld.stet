@@ -5,6 +5,7 @@
 
 pub module
 
+import ./block { max_points }
 import ./bulk { BulkWelder }
 import ./flat_map { FlatMap }
 import ./geometry { Position, position_of }
@@ -34,10 +35,8 @@ const vertex_limit = 1 << 32
 // Welds triangles that are all in memory. If they come from strangers, pass a random seed, so that
 // they can't have been chosen to collide. The mesh is the same for every seed.
 pub fn weld(triangles: [Triangle], seed: u64 = 0) -> Mesh fails TooManyVertices {
-  tested claim if succeeds { follows_rules(all_corners(triangles), result) }
-  claim if triangles.size < few_triangles {
-    succeeds and follows_rules(all_corners(triangles), result)
-  }
+  claim if succeeds { follows_rules(all_corners(triangles), result) }
+  claim if 3 * triangles.size <= vertex_limit { succeeds }
 
   // The mesh doesn't show which seed was used, so no test would notice if it were dropped here.
   claim before BulkWelder.new(given, _) { given == seed }
@@ -47,7 +46,9 @@ pub fn weld(triangles: [Triangle], seed: u64 = 0) -> Mesh fails TooManyVertices 
     var bulk = BulkWelder(seed)
     if bulk.has_room(triangles.size, vertex_limit) {
       bulk.add_at_once(triangles)
-      return bulk.take_mesh()
+      mesh = bulk.take_mesh()
+      proof covering.gives_the_rules(all_corners(triangles), mesh)
+      return mesh
     }
   }
 
@@ -62,17 +63,42 @@ pub fn weld(triangles: [Triangle], seed: u64 = 0) -> Mesh fails TooManyVertices 
 pub type Welder {
   method: Method,
   max_vertices: Int = vertex_limit,  // Only a test lowers this.
+
+  // For claims: every corner that `add` has been given, and whether it has taken them all.
+  pub readonly corners: ProofOnly<List<Point>> = proof_only([]),
+  pub readonly has_all: ProofOnly<Bool> = proof_only(true),
 }
+  claim @max_vertices <= vertex_limit
+  claim match @method {
+    :in_bulk(bulk) =>
+      identical(bulk.corners(), @corners) and bulk.block_count(0) * max_points <= @max_vertices
+    :by_corner(welder) => welder.mesh.vertices.size <= @max_vertices
+      and (not @has_all or is_welded(@corners, welder.mesh.indices, welder.mesh.vertices))
+  }
 
 // Welding in bulk puts work off, so it can't tell which triangle would be one too many. A welder
 // that gets near the limit goes on a corner at a time.
 type Method = in_bulk(BulkWelder) | by_corner(CornerWelder)
 
-pub fn Welder.new(seed: u64 = 0) -> Welder { Welder { method: :in_bulk(BulkWelder(seed)) } }
+pub fn Welder.new(seed: u64 = 0) -> Welder {
+  claim result.corners.size == 0 and result.has_all and result.max_vertices == 1 << 32
+
+  Welder { method: :in_bulk(BulkWelder(seed)) }
+}
 
 // If this fails, the mesh keeps the triangles before the one that didn't fit, and perhaps one or
 // two of that one's vertices.
 pub fn Welder.add(edit self, triangles: [Triangle]) fails TooManyVertices {
+  claim identical(@corners, old @corners + all_corners(triangles))
+  claim @has_all == (old @has_all and succeeds)
+  claim if old @has_all and @corners.size <= @max_vertices { succeeds }
+  claim if fails {
+    @method is :by_corner(welder) and welder.mesh.vertices.size == @max_vertices
+  }
+
+  earlier = @corners
+  had_all = replace(edit @has_all, proof_only(false))
+  @corners = proof_only(earlier + all_corners(triangles))
   if edit @method is :in_bulk(bulk) and not bulk.has_room(triangles.size, @max_vertices) {
     mesh = bulk.take_mesh()
     @method = :by_corner(CornerWelder(mesh, bulk.seed, bulk.wasted_comparisons))
@@ -80,8 +106,10 @@ pub fn Welder.add(edit self, triangles: [Triangle]) fails TooManyVertices {
 
   match edit @method {
     :in_bulk(bulk) => bulk.add(triangles)
-    :by_corner(welder) => welder.add(triangles, @max_vertices, proof_only([]))
+    :by_corner(welder) => welder.add(triangles, @max_vertices, earlier)
   }
+
+  @has_all = had_all
 }
 
 // Does the work that `add` has put off. `finish` does that too, so this is only for a caller that
@@ -100,6 +128,12 @@ pub fn Welder.wasted_comparisons(self) -> Int {
 }
 
 pub fn Welder.finish(take self) -> Mesh {
+  claim if @has_all { follows_rules(@corners, result) } by {
+    covering.gives_the_rules(@corners, result)
+  }
+
+  claim result.vertices.size <= @max_vertices
+
   match edit @method {
     :in_bulk(bulk) => bulk.take_mesh()
     :by_corner(welder) => replace(edit welder.mesh, Mesh { vertices: [], indices: [] })
