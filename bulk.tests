@@ -47,3 +47,20 @@ test "a mesh of several real patches is the plain welder's, in order or shuffled
   welder.add(triangles[95_000..])
   expect_same_mesh(welder.take_mesh(), weld_by_std(corners))
 }
+
+test "there's room only if the waiting triangles and the new ones can each end in a short block" {
+  var rng = random.new(3), welder = BulkWelder(0, Sizes { patch: 10 })
+  welder.add(plain.mixed_triangles(edit rng, 1))
+  expect welder.has_room(11, 3 << 16) and not welder.has_room(11, (3 << 16) - 1)
+
+  // They do take three blocks.
+  welder.weld_waiting()
+  welder.weld_patches(plain.mixed_triangles(edit rng, 11))
+  expect welder.unjoined.size == 3
+}
+
+test "a whole mesh is welded in bulk until its blocks might not all have numbers" {
+  welder = BulkWelder(0)
+  expect welder.has_room(65_535 * patch.max_triangles - 1, 1 << 32)
+  expect not welder.has_room(65_535 * patch.max_triangles, 1 << 32)
+}

@@ -1,6 +1,36 @@
-// This file is only here for its proofs, which are about the calls that a user of the map makes.
+// This file is only here for its proofs, which are about the calls that a user makes.
 import ./flat_map { FlatMap }
 import ./hashing { Hashable }
+import ./rules { all_corners, follows_rules }
+import ./weld { Mesh, Triangle, Welder }
+
+// A batch of up to that many triangles, or a flush.
+pub type Call = add(Size) | flush
+
+// However the triangles are cut into batches, and wherever the welder is flushed, the rules hold.
+pub fn weld_in_batches(triangles: [Triangle], calls: [Call], seed: u64) -> Mesh {
+  claim if succeeds { follows_rules(all_corners(triangles), result) }
+  claim if 3 * triangles.size <= 1 << 32 { succeeds }
+
+  var welder = Welder(seed), done = 0
+  for call in calls {
+    invariant 0 <= done <= triangles.size
+    invariant welder.has_all and identical(welder.corners, all_corners(triangles)[..3 * done])
+
+    match call {
+      :add(count) => {
+        batch = triangles[done..].first_items(count)
+        welder.add(batch)
+        done += batch.size
+      }
+      :flush => welder.flush()
+    }
+  }
+
+  welder.add(triangles[done..])
+  prove identical(welder.corners, all_corners(triangles))
+  welder.finish()
+}
 
 // `get` and `get_or_insert` lend a place, and so can't have claims of their own.
 

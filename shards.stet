@@ -162,6 +162,9 @@ simd fn deal(block: Block, hasher: PointHasher, shard_count: Int, edit cards: [C
 }
 
 inline fn shard_of(hash: u64, point: Point, place: Int, shard_count: Int) -> u16 {
+  require 0 < shard_count <= max_shards
+  claim never panics
+
   // A NaN has no equal to meet, so those are spread out, and can't all fall to one core.
   fraction = if point == point { u16.wrap(hash >> 32) } else { u16.wrap(place) }
   u16((u32(fraction) * u32(shard_count)) >> 16)
