@@ -13,10 +13,10 @@
 4. Testing eight control bytes at once finds just the bytes that testing them one by one would.
 5. Ten million triangles weld in seconds, with no allocation per entry and few wasted key comparisons.
 6. A map that I keep inserting into and removing from never hangs, and doesn't keep growing.
+7. Vertices are numbered in the order that they're first met, so the mesh doesn't depend on the seed,
+   the number of cores or how the triangles were batched.
 
 ## Other rules
-- Vertices are numbered in the order that they're first met, so the mesh doesn't depend on the seed
-  or on how the triangles were batched.
 - Infinities are ordinary coordinates, and are welded.
 - When `Welder.add` fails, the triangles before the one that didn't fit stay in the mesh.
 - A map never shrinks, and the order of its entries changes with its seed and as it grows.

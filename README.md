@@ -78,24 +78,43 @@ faster when it was quiet. Peak memory leaves out the 343 MB of triangles, and in
 Each wastes at most 0.02 key comparisons per corner.
 
 ## What's proved, and what's tested
-Proved, for every input:
+Proved, for every input and seed:
+- **The mesh follows the rules** (rules.stet). Corners share a vertex exactly when their coordinates
+  are equal. Each triangle keeps its place, positions and corner order. Vertices come in the order
+  first met, and each is a copy of the first corner there. That holds for `weld`, and for a `Welder`
+  through any batches and flushes, as long as no `add` has failed. The proof goes through the real
+  code of all three stages, and of the welder that goes a corner at a time.
+- Up to 2^32 corners are never refused. A `Welder` fails only when it has 2^32 vertices, and never has
+  more. Every point in a join has an id.
+- **The map answers as a list of pairs does,** and has its size, through any series of `get`,
+  `insert`, `get_or_insert`, `remove`, `reserve` and `clear` (proved.stet). `has` agrees with `get`,
+  and changing a value in place changes no other. That's for any key type and however poor a hash,
+  provided that equal keys have equal hashes.
+- **The map's searches end,** as do the loops that place and remove an entry. Its control bytes and
+  overflow counts are always right, and at least one slot in eight is empty.
 - Testing a word of control bytes finds just the bytes that testing them one by one would.
-  Writing one byte leaves the other seven alone, and emptying the deleted ones leaves the tags alone.
-- Corners with equal coordinates get the same hash, from which their fingerprint and shard are taken.
-- Two corners get the same full key exactly when their coordinates are equal, and one with a NaN
-  gets none. Full keys are used where fingerprints collide, for fewer than six triangles, and near
-  the limit on vertices.
-- That arithmetic, and the package's own hashing, never panic.
+- Equal corners have one 64-bit hash, and changing one coordinate's bits always changes it, apart
+  from a zero's sign or a NaN's bits. Fingerprints keep 32 of those bits, and so can still collide.
+- The arithmetic on control bytes, and the package's own hashing, never panic.
 
-The compiler also checks that `has`, `remove` and storing an entry in its slot don't allocate, for
-the key types used here.
+Where those proofs stop:
+- Apart from the last, they don't rule out a panic. The map's and the welder's indexes and counts are
+  checked at run time. That the welder's own loops end is only tested.
+- They take a parallel loop to give a plain loop's result, as Stet promises.
+- They take any NaN as a copy of any other. That its bits are kept is only tested.
+
+The compiler checks that `has`, `remove` and storing an entry in its slot don't allocate, for the key
+types used here.
 
 Only tested:
-- The map answers as a list of pairs does, through inserts, removals and growth, even when every
-  key has the same hash. Its searches end, and a steady turnover of keys doesn't keep it growing.
-- The welder shares exactly the equal corners, and keeps each triangle's positions and corner
-  order. It's compared with a plain welder, whole and in batches. Those tests run on one core, and
-  the benchmark, which runs on all of them, checks all thirty million corners.
-- The time that ten million triangles take, and how few comparisons are wasted.
+- `entries` visits each entry once, and a steady turnover of keys doesn't keep a map growing.
+- What's left in a mesh after `add` fails. Those tests lower the limit, and none reaches 2^32.
+- The built welder gives a plain one's mesh, bit for bit, on one to four cores (test/cores.sh).
+- `insert` and `get_or_insert` allocate only when the table is rebuilt. On each of its routes, the
+  welder keeps to a budget that one more byte for each corner would overspend.
+- Each wasted comparison is counted, and another seed parts keys or points that were made to collide.
+  That `weld` hands its seed to its welder is proved.
+- The time that ten million triangles take, and that few comparisons are wasted on a ball, a lattice
+  and flat sheets. Someone who knows the seed can still choose points that collide.
 
-The map's and the welder's indexes and counts are checked at run time.
+proofs/ has the lemmas. `stet doc FILE --code` prints a file without its claims and proof steps.
