@@ -78,7 +78,7 @@ pub fn BulkWelder.has_room(self, triangle_count: Size, max_vertices: Int) -> Boo
   block_count <= max_vertices / block.max_points
 }
 
-pub fn BulkWelder.add(edit self, triangles: [Triangle]) {
+internal fn BulkWelder.add(edit self, triangles: [Triangle]) {
   proved require @block_count(triangles.size) <= block.max_blocks
   claim identical(@corners(), (old self).corners() + all_corners(triangles))
   claim @block_count(0) <= (old self).block_count(triangles.size)
@@ -118,7 +118,7 @@ pub fn BulkWelder.add(edit self, triangles: [Triangle]) {
   }
 }
 
-pub fn BulkWelder.flush(edit self) {
+internal fn BulkWelder.flush(edit self) {
   proved require @block_count(0) <= block.max_blocks
   claim identical(@indexed, (old self).corners()) and @waiting.size == 0 and @unjoined.is_empty()
   claim @block_count(0) <= (old self).block_count(0)
@@ -134,7 +134,7 @@ pub fn BulkWelder.flush(edit self) {
 }
 
 // Leaves the welder empty.
-pub fn BulkWelder.take_mesh(edit self) -> Mesh {
+internal fn BulkWelder.take_mesh(edit self) -> Mesh {
   proved require @block_count(0) <= block.max_blocks
   claim is_welded((old self).corners(), result.indices, result.vertices)
   claim result.vertices.size <= (old self).block_count(0) * block.max_points
@@ -151,7 +151,7 @@ pub fn BulkWelder.take_mesh(edit self) -> Mesh {
 }
 
 // Like `add`, but puts no work off, and doesn't copy the triangles.
-pub fn BulkWelder.add_at_once(edit self, triangles: [Triangle]) {
+internal fn BulkWelder.add_at_once(edit self, triangles: [Triangle]) {
   proved require @block_count(triangles.size) <= block.max_blocks
   claim identical(@indexed, (old self).corners() + all_corners(triangles))
   claim @waiting.size == 0 and @unjoined.is_empty()

@@ -34,7 +34,7 @@ pub spec fn Join.all_vertices(self) -> [Point] {
 
 pub spec fn Join.count_before(self, number: Int) -> Int { @cloud().rank(number * block.max_points) }
 
-pub fn Join.new(blocks: [Block], seed: u64, shard_size: Int) -> Join {
+internal fn Join.new(blocks: [Block], seed: u64, shard_size: Int) -> Join {
   proved require blocks.size <= block.max_blocks  // Or some points would have no id.
   claim identical(result.cloud(), cloud_of(blocks))
 
@@ -129,7 +129,7 @@ simd fn count_vertices(edit tallies: [Tally], cloud: ProofOnly<Cloud>) -> List<I
 }
 
 // Copies out the first point at each position, in order.
-pub fn Join.vertices(self, blocks: [Block]) -> List<Point> {
+internal fn Join.vertices(self, blocks: [Block]) -> List<Point> {
   proved require identical(@cloud(), cloud_of(blocks))
   claim identical(result, @all_vertices())
   claim all_differ(result) by { @cloud().has_no_two_alike(blocks.size * block.max_points) }

@@ -42,7 +42,8 @@ spec fn cut(number: Int, size: PatchSize, triangle_count: Int) -> Int {
   min(number * size, triangle_count)
 }
 
-proof fn cuts_all(size: PatchSize, count: Size) {
+proof fn cuts_all(size: PatchSize, count: Int) {
+  require count >= 0
   claim cut(0, size, count) == 0 and cut(patch_count(count, size), size, count) == count
   claim every number in 0..patch_count(count, size) {
     0 <= cut(number, size, count) < cut(number + 1, size, count) <= count
