@@ -71,8 +71,6 @@ pub inline fn Block.each_run(self, visit: fn(Int, [Point])) {
       var corners = [origin; run_size]
       for number, run in triangles.chunks(run_size / 3) {
         for at, triangle in run {
-          invariant every k in 0..3 * at { identical(corners[k], @points()[number * run_size + k]) }
-
           triangles.prefetch((number + 1) * (run_size / 3) + at)
           corners[3 * at..3 * at + 3].copy_from(triangle)
         }

@@ -53,11 +53,6 @@ data Unjoined { vertices: List<Point>, start: Int }
 pub fn BulkWelder.new(seed: u64, sizes: Sizes = Sizes {}) -> BulkWelder {
   claim result.corners().size == 0 and result.block_count(0) == 0
 
-  proof {
-    covering.begins([], 0)
-    settles([], [], [])
-  }
-
   BulkWelder { seed, sizes }
 }
 
@@ -70,7 +65,6 @@ pub fn BulkWelder.has_room(self, triangle_count: Size, max_vertices: Int) -> Boo
 
   claim if (@block_count(triangle_count) + 2) * block.max_points <= max_vertices { result }
 
-  proof counts_two_runs(@waiting.size, triangle_count, @sizes.patch)
   block_count = @vertices.size.ceil_div(block.max_points)
     + @unjoined.size
     + (@waiting.size + triangle_count) / @sizes.patch
@@ -140,11 +134,6 @@ internal fn BulkWelder.take_mesh(edit self) -> Mesh {
   claim result.vertices.size <= (old self).block_count(0) * block.max_points
 
   @flush()
-  proof {
-    settles(@indexed, @indices.items(), @vertices)
-    covering.begins([], 0)
-    settles([], [], [])
-  }
 
   @indexed = proof_only([])
   Mesh { vertices: @vertices.take(), indices: @indices.take_items() }
@@ -159,13 +148,11 @@ internal fn BulkWelder.add_at_once(edit self, triangles: [Triangle]) {
 
   @weld_waiting()
   if @indices.size == 0 and triangles.size <= @sizes.patch {
-    proof has_no_patches(@indexed, @indices.items(), @vertices, @unjoined)
     @indices.grow_by(3 * triangles.size)
     welded = weld_patch(triangles, edit @indices.items(), @seed)
     @wasted_comparisons += welded.wasted_comparisons
     @vertices = take welded.vertices
     @indexed = proof_only(all_corners(triangles))
-    proof settles(@indexed, @indices.items(), @vertices)
     return
   }
 
@@ -227,7 +214,6 @@ fn BulkWelder.weld_patches(edit self, triangles: [Triangle]) {
       @vertices,
       @unjoined,
     )
-    invariant @unjoined.size == old @unjoined.size + number
 
     proof stages_one(
       @indexed[..bounds[number + 1]],
@@ -292,7 +278,6 @@ fn BulkWelder.join(edit self, loose: [Triangle]) {
   // The known vertices all differ, so they keep their indices.
   proof keeps_known(joined, known, @indexed[..bounds[0]], @indices.items()[..bounds[0]])
   write_new_indices(joined, blocks, bounds, edit @indices.items(), @indexed)
-  proof settles(@indexed, @indices.items(), @vertices)
 }
 
 fn blocks_of(

@@ -60,7 +60,7 @@ pub proof fn equal_points_have_one_hash(hasher: PointHasher, a: Point, b: Point)
   // The hash reads nothing of a point but these bits.
   equal_numbers_have_the_same_bits(a.x, b.x)
   equal_numbers_have_the_same_bits(a.y, b.y)
-  equal_numbers_have_the_same_bits(a.z, b.z)
+  equal_numbers_have_the_same_bits(a.z, b.z)  // The prover can find this one by itself.
 }
 
 proof fn equal_numbers_have_the_same_bits(a: F32, b: F32) {
@@ -75,19 +75,9 @@ pub proof fn every_coordinate_counts(hasher: PointHasher, a: u32, b: u32, u: u32
   claim hasher.hash_bits(u, v, a) != hasher.hash_bits(u, v, b)
 
   (x, y, z) = (hasher.x_factor, hasher.y_factor, hasher.z_factor)
-  products_differ(a, b, x)
-  products_differ(a, b, y)
-  products_differ(a, b, z)
   every_term_counts(times(a, x), times(b, x), times(u, y), times(v, z))
   every_term_counts(times(a, y), times(b, y), times(u, x), times(v, z))
   every_term_counts(times(a, z), times(b, z), times(u, x), times(v, y))
-}
-
-proof fn products_differ(a: u32, b: u32, by_factor: Factor) {
-  require a != b
-  claim times(a, by_factor) != times(b, by_factor)
-
-  scaling_keeps_order(a, b, by_factor)
 }
 
 proof fn every_term_counts(a: u64, b: u64, u: u64, v: u64) {
@@ -97,8 +87,6 @@ proof fn every_term_counts(a: u64, b: u64, u: u64, v: u64) {
   claim scramble(u +% v +% a) != scramble(u +% v +% b)
 
   scrambling_loses_nothing(a +% u +% v, b +% u +% v)
-  scrambling_loses_nothing(u +% a +% v, u +% b +% v)
-  scrambling_loses_nothing(u +% v +% a, u +% v +% b)
 }
 
 proof fn scrambling_loses_nothing(a: u64, b: u64) {

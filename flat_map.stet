@@ -35,7 +35,7 @@ pub type FlatMap<K: Hashable + Owned, V: Owned> {
   // How often an insert or a removal has compared its key with another one. With a good hash,
   // that's seldom. Lookups aren't counted, since they don't change the map.
   pub readonly wasted_comparisons: Int = 0,
-  hashes: ProofOnly<List<u64?>> = proof_only(layout.no_hashes(1)),
+  hashes: ProofOnly<List<u64?>> = proof_only(layout.no_hashes(1)),  // Each slot's key's hash.
 } where words.size > 0 and slots.size == words.size * lane_count
   claim keys_differ(@slots)
   claim has_hashes(@slots, @hashes, @seed)
@@ -49,7 +49,6 @@ pub type FlatMap<K: Hashable + Owned, V: Owned> {
 pub fn FlatMap.new(seed: u64 = 0) -> FlatMap<K, V> {
   claim result.size == 0 and every key: K { result.value_of(key) is none }
 
-  proof layout.starts_sound(layout_of([0], [0], layout.no_hashes(1)))
   FlatMap { words: [0], slots: empty_slots(1), overflows: [0], seed, size_limit: usable_per_group }
 }
 
@@ -66,12 +65,7 @@ pub fn FlatMap.reserve(edit self, more: Size) {
   // Rebuilding at the same size only pays if that leaves half of the room free.
   proof probing.doubles(@words.size)
   var group_count = if @size > @capacity() / 2 { @words.size * 2 } else { @words.size }
-  while group_count * usable_per_group < @size + more {
-    invariant is_group_count(group_count)
-
-    proof probing.doubles(group_count)
-    group_count *= 2
-  }
+  while group_count * usable_per_group < @size + more { group_count *= 2 }
 
   @rebuild(group_count)
 }
@@ -404,6 +398,8 @@ fn FlatMap.remove_at(edit self, slot: Size, hash: u64) -> V {
   var probe = @probe(hash)
   while probe.group != group {
     invariant probe.is_on_way(hash, count, group)
+
+    // A group's free slots are marked deleted for just as long as its count is above zero.
     invariant layout_of(@words, @overflows, @hashes).has_right_bytes()
     invariant every other in 0..count {
       @overflows[other] == before.overflows[other] - Int(turn(hash, count, other) < probe.step)
@@ -458,7 +454,6 @@ fn FlatMap.rebuild(edit self, group_count: Int) {
   proof layout.starts_sound(layout_of(@words, @overflows, @hashes))
   for at, held in take before {
     invariant @size == (old @slots)[..at].count(one => one is not none)
-    invariant @words.size == group_count
     invariant every key: K {
       if contents.slot_with(old @slots, key) is some(slot) and slot < at {
         identical(value_in(@slots, key), value_in(old @slots, key))
@@ -532,8 +527,5 @@ proof fn first_group_tells<K: Hashable + Owned, V: Owned>(map: FlatMap<K, V>, ke
 
   layout.sets_out(hash, map.words.size)
   layout.ends_searches(map.layout(), group)
-  if contents.slot_with(map.slots, key) is some(slot) {
-    prove map.hashes[slot] == hash
-    prove slot / lane_count == group or layout.passes(map.hashes, slot, group)
-  }
+  if contents.slot_with(map.slots, key) is some(slot) { prove map.hashes[slot] == hash }
 }

@@ -42,7 +42,6 @@ internal fn Join.new(blocks: [Block], seed: u64, shard_size: Int) -> Join {
   var tallies = List.filled(blocks.size * tallies_per_block, Tally { is_vertex: 0, before: 0 })
   tallies.parallel_chunks(tallies_per_block, (start, edit own) => {
     invariant are_marked(tallies[..min(start, tallies.size)], matches.cloud(), 0)
-    invariant every at in start..tallies.size { tallies[at].is_vertex == 0 }
 
     number = start / tallies_per_block
     mark_vertices(number, blocks[number].size(), matches, edit own)
@@ -63,7 +62,6 @@ simd fn mark_vertices(number: Size, point_count: Size, matches: Matches, edit ta
   proved require tallies.size <= tallies_per_block
   claim if was_blank { are_marked(tallies, cloud, start) }
 
-  proof zero_has_no_bits()
   for at in 0..point_count.ceil_div(32) {
     invariant every place in 0..32 * tallies.size {
       not was_blank or is_marked(tallies, place) == (place < min(32 * at, point_count))
@@ -80,7 +78,6 @@ simd fn mark_vertices(number: Size, point_count: Size, matches: Matches, edit ta
 
     shards.prefetch_after(parts, at)
     for done, one in part {
-      invariant if was_blank { marks_vertices_and_more(tallies, cloud, start) }
       invariant every earlier in parts[..at] { has_unmarked(tallies, cloud, start, earlier) }
       invariant has_unmarked(tallies, cloud, start, part[..done])
 
@@ -109,7 +106,6 @@ simd fn count_vertices(edit tallies: [Tally], cloud: ProofOnly<Cloud>) -> List<I
     invariant starts.size == number + 1 and count == cloud.rank(32 * done)
 
     for at in number * tallies_per_block..(number + 1) * tallies_per_block {
-      invariant are_marked(tallies, cloud, 0) and are_counted(tallies[..at], starts, cloud)
       invariant count == cloud.rank(32 * at)
 
       edit tally = tallies[at]
@@ -163,12 +159,10 @@ simd fn Join.copy_vertices(self, number: Size, own: Block, edit vertices: [Point
 
     var left = VerticesLeft(tally, proof_only(cloud), proof_only(start + 32 * at))
     while left.bits != 0 {
-      invariant left.first_id == start + 32 * at and identical(left.cloud, cloud)
       invariant 0 <= count <= vertices.size
         and identical(cloud.vertices(start) + vertices[..count], cloud.vertices(left.next_id))
 
       place = 32 * at + left.take_first()
-      prove identical(cloud.point(start + place), own.points()[place])
       vertices[count] = own.point(u16(place))
       count += 1
     }
@@ -199,7 +193,6 @@ pub simd fn Join.write_indices(self, number: Size, edit indices: [u32]) {
 
     shards.prefetch_after(parts, at)
     for done, one in part {
-      invariant every earlier in parts[..at] { has_numbered(indices, cloud, start, earlier) }
       invariant has_numbered(indices, cloud, start, part[..done])
 
       indices[one.place] = @index_of(one.first)
@@ -213,7 +206,6 @@ pub simd fn Join.write_indices(self, number: Size, edit indices: [u32]) {
 
     var left = VerticesLeft(tally, proof_only(cloud), proof_only(start + 32 * at))
     while left.bits != 0 {
-      invariant left.first_id == start + 32 * at and identical(left.cloud, cloud)
       invariant next == cloud.rank(left.next_id)
         and lacks_only_vertices(indices, cloud, start, left.next_id)
 
@@ -279,12 +271,7 @@ inline fn VerticesLeft.take_first(edit self) -> Int {
   )
 
   place = @bits.trailing_zeros()
-  proof {
-    words.takes_lowest_bit32(@bits)
-    prove @cloud.is_vertex(@first_id + place) and @first_id + place >= @next_id
-    @cloud.skips(@next_id, @first_id + place)
-    unfold @cloud.vertices(@first_id + place + 1)
-  }
+  proof @cloud.skips(@next_id, @first_id + place)
 
   @bits &= @bits - 1
   @next_id = proof_only(@first_id + place + 1)

@@ -25,8 +25,6 @@ pub fn Lookalikes.number_for(edit self, point: Point, next: u32) -> u32 {
     } else {
       @number_of(other) == (old self).number_of(other)
     }
-  } by {
-    geometry.positions_match_exactly_when_coordinates_do(other, point)
   }
 
   // NaNs stay out of the map, where each would be compared in vain with all of those before it.
@@ -50,6 +48,4 @@ pub spec fn Lookalikes.number_of(self, point: Point) -> u32? {
 
 pub proof fn Lookalikes.treats_equals_alike(self, a: Point, b: Point) {
   claim if a == b { @number_of(a) == @number_of(b) }
-
-  geometry.positions_match_exactly_when_coordinates_do(a, b)
 }

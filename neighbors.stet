@@ -65,14 +65,7 @@ inline fn Window.offsets(self, start: Size) -> [u32; width] {
   var least = [u32(width); width], bases = [u32(0); width]
   for k in 0..width { bases[k] = @marks[start + width + k] -% width }
   for offset in 0..width {
-    invariant every lane in 0..width { is_farthest(@marks, start + lane, least[lane], offset) }
-
     for k in 0..width {
-      invariant every lane in 0..width {
-        is_farthest(@marks, start + lane, least[lane], offset + Int(lane < k))
-      }
-
-      proof compares_marks(self, start + k, least[k], offset)
       least[k] = min(least[k], @marks[start + offset + k] -% bases[k])
     }
   }
@@ -261,11 +254,9 @@ inline fn keep_marked(
 
     var mask = masks.load_le64(first / width)
     proof loads_masks(masks, first)
-    proof if count - first < 64 { keeps_low_bits(mask, count - first) }
     if count - first < 64 { mask &= (u64(1) << (count - first)) - 1 }
     spec var next = first
     while mask != 0 {
-      invariant first <= next <= min(first + 64, count)
       invariant identical(kept, old kept + marked(corners, masks, next))
       invariant every at in first..first + 64 {
         has_bit(mask, at - first) == (next <= at < count and is_kept(masks, at))
@@ -273,14 +264,12 @@ inline fn keep_marked(
 
       at = first + mask.trailing_zeros()
       proof bits.takes_lowest_bit(mask)
-      prove next <= at < count and is_kept(masks, at)
       proof skips(corners, masks, next, at)
       spec next = at + 1
       kept.push(corners[at])
       mask &= mask - 1
     }
 
-    proof zero_has_no_bits()
     proof skips(corners, masks, next, min(first + 64, count))
   }
 }

@@ -27,9 +27,7 @@ pub simd fn weld_patch(triangles: [Triangle], edit indices: [u32], seed: u64) ->
   var renumbered = points.map(point => fingerprint_of(hasher.hash(point)).bits)
   var index_of = FlatMap<Fingerprint, u32>.new(), lookalikes = Lookalikes(seed), count: u32 = 0
   index_of.reserve(points.size * 5 / 4)  // With room to spare, few groups fill up.
-  proof covering.begins([], 0)
   for at, edit number in renumbered {
-    invariant count <= at and points.size == kept.size and renumbered.size == kept.size
     invariant every later in at..kept.size {
       identical(points[later], kept[later])
         and renumbered[later] == hasher.fingerprint(kept[later]).bits
@@ -123,6 +121,5 @@ proof fn finds_equals_alike(
     }
   } by {
     fingerprints.equal_points_have_one_hash(hasher, vertex, point)
-    others.treats_equals_alike(vertex, point)
   }
 }

@@ -82,13 +82,10 @@ pub inline fn Matches.in_block(self, number: Size) -> List<[Match]> {
 
   var parts = List<[Match]>()
   for job, found in @jobs {
-    invariant @game.has_parts(number, job * @shards_per_job, parts)
-
     for shard, (start, end) in found.spans.chunk(number, @shards_per_job) {
       invariant @game.has_parts(number, job * @shards_per_job + shard, parts)
 
       proof {
-        finds_cell(number, shard, @shards_per_job, found.spans.size)
         prove cell_of(number * @shards_per_job + shard, @shards_per_job) == (number, shard)
         unfold @game.is_part(number, job * @shards_per_job + shard, found.matches[start..end])
       }
@@ -181,14 +178,8 @@ inline fn sort_cards(
   proved require dealer.begins_with(fingerprints, shards), shards.size == dealer.points.size
   claim dealer.has_dealt(cards, result)
 
-  proof dealer.starts()
   var next = [u32(0); max_shards]
-  for place, shard in shards {
-    invariant every other in 0..shard_count { next[other] == dealer.hand(other, place).size }
-
-    proof dealer.deals_one(place, shard)
-    next[shard] += 1
-  }
+  for shard in shards { next[shard] += 1 }
 
   var bounds: List<u32> = [0]
   for shard in 0..shard_count {
@@ -240,7 +231,6 @@ simd fn Deck.search(self, blocks: [Block], seed: u64, first_shard: Int, shard_co
   var spans = List.filled(blocks.size * shard_count, (u32(0), u32(0)))
   checker.matches.reserve(@cards.size / job_count)
   for shard in 0..shard_count {
-    invariant checker.is_on_time(@game)
     invariant @game.has_spans(first_shard, shard_count, spans, checker.ids, shard, 0)
 
     // Shards are much alike, and with room to spare few groups fill up.
@@ -248,14 +238,7 @@ simd fn Deck.search(self, blocks: [Block], seed: u64, first_shard: Int, shard_co
     first_with.clear()
     first_with.reserve(expected * 3 / 2)
     for number in 0..blocks.size {
-      invariant checker.is_on_time(@game)
       invariant @game.has_spans(first_shard, shard_count, spans, checker.ids, shard, number)
-      invariant @game.has_searched(
-        first_shard + shard,
-        number * block.max_points,
-        first_with,
-        checker.ids,
-      )
 
       if number + 2 < blocks.size { prefetch_all(@part(number + 2, first_shard + shard)) }
       start = checker.matches.size
@@ -307,12 +290,8 @@ inline fn Deck.search_part(
 
   (own, cards) = (blocks[number], @part(number, shard))
   for at, card in cards {
-    invariant checker.is_on_time(@game) and (old checker.ids).is_prefix_of(checker.ids)
+    // The map has seen all of the shard's points before this card's.
     invariant @game.has_searched(shard, id_reached(number, cards, at), first_with, checker.ids)
-    invariant every id in checker.ids[known..] {
-      @game.cloud.has(id) and id / block.max_points == number
-    }
-
     invariant @game.lists_repeats(shard, start, id_reached(number, cards, at), checker.ids[known..])
 
     id = id_of(number, card.place)
@@ -337,7 +316,6 @@ inline fn Deck.search_part(
       first_with,
       checker.ids,
     )
-    unfold @game.is_span(number, shard, checker.ids[known..])
   }
 }
 
@@ -381,40 +359,29 @@ inline fn Checker.add(edit self, blocks: [Block], id: u32, first: u32, game: Pro
   blocks[block_of(first)].prefetch(place_of(first))
   at = @matches.size
   if at >= delay { @check(blocks, at - delay, game) }
-  proof unfold @has_checked(game, max(0, at + 1 - delay))
   @unchecked_ids[at % delay] = id
   @matches.push(Match { first, place: place_of(id) })
   @ids = proof_only(@ids + [id])
-  proof unfold @has_checked(game, max(0, at + 1 - delay))
 }
 
 inline fn Checker.finish(edit self, blocks: [Block], game: ProofOnly<Game>) {
   proved require identical(game.cloud, cloud_of(blocks)), @is_on_time(game)
   claim @has_checked(game, @ids.size)
 
-  for at in max(0, @matches.size - delay)..@matches.size {
-    invariant @has_checked(game, at)
-
-    @check(blocks, at, game)
-  }
+  for at in max(0, @matches.size - delay)..@matches.size { @check(blocks, at, game) }
 }
 
 inline fn Checker.check(edit self, blocks: [Block], at: Size, game: ProofOnly<Game>) {
   proved require identical(game.cloud, cloud_of(blocks)), @has_checked(game, at), at < @ids.size
   claim @has_checked(game, at + 1)
 
-  proof {
-    @knows_the_leader(game, at)
-    unfold @has_checked(game, at)
-  }
+  proof @knows_the_leader(game, at)
 
   id = @unchecked_ids[at % delay]
   point = point_with(blocks, id)
   if point != point_with(blocks, @matches[at].first) {
     @matches[at].first = @lookalikes.number_for(point, id)
   }
-
-  proof unfold @has_checked(game, at + 1)
 }
 
 inline fn point_with(blocks: [Block], id: u32) -> Point {

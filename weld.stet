@@ -53,9 +53,7 @@ pub fn weld(triangles: [Triangle], seed: u64 = 0) -> Mesh fails TooManyVertices 
   }
 
   var welder = CornerWelder(Mesh { vertices: [], indices: [] }, seed)
-  proof covering.begins([], 0)
   welder.add(triangles, vertex_limit, proof_only([]))
-  proof covering.gives_the_rules(all_corners(triangles), welder.mesh)
   welder.mesh
 }
 
@@ -161,8 +159,6 @@ fn CornerWelder.new(take mesh: Mesh, seed: u64, wasted_before: Int = 0) -> Corne
 
   var index_at = FlatMap<Position, u32>.new(seed)
   for index, vertex in mesh.vertices {
-    invariant is_index_of(index_at, mesh.vertices[..index])
-
     if position_of(vertex) is some(key) { index_at.insert(key, u32(index)) }
   }
 
@@ -172,6 +168,7 @@ fn CornerWelder.new(take mesh: Mesh, seed: u64, wasted_before: Int = 0) -> Corne
 // How many triangles ahead the map's memory is asked for.
 const lookahead = 4
 
+// `earlier` is the corners that it has welded so far.
 fn CornerWelder.add(
   edit self,
   triangles: [Triangle],
@@ -191,7 +188,6 @@ fn CornerWelder.add(
     spec done = earlier.size + 3 * at
 
     invariant if was_welded { is_welded(corners[..done], @mesh.indices, @mesh.vertices) }
-    invariant @mesh.vertices.size <= old @mesh.vertices.size + 3 * at
 
     if triangles.get(at + lookahead) is some(upcoming) { @prefetch(upcoming) }
     var indices = [u32(0); 3]
@@ -234,8 +230,6 @@ inline fn CornerWelder.index_for(edit self, corner: Point, max_vertices: Int) ->
   prove every vertex in @mesh.vertices {
     (vertex == corner)
       == (position_of(vertex) is not none and position_of(vertex) == position_of(corner))
-  } by {
-    geometry.positions_match_exactly_when_coordinates_do(vertex, corner)
   }
 
   position = position_of(corner)

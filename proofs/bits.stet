@@ -19,27 +19,11 @@ pub proof fn counts_low_bits(word: u32, count: Int) {
   decreases count
   claim (word & ((u32(1) << count) - 1)).count_ones() == ones_below(word, count)
 
-  unfold ones_below(word, count)
   if count == 0 { return }
   counts_low_bits(word, count - 1)
-  counts_one_more(word, count - 1)
 }
 
-proof fn counts_one_more(word: u32, bit: Int) {
-  require 0 <= bit < 31
-  claim (word & ((u32(1) << (bit + 1)) - 1)).count_ones()
-      == (word & ((u32(1) << bit) - 1)).count_ones() + Int(has_bit32(word, bit)) by {
-    cases bit
-  }
-}
-
-pub proof fn counts_all_bits(word: u32) {
-  claim word.count_ones() == ones_below(word, 32)
-
-  counts_low_bits(word, 31)
-  prove word.count_ones() == (word & 0x7fff_ffff).count_ones() + Int(has_bit32(word, 31))
-  unfold ones_below(word, 32)
-}
+pub proof fn counts_all_bits(word: u32) { claim word.count_ones() == ones_below(word, 32) }
 
 pub proof fn takes_lowest_bit(word: u64) {
   spec lowest = word.trailing_zeros()
@@ -50,18 +34,6 @@ pub proof fn takes_lowest_bit(word: u64) {
   claim every bit in 0..64 { bit >= lowest or not has_bit(word, bit) }
   claim every bit in 0..64 {
     has_bit(word & (word - 1), bit) == (has_bit(word, bit) and bit != lowest)
-  }
-}
-
-pub proof fn takes_lowest_bit32(word: u32) {
-  spec lowest = word.trailing_zeros()
-
-  require word != 0
-
-  claim has_bit32(word, lowest)
-  claim every bit in 0..32 { bit >= lowest or not has_bit32(word, bit) }
-  claim every bit in 0..32 {
-    has_bit32(word & (word - 1), bit) == (has_bit32(word, bit) and bit != lowest)
   }
 }
 

@@ -27,7 +27,6 @@ proof fn Game.comes_first(self, id: Int, other: Int) {
   require @meets(other, id)
   claim @candidate(id) <= other
 
-  unfold @candidate(id)
   if other < id { prove range_list(0, id)[other] == other }
 }
 
@@ -48,8 +47,6 @@ proof fn Game.meets_its_leader(self, id: Int) {
 
   if leader == id { return }
   fingerprints.equal_points_have_one_hash(@hasher, @cloud.point(leader), @cloud.point(id))
-  unfold shard_for(@hasher, @shard_count, @cloud.point(id), id % block.max_points)
-  unfold shard_for(@hasher, @shard_count, @cloud.point(leader), leader % block.max_points)
   @share_a_candidate(leader, id)
 }
 
@@ -119,6 +116,5 @@ proof fn Checker.knows_the_leader(self, game: Game, at: Int) {
     return
   }
 
-  if @lookalikes.number_of(point) is some(first) { game.cloud.equals_share_a_leader(first, id) }
   @lookalikes.treats_equals_alike(game.cloud.point(game.cloud.leader(id)), point)
 }

@@ -43,7 +43,6 @@ pub proof fn Cloud.leads_all(self, id: Int, other: Int) {
   require @has(other), @point(other) == @point(id)
   claim @leader(id) <= other
 
-  unfold @leader(id)
   if other < id { prove range_list(0, id)[other] == other }
 }
 
@@ -52,7 +51,6 @@ pub proof fn Cloud.equals_share_a_leader(self, a: Int, b: Int) {
   claim @leader(a) == @leader(b)
 
   @leads_all(a, @leader(b))
-  @leads_all(b, @leader(a))
 }
 
 pub spec fn Cloud.is_vertex(self, id: Int) -> Bool { @has(id) and @leader(id) == id }
@@ -77,7 +75,6 @@ pub proof fn Cloud.only_grows(self, start: Int, end: Int) {
   claim @rank(start) <= @rank(end) <= @rank(start) + end - start
   claim identical(@vertices(end)[..@rank(start)], @vertices(start))
 
-  unfold @vertices(end)
   if start < end { @only_grows(start, end - 1) }
 }
 
@@ -86,7 +83,6 @@ pub proof fn Cloud.skips(self, start: Int, end: Int) {
   decreases end
   claim identical(@vertices(end), @vertices(start))
 
-  unfold @vertices(end)
   if start < end { @skips(start, end - 1) }
 }
 
@@ -95,7 +91,6 @@ pub proof fn Cloud.has_no_two_alike(self, end: Int) {
   decreases end
   claim all_differ(@vertices(end))
 
-  unfold @vertices(end)
   if end == 0 { return }
   @has_no_two_alike(end - 1)
   if @is_vertex(end - 1) { @is_new(end - 1, end - 1) }
@@ -106,7 +101,6 @@ proof fn Cloud.is_new(self, id: Int, end: Int) {
   decreases end
   claim every vertex in @vertices(end) { vertex != @point(id) }
 
-  unfold @vertices(end)
   if end == 0 { return }
   @is_new(id, end - 1)
   if @has(end - 1) and @point(end - 1) == @point(id) { @leads_all(id, end - 1) }
@@ -133,29 +127,12 @@ pub proof fn Cloud.covers_row(self, number: Int, indices: [u32], count: Int) {
   )
 
   @only_grows(start + count, end)
-  if count == 0 {
-    covering.begins(@vertices(end), @rank(start))
-    return
-  }
+  if count == 0 { return }
 
   id = start + count - 1
   @covers_row(number, indices, count - 1)
-  prove identical(@point(id), @rows[number][count - 1])
   if @leader(id) != id {
     @equals_share_a_leader(@leader(id), id)
     @only_grows(@leader(id) + 1, id)
   }
-
-  @only_grows(@leader(id) + 1, end)
-  unfold @vertices(@leader(id) + 1)
-  unfold @vertices(id + 1)
-  covering.goes_on(
-    @rows[number],
-    indices,
-    count - 1,
-    @vertices(end),
-    @rank(start),
-    @rank(id),
-    @rank(id + 1),
-  )
 }

@@ -38,8 +38,6 @@ pub spec fn is_welded(corners: [Point], indices: [u32], vertices: [Point]) -> Bo
 pub proof fn begins(points: [Point], from: Int) {
   require 0 <= from <= points.size
   claim covers([], [], points, from, from)
-
-  unfold covers([], [], points, from, from)
 }
 
 // Takes in the corner at `at`.
@@ -57,8 +55,6 @@ pub proof fn goes_on(
   require (next == to + 1 and indices[at] == to and identical(points[to], corners[at]))
     or (next == to and indices[at] < to and points[indices[at]] == corners[at])
   claim covers(corners[..at + 1], indices[..at + 1], points, from, next)
-
-  unfold covers(corners[..at + 1], indices[..at + 1], points, from, next)
 }
 
 // The points beyond `to` don't matter.
@@ -75,8 +71,6 @@ pub proof fn carries_over(
   decreases corners.size
   claim covers(corners, indices, others, from, to)
 
-  unfold covers(corners, indices, points, from, to)
-  unfold covers(corners, indices, others, from, to)
   if corners.size == 0 { return }
   last = corners.size - 1
   carries_over(
@@ -106,7 +100,6 @@ pub proof fn welds_one(corners: [Point], indices: [u32], at: Int, before: [Point
   claim is_welded(corners[..at + 1], indices[..at + 1], after)
 
   carries_over(corners[..at], indices[..at], before, after, 0, before.size)
-  goes_on(corners, indices, at, after, 0, before.size, after.size)
 }
 
 // How many points there were before the last corner.
@@ -146,15 +139,11 @@ pub proof fn adds_up(
   decreases corners.size
   claim covers(corners, indices, points, from, to)
 
-  if middle == corners.size {
-    unfold covers(corners[middle..], indices[middle..], points, between, to)
-    return
-  }
+  if middle == corners.size { return }
 
   last = corners.size - 1
   count = count_before(corners[middle..], indices[middle..], points, between, to)
   adds_up(corners[..last], indices[..last], middle, points, from, between, count)
-  goes_on(corners, indices, last, points, from, count, to)
 }
 
 pub proof fn keeps_positions(
@@ -190,7 +179,6 @@ pub proof fn keeps_all(corners: [Point], indices: [u32], points: [Point]) {
 
   if corners.size == 0 { return }
   last = corners.size - 1
-  prove count_before(corners, indices, points, 0, corners.size) == last
   keeps_all(corners[..last], indices[..last], points)
 }
 
@@ -211,10 +199,7 @@ pub proof fn composes(
   decreases corners.size
   claim covers(corners, both, points, from, to)
 
-  if corners.size == 0 {
-    unfold covers(corners, both, points, from, to)
-    return
-  }
+  if corners.size == 0 { return }
 
   last = corners.size - 1
   kept_count = count_before(corners, first, kept, 0, second.size)
@@ -236,7 +221,6 @@ pub proof fn composes(
     count,
   )
   keeps_positions(kept[..second.size], second, points, from, to)
-  goes_on(corners, both, last, points, from, count, to)
 }
 
 pub proof fn gives_the_rules(corners: [Point], mesh: Mesh) {
@@ -258,9 +242,6 @@ proof fn shares_exactly(corners: [Point], indices: [u32], points: [Point], to: I
   count = count_before(corners, indices, points, 0, to)
   shares_exactly(corners[..last], indices[..last], points, count)
   keeps_positions(corners[..last], indices[..last], points, 0, count)
-  prove every at in 0..last {
-    (indices[last] == indices[at]) == (corners[last] == corners[at])
-  }
 }
 
 proof fn numbers_in_order(corners: [Point], indices: [u32], points: [Point], to: Int) {

@@ -53,10 +53,6 @@ spec fn Dealer.has_dealt(self, cards: [Card], bounds: [u32]) -> Bool {
   }
 }
 
-proof fn Dealer.starts(self) {
-  claim every shard in 0..max_shards { @hand(shard, 0).size == 0 } by { unfold @hand(shard, 0) }
-}
-
 proof fn Dealer.deals_one(self, place: Int, own: Int) {
   require @gives(place, own)
   claim @hand(own, place + 1)
@@ -64,23 +60,9 @@ proof fn Dealer.deals_one(self, place: Int, own: Int) {
       + [Card { fingerprint: @hasher.fingerprint(@points[place]), place: u16(place) }]
   claim every shard in 0..max_shards {
     shard == own or @hand(shard, place + 1) == @hand(shard, place)
-  } by {
-    unfold @hand(shard, place + 1)
   }
 
   claim @hand(own, place + 1).size <= @hand(own, @points.size).size
-
-  unfold @hand(own, place + 1)
-  @hands_grow(own, place + 1, @points.size)
-}
-
-proof fn Dealer.hands_grow(self, shard: Int, start: Int, end: Int) {
-  require 0 <= start <= end
-  decreases end
-  claim @hand(shard, start).size <= @hand(shard, end).size
-
-  unfold @hand(shard, end)
-  if start < end { @hands_grow(shard, start, end - 1) }
 }
 
 // A hand has the right cards, and none is missing before, between or after them.
@@ -97,6 +79,5 @@ proof fn Dealer.skips_none(self, shard: Int, end: Int, at: Int) {
     @gives(to, shard) and cards[at].fingerprint == @hasher.fingerprint(@points[to])
   }
 
-  unfold @hand(shard, end)
   if end > 0 and at <= @hand(shard, end - 1).size { @skips_none(shard, end - 1, at) }
 }

@@ -38,10 +38,7 @@ pub proof fn sets_out(hash: u64, count: Int) {
   claim 0 <= group < count and turn(hash, count, group) == 0
   claim every other in 0..count { other == group or turn(hash, count, other) > 0 }
 
-  masking_wraps(Int(hash >> 7), count)
-  prove group == home(hash, count)
   probing.starts(group, count)
-  probing.is_alone(group, count, group)
 }
 
 // A search that hasn't got to `goal` yet comes one turn closer with its next step.
@@ -56,17 +53,8 @@ pub proof fn moves_on(hash: u64, count: Int, group: Int, goal: Int) {
   claim 0 <= next < count and turn(hash, count, next) == now + 1
   claim every other in 0..count { other == group or turn(hash, count, other) != now }
 
-  probing.is_alone(home(hash, count), count, group)
   probing.reaches(home(hash, count), count, goal)
   probing.advances(home(hash, count), count, group)
-  masking_wraps(group + now + 1, count)
-}
-
-proof fn masking_wraps(number: Int, count: Int) {
-  require is_group_count(count), 0 <= number < 1 << 63
-  claim (number & (count - 1)) == number % count
-
-  unfold is_group_count(count)
 }
 
 // Whether a search for the key in `slot` has to go beyond `group`.
@@ -132,11 +120,6 @@ pub proof fn starts_sound(layout: Layout) {
   require every count in layout.overflows { count == 0 }
   require every hash in layout.hashes { hash is none }
   claim layout.is_sound() and layout.empty_count() == layout.hashes.size
-
-  prove every lane in 0..8 { byte_at(0, lane) == 0 }
-  prove every group in 0..layout.words.size { passing_count(layout.hashes, group) == 0 }
-
-  unfold layout.empty_count()
 }
 
 pub proof fn reads_group(layout: Layout, group: Int) {
@@ -145,7 +128,6 @@ pub proof fn reads_group(layout: Layout, group: Int) {
 
   if control.empty_lanes(layout.words[group]).first() is some(lane) {
     slot = 8 * group + lane
-    prove slot / 8 == group and slot % 8 == lane
     prove layout.hashes[slot] is none
   }
 }
@@ -166,8 +148,6 @@ pub proof fn is_counted(hashes: [u64?], slot: Int, group: Int) {
   claim passing_count(hashes, group) > 0
 
   prove range_list(0, hashes.size)[slot] == slot
-
-  unfold passing_count(hashes, group)
 }
 
 // `more` is `without` and one more key, which is counted in each group before its own.
@@ -211,8 +191,6 @@ pub proof fn placing(before: Layout, after: Layout, slot: Int, hash: u64) {
     at => before.is_empty_at(at),
     at => after.is_empty_at(at),
   )
-  unfold before.empty_count()
-  unfold after.empty_count()
 }
 
 // `between` has the key's overflows taken off, but still has the key.
@@ -236,13 +214,8 @@ pub proof fn removing(before: Layout, between: Layout, after: Layout, slot: Int,
   claim after.empty_count() >= before.empty_count() + Int(after.overflows[slot / 8] == 0)
 
   counts_one_more(after, before, slot, hash)
-  prove every at in 0..8 * count {
-    if before.is_empty_at(at) { after.is_empty_at(at) }
-  }
 
   stays_empty(before, after, slot, 8 * count)
-  unfold before.empty_count()
-  unfold after.empty_count()
 }
 
 proof fn counts_one_more(without: Layout, more: Layout, slot: Int, hash: u64) {
@@ -261,8 +234,6 @@ proof fn counts_one_more(without: Layout, more: Layout, slot: Int, hash: u64) {
       at => passes(without.hashes, at, group),
       at => passes(more.hashes, at, group),
     )
-    unfold passing_count(more.hashes, group)
-    unfold passing_count(without.hashes, group)
   }
 }
 

@@ -33,9 +33,6 @@ pub spec fn is_group_count(count: Int) -> Bool {
 pub proof fn doubles(count: Int) {
   require is_group_count(count)
   claim count == 1 << 62 or is_group_count(2 * count)
-
-  unfold is_group_count(count)
-  unfold is_group_count(2 * count)
 }
 
 pub proof fn reaches(first: Int, group_count: Int, group: Int) {
@@ -57,7 +54,6 @@ pub proof fn reaches(first: Int, group_count: Int, group: Int) {
     0,
     group_count,
   )
-  unfold steps_to(first, group_count, group)
 }
 
 pub proof fn starts(first: Int, group_count: Int) {
@@ -76,7 +72,6 @@ pub proof fn advances(first: Int, group_count: Int, group: Int) {
 
   claim steps_to(first, group_count, (group + next) % group_count) == next
 
-  reaches(first, group_count, group)
   counts_steps(first, group_count, next)
   remainders_add(first + distance(next - 1), next, group_count)
 }
@@ -87,7 +82,6 @@ pub proof fn is_alone(first: Int, group_count: Int, group: Int) {
     other == group or steps_to(first, group_count, other) != steps_to(first, group_count, group)
   } by {
     reaches(first, group_count, group)
-    reaches(first, group_count, other)
   }
 }
 
@@ -118,15 +112,13 @@ proof fn differ(first: Int, group_count: Int, a: Int, b: Int) {
   claim group_after(first, group_count, a) != group_after(first, group_count, b)
 
   if group_after(first, group_count, a) != group_after(first, group_count, b) { return }
-  unfold is_group_count(group_count)
   bits = group_count.trailing_zeros()
   pow2_is_shift(bits)
   prove pow2(bits + 1) == 2 * group_count
   laps = (first + distance(b)) / group_count - (first + distance(a)) / group_count
-  prove distance(b) - distance(a) == laps * group_count
   distance_is(a)
-  distance_is(b)
-  prove (b - a) * (a + b + 1) == pow2(bits + 1) * laps
+  distance_is(b)  // With the line above, this factors the distance between them.
+  prove (b - a) * (a + b + 1) == pow2(bits + 1) * laps  // Just one of the factors is odd.
   if (b - a) % 2 == 1 {
     has_the_twos(b - a, a + b + 1, bits + 1, laps)
   } else {
@@ -146,16 +138,10 @@ proof fn has_the_twos(odd: Int, other: Int, bits: Int, quotient: Int) {
   claim other >= pow2(bits)
 
   if bits == 0 { return }
-  prove odd * other == 2 * (odd / 2 * other) + other
-  prove pow2(bits) * quotient == 2 * (pow2(bits - 1) * quotient)
-  prove other % 2 == 0
   has_the_twos(odd, other / 2, bits - 1, quotient)
 }
 
 proof fn remainders_add(a: Int, b: Int, divisor: Int) {
   require a >= 0, b >= 0, divisor > 0
   claim (a % divisor + b) % divisor == (a + b) % divisor
-
-  rest = a % divisor + b
-  division_is_unique(a + b, divisor, a / divisor + rest / divisor, rest % divisor)
 }

@@ -35,15 +35,6 @@ spec fn is_farthest(marks: [u32; window_size], start: Int, least: Int, count: In
     }
 }
 
-proof fn compares_marks(window: Window, start: Int, least: u32, offset: Int) {
-  spec difference = window.marks[start + offset] -% (window.marks[start + width] -% width)
-
-  require 0 <= offset < width, is_farthest(window.marks, start, least, offset)
-  require window.has_places(start + width + 1)
-
-  claim is_farthest(window.marks, start, min(least, difference), offset + 1)
-}
-
 spec fn is_kept(masks: [u8], at: Int) -> Bool {
   0 <= at < width * masks.size and has_bit32(masks[at / width], at % width)
 }
@@ -133,18 +124,6 @@ proof fn explains_row(
 
   claim next.explains(window, masks, indices, start + width)
   claim next.counts[start + width] == before.count + ones_below(masks[number], width)
-
-  prove every at in start..start + width + 1 {
-    next.counts[at] == before.count + ones_below(masks[number], at - start)
-  }
-
-  prove every at in start..start + width {
-    is_kept(masks, at) == (distances[at - start] == 0)
-      and next.counts[at + 1] == next.counts[at] + Int(is_kept(masks, at))
-  } by {
-    prove at / width == number and at % width == at - start
-    unfold ones_below(masks[number], at + 1 - start)
-  }
 }
 
 // Whether a corner that's equal to this place of the window can be given `index`.
@@ -182,19 +161,12 @@ proof fn covers_step(
   claim covers(corners[..end], found[..end], kept, before.size, kept.size)
   claim every place in 0..width + end { window.leads_to(place, (last_row + found)[place], kept) }
 
-  if end == 0 {
-    covering.begins(kept, before.size)
-    return
-  }
+  if end == 0 { return }
 
   last = end - 1
   earlier = before + marked(corners, masks, last)
   covers_step(trail, window, masks, last_row, found, corners, before, last)
-  prove identical(kept, if is_kept(masks, last) { earlier + [corners[last]] } else { earlier })
-  prove is_kept(masks, last)
-    or window.leads_to(width + last - trail.distances[last], found[last], earlier)
   covering.carries_over(corners[..last], found[..last], earlier, kept, before.size, earlier.size)
-  covering.goes_on(corners, found, last, kept, before.size, earlier.size, kept.size)
 }
 
 proof fn skips(corners: [Point], masks: [u8], start: Int, end: Int) {
@@ -214,21 +186,9 @@ proof fn loads_masks(masks: [u8; step_corners / width], first: Int) {
   }
 }
 
-proof fn keeps_low_bits(word: u64, count: Int) {
-  require 0 <= count < 64
-  claim every bit in 0..64 {
-    has_bit(word & ((u64(1) << count) - 1), bit) == (bit < count and has_bit(word, bit))
-  }
-}
-
 proof fn reads_table(mask: u8) {
-  claim every lane in 0..width { bits_below[mask][lane] == ones_below(mask, lane) } by {
-    bits.counts_low_bits(mask, lane)
-    cases lane
-  }
+  claim every lane in 0..width { bits_below[mask][lane] == ones_below(mask, lane) }
 
-  claim mask.count_ones() == ones_below(mask, width) by { bits.counts_low_bits(mask, width) }
-  claim every lane in 0..width { ones_below(mask, lane) <= ones_below(mask, width) } by {
-    unfold ones_below(mask, width) 9
-  }
+  claim mask.count_ones() == ones_below(mask, width)
+  claim every lane in 0..width { ones_below(mask, lane) <= ones_below(mask, width) }
 }

@@ -57,13 +57,6 @@ proof fn Game.skips_none(self, number: Int, shard: Int, cards: [Card], at: Int) 
   }
 
   @dealer(number).skips_none(shard, @cloud.rows[number].size, at)
-  prove every id in start..start + block.max_points {
-    @is_in(id, shard) == @dealer(number).gives(id - start, shard)
-  } by {
-    unfold @cloud.point(id)
-  }
-
-  unfold @cloud.point(next)
 }
 
 proof fn Game.finds_the_candidate(
@@ -77,10 +70,8 @@ proof fn Game.finds_the_candidate(
   claim @candidate(id) == (first_with.value_of(@fingerprint(id)) else id)
   claim @can_check(id, ids)
 
-  unfold @has_searched(shard, id, first_with, ids)
   if first_with.value_of(@fingerprint(id)) is some(first) { @share_a_candidate(first, id) }
   @meets_its_leader(id)
-  unfold @can_check(id, ids)
 }
 
 proof fn Game.passes_over(
@@ -94,9 +85,6 @@ proof fn Game.passes_over(
   require @has_searched(shard, start, first_with, ids),
     every id in start..end { not @is_in(id, shard) }
   claim @has_searched(shard, end, first_with, ids)
-
-  unfold @has_searched(shard, start, first_with, ids)
-  unfold @has_searched(shard, end, first_with, ids)
 }
 
 // Whether these are all a block's own, and include its repeats in one shard.
@@ -136,8 +124,6 @@ proof fn finds_cells(height: Int, width: Int) {
   claim every at in 0..height * width {
     (row, column) = cell_of(at, width)
     0 <= row < height and 0 <= column < width
-  } by {
-    quotient_bound(at, width, height)
   }
 }
 
@@ -145,9 +131,6 @@ proof fn finds_cell(row: Int, column: Int, width: Int, size: Int) {
   require row >= 0, 0 <= column < width
   claim every at in 0..size {
     (cell_of(at, width) == (row, column)) == (at == row * width + column)
-  } by {
-    index_splits(row, column, width)
-    unfold cell_of(at, width)
   }
 }
 
@@ -179,14 +162,11 @@ proof fn Checker.gives_part(self, game: Game, number: Int, shard: Int, start: In
 
   claim game.is_part(number, shard, part)
 
-  unfold @has_checked(game, @ids.size)
-  unfold game.is_span(number, shard, @ids[start..end])
   prove every at, one in part {
     one.place == @ids[start..end][at] % block.max_points
       and one.first == game.cloud.leader(@ids[start..end][at])
   }
 
-  prove are_right(game.cloud, number, part)
   prove every place in 0..block.max_points {
     if game.is_in(number * block.max_points + place, shard)
         and game.cloud.leader(number * block.max_points + place)
@@ -196,13 +176,7 @@ proof fn Checker.gives_part(self, game: Game, number: Int, shard: Int, start: In
   } by {
     id = number * block.max_points + place
     game.meets_its_leader(id)
-    prove game.is_repeat(id, shard)
-    if @ids[start..end].find_where(other => other == id) is some(at) {
-      prove part[at].place == place
-    }
   }
-
-  unfold game.is_part(number, shard, part)
 }
 
 // Whether these are right, and have all that a block needs from the shards before `end`.

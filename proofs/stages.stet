@@ -19,20 +19,12 @@ proof fn counts_two_runs(a: Int, b: Int, size: PatchSize) {
     <= patch_count(a + b, size)
     <= patch_count(a, size) + patch_count(b, size)
     <= (a + b) / size + 2
-
-  unfold patch_count(a, size)
-  unfold patch_count(b, size)
-  unfold patch_count(a + b, size)
 }
 
 proof fn counts_a_round(round: Int, rest: Int, size: PatchSize) {
   require round * size >= 0, rest >= 0
   claim patch_count(round * size + rest, size)
     == patch_count(round * size, size) + patch_count(rest, size)
-
-  unfold patch_count(round * size + rest, size)
-  unfold patch_count(round * size, size)
-  unfold patch_count(rest, size)
 }
 
 // The triangle that a patch begins with.
@@ -48,8 +40,6 @@ proof fn cuts_all(size: PatchSize, count: Int) {
   claim every number in 0..patch_count(count, size) {
     0 <= cut(number, size, count) < cut(number + 1, size, count) <= count
   }
-
-  unfold patch_count(count, size)
 }
 
 proof fn splits_corners(whole: [Triangle], a: [Triangle], b: [Triangle]) {
@@ -102,19 +92,6 @@ spec fn are_staged(
     }
 }
 
-proof fn settles(corners: [Point], indices: [u32], vertices: [Point]) {
-  claim are_staged(corners, indices, vertices, []) == is_welded(corners, indices, vertices)
-
-  unfold are_staged(corners, indices, vertices, [])
-}
-
-proof fn has_no_patches(corners: [Point], indices: [u32], vertices: [Point], patches: [Unjoined]) {
-  require are_staged(corners, indices, vertices, patches), corners.size == 0
-  claim patches.size == 0
-
-  unfold are_staged(corners, indices, vertices, patches)
-}
-
 proof fn stages_one(
   corners: [Point],
   indices: [u32],
@@ -127,9 +104,6 @@ proof fn stages_one(
     indices.size == corners.size
   require are_staged(corners[..one.start], indices[..one.start], vertices, patches)
   claim are_staged(corners, indices, vertices, patches + [one])
-
-  unfold are_staged(corners[..one.start], indices[..one.start], vertices, patches)
-  unfold are_staged(corners, indices, vertices, patches + [one])
 }
 
 spec fn known_row(known: [Point], number: Int) -> [Point] {
@@ -213,9 +187,6 @@ proof fn lines_up(
 
   claim are_lined_up(corners, indices, blocks, bounds)
     and is_welded(corners[..bounds[0]], indices[..bounds[0]], known)
-
-  cuts_all(size, loose.size)
-  unfold are_staged(corners[..staged], indices[..staged], known, patches)
 }
 
 spec fn begins_with(cloud: Cloud, known: [Point]) -> Bool {
@@ -244,12 +215,7 @@ proof fn are_all_vertices(cloud: Cloud, known: [Point], count: Int) {
 
   if count == 0 { return }
   are_all_vertices(cloud, known, count - 1)
-  prove every id in 0..count { cloud.has(id) and identical(cloud.point(id), known[id]) } by {
-    unfold cloud.point(id)
-  }
-
-  prove cloud.is_vertex(count - 1)
-  unfold cloud.vertices(count)
+  prove every id in 0..count { cloud.has(id) and identical(cloud.point(id), known[id]) }
 }
 
 spec fn is_joined(
@@ -303,7 +269,6 @@ proof fn joins_up(
   if count == 0 { return }
   joins_up(joined, skipped, corners, indices, bounds, count - 1)
   (start, end) = (bounds[count - 1], bounds[count])
-  prove is_joined(joined, skipped + count - 1, corners, indices, start, end)
   covering.adds_up(
     corners[..end],
     indices[..end],

@@ -59,14 +59,6 @@ proof fn marks_each_word(tallies: [Tally], cloud: Cloud, start: Int) {
   }
 
   claim are_marked(tallies, cloud, start)
-
-  prove every at, tally in tallies { marks(tally.is_vertex, cloud, start + 32 * at) } by {
-    prove every id in start + 32 * at..start + 32 * at + 32 {
-      is_marked(tallies, id - start) == cloud.is_vertex(id)
-    }
-
-    unfold marks(tally.is_vertex, cloud, start + 32 * at)
-  }
 }
 
 proof fn ranks_by_bits(word: u32, cloud: Cloud, start: Int, count: Int) {
@@ -76,9 +68,6 @@ proof fn ranks_by_bits(word: u32, cloud: Cloud, start: Int, count: Int) {
 
   if count == 0 { return }
   ranks_by_bits(word, cloud, start, count - 1)
-  unfold marks(word, cloud, start)
-  unfold words.ones_below(word, count)
-  unfold cloud.vertices(start + count)
 }
 
 proof fn VerticesLeft.ends(self) {
@@ -86,6 +75,5 @@ proof fn VerticesLeft.ends(self) {
   claim every id in @next_id..@first_id + 32 { not @cloud.is_vertex(id) }
   claim identical(@cloud.vertices(@first_id + 32), @cloud.vertices(@next_id))
 
-  zero_has_no_bits()
   @cloud.skips(@next_id, @first_id + 32)
 }
