@@ -40,23 +40,6 @@ pub proof fn begins(points: [Point], from: Int) {
   claim covers([], [], points, from, from)
 }
 
-// Takes in the corner at `at`.
-pub proof fn goes_on(
-  corners: [Point],
-  indices: [u32],
-  at: Int,
-  points: [Point],
-  from: Int,
-  to: Int,
-  next: Int,
-) {
-  require 0 <= at < corners.size, at < indices.size, next <= points.size
-  require covers(corners[..at], indices[..at], points, from, to)
-  require (next == to + 1 and indices[at] == to and identical(points[to], corners[at]))
-    or (next == to and indices[at] < to and points[indices[at]] == corners[at])
-  claim covers(corners[..at + 1], indices[..at + 1], points, from, next)
-}
-
 // The points beyond `to` don't matter.
 pub proof fn carries_over(
   corners: [Point],

@@ -76,15 +76,6 @@ pub proof fn advances(first: Int, group_count: Int, group: Int) {
   remainders_add(first + distance(next - 1), next, group_count)
 }
 
-pub proof fn is_alone(first: Int, group_count: Int, group: Int) {
-  require is_group_count(group_count), 0 <= first < group_count, 0 <= group < group_count
-  claim every other in 0..group_count {
-    other == group or steps_to(first, group_count, other) != steps_to(first, group_count, group)
-  } by {
-    reaches(first, group_count, group)
-  }
-}
-
 proof fn counts_steps(first: Int, group_count: Int, steps: Int) {
   spec group = group_after(first, group_count, steps)
 
