@@ -277,6 +277,19 @@ test "reserving before each insert doesn't keep rebuilding a nearly full map" {
   expect rebuilds == 1
 }
 
+test "keeping room for as many keys again doesn't keep rebuilding a half full map" {
+  kept = each(440, 448)
+  var map = FlatMap<Int, Int>.new(), rebuilds = 0
+  map.reserve(896)
+  for n in 0..5000 {
+    if n >= kept { map.remove(n - kept) }
+    map.insert(n, n)
+    if sim.bytes_allocated(() => map.reserve(kept)) > 0 { rebuilds += 1 }
+  }
+
+  expect rebuilds == 1
+}
+
 test "keys that were chosen to collide are parted by another seed, through growth and clearing" {
   keys = List.filled_by(40_000, n => n).filter(n => hash_of(n, 0) % 512 == 0)
   seed = each(u64(0), 1, 1 << 63)
