@@ -60,6 +60,13 @@ pub fn FlatMap.reserve(edit self, more: Size) {
   claim @size == old @size and @size + more <= @size_limit
   claim every other: K { identical(@value_of(other), (old self).value_of(other)) }
 
+  // A rebuild takes time for every slot, so it has to put the next one far off.
+  claim if more <= old @size_limit - @size {
+    identical(self, old self)
+  } else {
+    @capacity() >= 2 * (old self).capacity() or @size_limit - (@size + more) >= @capacity() / 2
+  }
+
   if more <= @size_limit - @size { return }
 
   // Rebuilding at the same size only pays if that leaves half of the room free.
