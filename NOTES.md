@@ -20,4 +20,5 @@
 - Infinities are ordinary coordinates, and are welded.
 - When `Welder.add` fails, the triangles before the one that didn't fit stay in the mesh.
 - A map never shrinks, and the order of its entries changes with its seed and as it grows.
-- A map that's over half full may double while its keys turn over, though its size stays the same.
+- A map that's over half full, counting the room that `reserve` asks for, may double while its keys
+  turn over, though its size stays the same.

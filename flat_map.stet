@@ -71,7 +71,7 @@ pub fn FlatMap.reserve(edit self, more: Size) {
 
   // Rebuilding at the same size only pays if that leaves half of the room free.
   proof probing.doubles(@words.size)
-  var group_count = if @size > @capacity() / 2 { @words.size * 2 } else { @words.size }
+  var group_count = if @size + more > @capacity() / 2 { @words.size * 2 } else { @words.size }
   while group_count * usable_per_group < @size + more { group_count *= 2 }
 
   @rebuild(group_count)
