@@ -306,6 +306,13 @@ test "keys that were chosen to collide are parted by another seed, through growt
   }
 }
 
+test "a seed also parts keys whose own hash just returns them" {
+  keys = List.filled_by(40_000, id => Clumped { id, spread: 40_000 })
+  var map = FlatMap<Clumped, Int>.new(seed: 1)
+  for key in keys.filter(one => hash_of(one, 0) % 512 == 0)[..24] { map.insert(key, 0) }
+  expect map.wasted_comparisons <= 3
+}
+
 test "an insert allocates only if the map grows, by the short path or the long one" {
   (spread, is_plain) = (each(3, 1000), each(true, false))
   var map = FlatMap<Clumped, Int>.new()
