@@ -1,3 +1,5 @@
+import random
+
 // A map takes its tag from a hash's low seven bits, and its first group from the bits above them.
 // This counts the keys in the fullest of 4,096 buckets, which cover both.
 fn fullest_bucket(hashes: [u64]) -> Int {
@@ -44,4 +46,29 @@ test "a number has one hash, whatever its type" (n: u8, seed: u64) {
     hash_of(Int(n), seed),
   ]
   expect hashes.all(hash => hash == hash_of(n, seed))
+}
+
+// What a caller's own hash might do with the state that it's given.
+type Style = mixes | ignores | xors | adds | as_text
+
+data Own { id: u64, style: Style }
+
+Own is Hashable {
+  fn hash(self, state: u64) -> u64 {
+    match @style {
+      :mixes => @id.hash(state)
+      :ignores => @id
+      :xors => state ^ @id
+      :adds => state +% @id
+      :as_text => mix_bytes(state, "key {@id}")
+    }
+  }
+}
+
+test "keys that collide under one seed are spread out by another, however they hash" (draw: u64) {
+  var rng = random.new(draw)
+  (style, known, secret) = (each(Style.all), rng.next(), rng.next())
+  keys = List.filled_by(4096, _ => Own { id: rng.next(), style })
+  chosen = keys.filter(key => hash_of(key, known) % 64 == 0)
+  expect fullest_bucket(chosen.map(key => hash_of(key, secret) % 64)) < chosen.size / 2
 }
