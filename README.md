@@ -58,6 +58,9 @@ the key's hash. A search moves between groups in steps of 1, 2, 3 and so on, and
 7/8. The hash is a folded multiplication, which isn't cryptographic. If strangers choose the keys or
 the triangles, pass a random `seed` to `FlatMap.new`, `weld` or `Welder.new`.
 
+Have your own `hash` mix each part into its state, as demo/main.stet does. One that just returns the
+key works, but evenly spaced keys can then waste about two comparisons each, and not 0.06.
+
 ## Speed
 `stet build bench/main.stet -o tmp/bench && tmp/bench` does each of these jobs on ten million
 triangles, and `tmp/bench ordered 20` repeats one. All but `scattered` use a closed, bumpy surface

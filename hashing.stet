@@ -40,8 +40,11 @@ pub fn mix_bytes(state: u64, bytes: [u8]) -> u64 {
 }
 
 // The hash that a map uses. One round of mixing leaves patterns among keys that differ in few bits,
-// so this adds another, which also spreads out a `hash` that just returns the key.
-pub fn hash_of<K: Hashable>(key: K, seed: u64) -> u64 { mix(key.hash(seed ^ multiplier), 0) }
+// so this adds another. A `hash` that just returns the key gets only that round, so the seed goes
+// in there too, mixed first so that it can't cancel the one in the state.
+pub fn hash_of<K: Hashable>(key: K, seed: u64) -> u64 {
+  mix(key.hash(seed ^ multiplier), mix(seed, 0))
+}
 
 pub Int is Hashable {
   fn hash(self, state: u64) -> u64 { mix(state, u64.wrap(self)) }
