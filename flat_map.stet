@@ -96,7 +96,9 @@ pub fn FlatMap.get(self, key: K) -> edit V? {
   group = @first_group(hash)
   word = @words[group]
   if control.lanes_with(word, tag_of(hash)).first() is some(lane) {
-    if edit @slots[slot_of(group, lane)] is some(entry) and entry.key == key { return entry.value }
+    if edit @slots[slot_of(group, lane)] is some(entry) and is_same_key(entry.key, key) {
+      return entry.value
+    }
   } else if has_empty_slot(word) {
     return none
   }
@@ -151,7 +153,9 @@ pub fn FlatMap.get_or_insert(edit self, take key: K, take value: V) -> edit V {
   group = @first_group(hash)
   word = @words[group]
   if control.lanes_with(word, tag_of(hash)).first() is some(lane) {
-    if edit @slots[slot_of(group, lane)] is some(entry) and entry.key == key { return entry.value }
+    if edit @slots[slot_of(group, lane)] is some(entry) and is_same_key(entry.key, key) {
+      return entry.value
+    }
   } else if @size < @size_limit and control.empty_lanes(word).first() is some(lane) {
     @fill_empty(group, word, lane, hash, Entry { key, value })
     return @entry_at(slot_of(group, lane)).value
@@ -190,7 +194,7 @@ pub inline fn FlatMap.remove(edit self, key: K) -> ignorable V? {
   group = @first_group(hash)
   word = @words[group]
   if has_empty_slot(word) and control.lanes_with(word, tag_of(hash)).first() is some(lane) {
-    if @slots[slot_of(group, lane)] is some(entry) and entry.key == key {
+    if @slots[slot_of(group, lane)] is some(entry) and is_same_key(entry.key, key) {
       spec before = @layout()
       proof layout.reads_group(before, group)
       value = take_value(edit @slots[slot_of(group, lane)])
@@ -262,6 +266,9 @@ inline fn FlatMap.first_group(self, hash: u64) -> Int {
 
 inline fn slot_of(group: Int, lane: Lane) -> Int { group * lane_count + lane }
 
+// Keys are compared only here, so that a claim can count the comparisons.
+inline fn is_same_key<K: Hashable>(a: K, b: K) -> Bool { a == b }
+
 data Search { slot: Int?, wasted_comparisons: Int }
 
 fn FlatMap.search(self, key: K, hash: u64) -> Search {
@@ -287,7 +294,7 @@ fn FlatMap.search(self, key: K, hash: u64) -> Search {
       decreases lane_count - (candidates.first() else lane_count)
 
       slot = slot_of(probe.group, lane)
-      if @entry_at(slot).key == key { return Search { slot, wasted_comparisons } }
+      if is_same_key(@entry_at(slot).key, key) { return Search { slot, wasted_comparisons } }
       wasted_comparisons += 1
       candidates = candidates.without_first()
     }

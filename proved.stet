@@ -74,6 +74,22 @@ pub fn replace_through_get_or_insert<K: Hashable + Owned, V: Owned>(
   replace(edit map.get_or_insert(key, value), next)
 }
 
+pub type Change = insert | get_or_insert | remove
+
+// Every comparison is counted as waste, apart from the one that finds the key.
+pub fn counts_its_waste(edit map: FlatMap<Int, Int>, change: Change, key: Int) {
+  tested claim flat_map.is_same_key.calls.size
+    == map.wasted_comparisons
+      - old map.wasted_comparisons
+      + Int((old map).value_of(key) is not none)
+
+  match change {
+    :insert => _ = map.insert(key, 0)
+    :get_or_insert => map.get_or_insert(key, 0) = 1
+    :remove => _ = map.remove(key)
+  }
+}
+
 pub type Step<K: Owned> =
   | get(K)
   | insert(K, Int)
