@@ -78,7 +78,7 @@ pub type Change = insert | get_or_insert | remove
 
 // Every comparison is counted as waste, apart from the one that finds the key.
 pub fn counts_its_waste(edit map: FlatMap<Int, Int>, change: Change, key: Int) {
-  tested claim flat_map.is_same_key.calls.size
+  claim flat_map.is_same_key.calls.size
     == map.wasted_comparisons
       - old map.wasted_comparisons
       + Int((old map).value_of(key) is not none)
