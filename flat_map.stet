@@ -95,7 +95,8 @@ pub fn FlatMap.get(self, key: K) -> edit V? {
   hash = hash_of(key, @seed)
   group = @first_group(hash)
   word = @words[group]
-  if control.lanes_with(word, tag_of(hash)).first() is some(lane) {
+  tried = control.lanes_with(word, tag_of(hash)).first()
+  if tried is some(lane) {
     if edit @slots[slot_of(group, lane)] is some(entry) and is_same_key(entry.key, key) {
       return entry.value
     }
@@ -103,7 +104,7 @@ pub fn FlatMap.get(self, key: K) -> edit V? {
     return none
   }
 
-  slot = try @search(key, hash).slot
+  slot = try @search(key, hash, has_missed: tried is not none).slot
   @entry_at(slot).value
 }
 
@@ -141,7 +142,10 @@ pub inline fn FlatMap.insert(edit self, take key: K, take value: V) -> ignorable
     }
   }
 
-  if @find(key, hash) is some(slot) { return replace(edit @entry_at(slot).value, value) }
+  if @find(key, hash, has_missed: false) is some(slot) {
+    return replace(edit @entry_at(slot).value, value)
+  }
+
   _ = @add(hash, Entry { key, value })
   none
 }
@@ -152,7 +156,8 @@ pub fn FlatMap.get_or_insert(edit self, take key: K, take value: V) -> edit V {
   hash = hash_of(key, @seed)
   group = @first_group(hash)
   word = @words[group]
-  if control.lanes_with(word, tag_of(hash)).first() is some(lane) {
+  tried = control.lanes_with(word, tag_of(hash)).first()
+  if tried is some(lane) {
     if edit @slots[slot_of(group, lane)] is some(entry) and is_same_key(entry.key, key) {
       return entry.value
     }
@@ -161,7 +166,7 @@ pub fn FlatMap.get_or_insert(edit self, take key: K, take value: V) -> edit V {
     return @entry_at(slot_of(group, lane)).value
   }
 
-  slot = @find(key, hash) else { @add(hash, Entry { key, value }) }
+  slot = @find(key, hash, has_missed: tried is not none) else { @add(hash, Entry { key, value }) }
   @entry_at(slot).value
 }
 
@@ -193,7 +198,8 @@ pub inline fn FlatMap.remove(edit self, key: K) -> ignorable V? {
   hash = hash_of(key, @seed)
   group = @first_group(hash)
   word = @words[group]
-  if has_empty_slot(word) and control.lanes_with(word, tag_of(hash)).first() is some(lane) {
+  tried = if has_empty_slot(word) { control.lanes_with(word, tag_of(hash)).first() } else { none }
+  if tried is some(lane) {
     if @slots[slot_of(group, lane)] is some(entry) and is_same_key(entry.key, key) {
       spec before = @layout()
       proof layout.reads_group(before, group)
@@ -212,7 +218,7 @@ pub inline fn FlatMap.remove(edit self, key: K) -> ignorable V? {
     }
   }
 
-  @remove_at(try @find(key, hash), hash)
+  @remove_at(try @find(key, hash, has_missed: tried is not none), hash)
 }
 
 // For `for entry in map.entries()`, which visits each entry once, in no particular order.
@@ -271,26 +277,32 @@ inline fn is_same_key<K: Hashable>(a: K, b: K) -> Bool { a == b }
 
 data Search { slot: Int?, wasted_comparisons: Int }
 
-fn FlatMap.search(self, key: K, hash: u64) -> Search {
-  proved require hash == hashed(key, @seed)
+// `has_missed` says that the caller has tried the first group's first match, which is then skipped.
+fn FlatMap.search(self, key: K, hash: u64, has_missed: Bool) -> Search {
+  proved require hash == hashed(key, @seed), not has_missed or @misses_at_first(key, hash)
   claim terminates
   claim if result.slot is some(slot) { holds(@slots, slot, key) } else { lacks(@slots, key) }
+  claim is_same_key.calls.size + Int(has_missed)
+    == result.wasted_comparisons + Int(result.slot is not none)
 
   spec (count, wanted) = (@words.size, contents.slot_with(@slots, key))
   spec end = @layout().an_empty_slot() / lane_count
-  var probe = @probe(hash), wasted_comparisons = 0
+  var probe = @probe(hash), wasted_comparisons = Int(has_missed)
   loop {
     invariant probe.is_on_way(hash, count, end)
     invariant if wanted is some(slot) { probe.is_on_way(hash, count, slot / lane_count) }
+    invariant is_same_key.calls.size + Int(has_missed) == wasted_comparisons
     decreases turn(hash, count, end) - probe.step
 
     word = @words[probe.group]
     var candidates = control.lanes_with(word, tag_of(hash))
+    if has_missed and probe.step == 0 { candidates = candidates.without_first() }
     while candidates.first() is some(lane) {
       invariant if wanted is some(slot) and slot / lane_count == probe.group {
         candidates.has(slot % lane_count)
       }
 
+      invariant is_same_key.calls.size + Int(has_missed) == wasted_comparisons
       decreases lane_count - (candidates.first() else lane_count)
 
       slot = slot_of(probe.group, lane)
@@ -312,10 +324,10 @@ fn FlatMap.search(self, key: K, hash: u64) -> Search {
 }
 
 // Searches for a key's slot, and keeps count of the waste.
-inline fn FlatMap.find(edit self, key: K, hash: u64) -> Int? {
-  proved require hash == hashed(key, @seed)
+inline fn FlatMap.find(edit self, key: K, hash: u64, has_missed: Bool) -> Int? {
+  proved require hash == hashed(key, @seed), not has_missed or @misses_at_first(key, hash)
 
-  search = @search(key, hash)
+  search = @search(key, hash, has_missed)
   @wasted_comparisons += search.wasted_comparisons
   search.slot
 }
@@ -502,6 +514,13 @@ fn empty_slots<K: Owned, V: Owned>(group_count: Int) -> List<Entry<K, V>?> {
 pub spec fn FlatMap.value_of(self, key: K) -> V? { value_in(@slots, key) }
 
 spec fn FlatMap.layout(self) -> Layout { layout_of(@words, @overflows, @hashes) }
+
+// Whether the first match in a key's first group is some other key.
+spec fn FlatMap.misses_at_first(self, key: K, hash: u64) -> Bool {
+  group = @first_group(hash)
+  control.lanes_with(@words[group], tag_of(hash)).first() is some(lane)
+    and not holds(@slots, slot_of(group, lane), key)
+}
 
 // Whether this is a search for `hash` that hasn't gone beyond the group `end`.
 spec fn Probe.is_on_way(self, hash: u64, group_count: Int, end: Int) -> Bool {
