@@ -58,6 +58,7 @@ pub fn FlatMap.capacity(self) -> Int { @words.size * usable_per_group }
 // Makes room, so that the map won't allocate for the next `more` inserts.
 pub fn FlatMap.reserve(edit self, more: Size) {
   claim @size == old @size and @size + more <= @size_limit
+  claim @capacity() <= max((old self).capacity(), 4 * (@size + more))
   claim every other: K { identical(@value_of(other), (old self).value_of(other)) }
 
   // A rebuild takes time for every slot, so it has to put the next one far off.
@@ -365,6 +366,8 @@ fn FlatMap.add(edit self, hash: u64, take entry: Entry<K, V>) -> Int {
   claim every other: K {
     other == entry.key or identical(@value_of(other), (old self).value_of(other))
   }
+
+  claim @capacity() <= max((old self).capacity(), 4 * @size)
 
   @reserve(1)
   @place(hash, entry)

@@ -83,6 +83,21 @@ pub fn counts_its_waste(edit map: FlatMap<Int, Int>, change: Change, key: Int) {
       - old map.wasted_comparisons
       + Int((old map).value_of(key) is not none)
 
+  apply(edit map, change, key)
+}
+
+// So however long its keys turn over, a map stays within four times the most that it has held.
+pub fn grows_only_with_its_size<K: Hashable + Owned>(
+  edit map: FlatMap<K, Int>,
+  change: Change,
+  take key: K,
+) {
+  claim map.capacity() <= max((old map).capacity(), 4 * map.size)
+
+  apply(edit map, change, key)
+}
+
+fn apply<K: Hashable + Owned>(edit map: FlatMap<K, Int>, change: Change, take key: K) {
   match change {
     :insert => _ = map.insert(key, 0)
     :get_or_insert => map.get_or_insert(key, 0) = 1
