@@ -224,6 +224,15 @@ test "a good hash wastes less than one comparison in ten inserts, up to the load
   expect map.size == map.capacity() and map.wasted_comparisons < map.size / 10
 }
 
+test "each entry is visited once, in a table of any size" {
+  count = 7 << each(0..13)
+  var map = FlatMap<Int, Int>.new(), visits = List.filled(count, 0)
+  for n in 0..count { map.insert(n, n) }
+  for n in 0..count by 3 { map.remove(n) }
+  for entry in map.entries() { visits[entry.key] += 1 }
+  expect visits == List.filled_by(count, n => Int(n % 3 != 0))
+}
+
 test "copying a map in its own order is about as cheap as filling it was" {
   count = each(5_000, 9_000, 36_000)
   var map = FlatMap<Int, Int>.new(), twin = FlatMap<Int, Int>.new()

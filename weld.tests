@@ -49,6 +49,11 @@ test "a mesh at the limit still takes triangles on its vertices, and fails on a 
 // Checks the spec's rules on the mesh itself, and then that it's the plain welder's.
 fn expect_welded(triangles: [Triangle], mesh: Mesh) {
   corners = corners_of(triangles)
+  expect_rules_kept(corners, mesh)
+  expect_same_mesh(mesh, plain.plain_weld(corners))
+}
+
+fn expect_rules_kept(corners: [Point], mesh: Mesh) {
   expect mesh.indices.size == corners.size
   for i, corner in corners {
     vertex = mesh.vertices[mesh.indices[i]]
@@ -57,8 +62,6 @@ fn expect_welded(triangles: [Triangle], mesh: Mesh) {
       (mesh.indices[i] == mesh.indices[j]) == is_same_place(corner, corners[j])
     }
   }
-
-  expect_same_mesh(mesh, plain.plain_weld(corners))
 }
 
 test "any triangles are welded by the rules" (triangles: List<Triangle>, seed: u64) {
@@ -85,6 +88,28 @@ test "a welder that nears the limit goes on a corner at a time, with the same me
   welder.add(triangles[35..])
   expect welder.method is :by_corner(_)
   expect_welded(triangles, welder.finish())
+}
+
+test "a welder that goes on after failures keeps each triangle that it took" (seed: u64) {
+  var rng = random.new(seed), taken = List<Point>()
+  limit = rng.below(60)
+  var welder = Welder { ..Welder(seed), max_vertices: limit }
+  triangles = plain.mixed_triangles(edit rng, 40)
+  unlimited = plain.plain_weld(corners_of(triangles + triangles))
+  for n, triangle in triangles + triangles {
+    if unlimited.indices.chunk(n, 3).all(index => index < limit) {
+      welder.add([triangle])
+      taken.extend(triangle)
+    } else {
+      expect welder.add([triangle]) fails TooManyVertices {}
+    }
+  }
+
+  mesh = welder.finish()
+  expect_rules_kept(taken, mesh)
+
+  // That includes any that the first refused triangle had room for.
+  expect mesh.vertices.map(bits) == unlimited.vertices.first_items(limit).map(bits)
 }
 
 test "mixed triangles are welded whole by the rules" (seed: u64) {
