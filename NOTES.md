@@ -5,6 +5,11 @@
   indices are 32-bit, as STL files and graphics cards have them.
 - SPEC.md asks for few wasted key comparisons, which is taken to mean the maps'. The welder also
   screens each corner against the eight before it, with one comparison on vectors that isn't counted.
+- Should a failed `Welder.add` undo its whole batch? It keeps the triangles before the one that didn't
+  fit, and up to two of that one's vertices, perhaps unused. From then on rule 7's order
+  counts those corners too. This takes a mesh of 2^32 vertices.
+- Should the map make up for a caller's weak hash? It mixes the result once, which leaves some evenly
+  spaced keys wasting two comparisons each. Mixing twice mends that, and slows the jobs by 5 to 15%.
 
 ## Rules that must always hold
 1. Whatever I insert and remove, and however the map grows, it answers as a plain list of pairs would.
@@ -19,6 +24,7 @@
 ## Other rules
 - Infinities are ordinary coordinates, and are welded.
 - When `Welder.add` fails, the triangles before the one that didn't fit stay in the mesh.
+- `entries` and `clear` take time for a map's whole capacity, however few entries it has.
 - A map never shrinks, and the order of its entries changes with its seed and as it grows.
 - A map that's over half full, counting the room that `reserve` asks for, may double while its keys
   turn over, though its size stays the same.

@@ -78,7 +78,7 @@ faster when it was quiet. Peak memory leaves out the 343 MB of triangles, and in
 | `scattered` | Welds triangles that share no corner | 0.25 s | 0.82 s | 485 MB |
 | `edges` | Pairs up 15 million edges with the map alone | 0.43 s | 0.43 s | |
 
-Each wastes at most 0.02 key comparisons per corner.
+Each wastes at most 0.02 key comparisons per corner. A smaller mesh in no order can waste 0.06.
 
 ## What's proved, and what's tested
 Proved, for every input and seed:
@@ -95,6 +95,10 @@ Proved, for every input and seed:
   provided that equal keys have equal hashes.
 - **The map's searches end,** as do the loops that place and remove an entry. Its control bytes and
   overflow counts are always right, and at least one slot in eight is empty.
+- **A map grows only with its size,** to a capacity of at most four times its entries and the room
+  that was reserved. Each rebuild either doubles it or leaves half of it to spare.
+- The map's `wasted_comparisons` counts every comparison that `insert`, `get_or_insert` or `remove`
+  makes, apart from the one that finds the key. That's proved for `Int` keys.
 - Testing a word of control bytes finds just the bytes that testing them one by one would.
 - Equal corners have one 64-bit hash, and changing one coordinate's bits always changes it, apart
   from a zero's sign or a NaN's bits. Fingerprints keep 32 of those bits, and so can still collide.
@@ -104,19 +108,21 @@ Where those proofs stop:
 - Apart from the last, they don't rule out a panic. The map's and the welder's indexes and counts are
   checked at run time. That the welder's own loops end is only tested.
 - They take a parallel loop to give a plain loop's result, as Stet promises.
-- They take any NaN as a copy of any other. That its bits are kept is only tested.
+- They take any NaN as a copy of any other. So do the tests, since Stet gives every NaN the same bits.
 
 The compiler checks that `has`, `remove` and storing an entry in its slot don't allocate, for the key
 types used here.
 
 Only tested:
-- `entries` visits each entry once, and a steady turnover of keys doesn't keep a map growing.
+- `entries` visits each entry once.
 - What's left in a mesh after `add` fails. Those tests lower the limit, and none reaches 2^32.
 - The built welder gives a plain one's mesh, bit for bit, on one to four cores (test/cores.sh).
 - `insert` and `get_or_insert` allocate only when the table is rebuilt. On each of its routes, the
   welder keeps to a budget that one more byte for each corner would overspend.
-- Each wasted comparison is counted, and another seed parts keys or points that were made to collide.
-  That `weld` hands its seed to its welder is proved.
+- The welder's count of wasted comparisons. It leaves out the one that a corner with a NaN can cost,
+  and those made once the mesh has all the vertices that it can hold.
+- Another seed parts keys or points that were made to collide. That `weld` hands its seed to its
+  welder is proved.
 - The time that ten million triangles take, and that few comparisons are wasted on a ball, a lattice
   and flat sheets. Someone who knows the seed can still choose points that collide.
 
