@@ -83,7 +83,7 @@ simd fn mark_vertices(number: Size, point_count: Size, matches: Matches, edit ta
 
       if one.first != id_of(number, one.place) {
         edit tally = tallies[one.place / 32]
-        proof words.clears_bit(tally.is_vertex, one.place % 32)
+        proof words.clears_bit(tally.is_vertex, one.place % 32)  // The other marks stay.
         tally.is_vertex &= ~(u32(1) << Int(one.place % 32))
       }
     }

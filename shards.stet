@@ -295,6 +295,8 @@ inline fn Deck.search_part(
     invariant @game.lists_repeats(shard, start, id_reached(number, cards, at), checker.ids[known..])
 
     id = id_of(number, card.place)
+
+    // The points between two cards are in other shards, so the search can pass over them.
     proof {
       @game.skips_none(number, shard, cards, at)
       @game.passes_over(shard, id_reached(number, cards, at), id, first_with, checker.ids)

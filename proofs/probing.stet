@@ -73,7 +73,7 @@ pub proof fn advances(first: Int, group_count: Int, group: Int) {
   claim steps_to(first, group_count, (group + next) % group_count) == next
 
   counts_steps(first, group_count, next)
-  remainders_add(first + distance(next - 1), next, group_count)
+  remainders_add(first + distance(next - 1), next, group_count)  // So it can wrap at each step.
 }
 
 proof fn counts_steps(first: Int, group_count: Int, steps: Int) {
@@ -105,7 +105,6 @@ proof fn differ(first: Int, group_count: Int, a: Int, b: Int) {
   if group_after(first, group_count, a) != group_after(first, group_count, b) { return }
   bits = group_count.trailing_zeros()
   pow2_is_shift(bits)
-  prove pow2(bits + 1) == 2 * group_count
   laps = (first + distance(b)) / group_count - (first + distance(a)) / group_count
   distance_is(a)
   distance_is(b)  // With the line above, this factors the distance between them.

@@ -215,7 +215,6 @@ proof fn are_all_vertices(cloud: Cloud, known: [Point], count: Int) {
 
   if count == 0 { return }
   are_all_vertices(cloud, known, count - 1)
-  prove every id in 0..count { cloud.has(id) and identical(cloud.point(id), known[id]) }
 }
 
 spec fn is_joined(
