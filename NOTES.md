@@ -9,7 +9,8 @@
   fit, and up to two of that one's vertices, perhaps unused. From then on rule 7's order
   counts those corners too. This takes a mesh of 2^32 vertices.
 - Should the map make up for a caller's weak hash? It mixes the result once, which leaves some evenly
-  spaced keys wasting two comparisons each. Mixing twice mends that, and slows the jobs by 5 to 15%.
+  spaced keys wasting two comparisons each. Mixing twice mends that, and slows some jobs by about
+  a tenth.
 
 ## Rules that must always hold
 1. Whatever I insert and remove, and however the map grows, it answers as a plain list of pairs would.

@@ -98,7 +98,8 @@ Proved, for every input and seed:
 - **A map grows only with its size,** to a capacity of at most four times its entries and the room
   that was reserved. Each rebuild either doubles it or leaves half of it to spare.
 - The map's `wasted_comparisons` counts every comparison that `insert`, `get_or_insert` or `remove`
-  makes, apart from the one that finds the key. That's proved for `Int` keys.
+  makes, apart from the one that finds the key. That's proved for `Int` keys, provided that the map
+  compares them only through `is_same_key`.
 - Testing a word of control bytes finds just the bytes that testing them one by one would.
 - Equal corners have one 64-bit hash, and changing one coordinate's bits always changes it, apart
   from a zero's sign or a NaN's bits. Fingerprints keep 32 of those bits, and so can still collide.
