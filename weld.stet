@@ -7,6 +7,7 @@ pub module
 
 import ./block { max_points }
 import ./bulk { BulkWelder }
+import ./collapsed
 import ./flat_map { FlatMap }
 import ./geometry { Position, position_of }
 import ./proofs/covering { is_welded }
@@ -55,6 +56,16 @@ pub fn weld(triangles: [Triangle], seed: u64 = 0) -> Mesh fails TooManyVertices 
   var welder = CornerWelder(Mesh { vertices: [], indices: [] }, seed)
   welder.add(triangles, vertex_limit, proof_only([]))
   welder.mesh
+}
+
+// Drops each triangle that has one vertex at two or three of its corners, and returns their old
+// numbers, ascending. The vertices that are still used are numbered in the order that they're met.
+pub fn drop_collapsed(edit mesh: Mesh) -> ignorable List<Int> {
+  require mesh.indices.size % 3 == 0
+
+  dropped = collapsed.drop_triangles(edit mesh.indices)
+  collapsed.renumber_vertices(edit mesh)
+  dropped
 }
 
 // Welds triangles that arrive in batches, as from a file, so that they needn't all be kept.

@@ -46,6 +46,18 @@ test "a mesh at the limit still takes triangles on its vertices, and fails on a 
   expect mesh.vertices.size == 4 and mesh.indices == [0, 1, 2, 1, 3, 2, 0, 1, 2]
 }
 
+test "dropping removes the vertices that a failed batch left unused" {
+  var welder = Welder { ..Welder(), max_vertices: 4 }
+  expect welder.add([
+    square[0],
+    [at(5.0, 5.0), at(6.0, 6.0), at(7.0, 7.0)],
+  ]) fails TooManyVertices {}
+  var mesh = welder.finish()
+  expect mesh.vertices.size == 4
+  expect drop_collapsed(edit mesh) == []
+  expect mesh == weld([square[0]])
+}
+
 // Checks the spec's rules on the mesh itself, and then that it's the plain welder's.
 fn expect_welded(triangles: [Triangle], mesh: Mesh) {
   corners = corners_of(triangles)
