@@ -1,4 +1,5 @@
 // Plain welders for the tests and scripts to compare with, and triangles to compare them on.
+import big
 import random
 import ./geometry { Mesh, Point, Triangle, position_of }
 import ./hashing { hash_of }
@@ -46,6 +47,25 @@ pub fn weld_by_std(corners: [Point]) -> Mesh {
   Mesh { vertices, indices }
 }
 
+pub fn is_truly_near(a: Point, b: Point, tolerance: F32) -> Bool {
+  [(a.x, b.x), (a.y, b.y), (a.z, b.z)].all(((u, v)) => is_truly_within(u, v, tolerance))
+}
+
+fn is_truly_within(a: F32, b: F32, tolerance: F32) -> Bool {
+  if a == b { return true }
+
+  // Even an F64 rounds the difference, so a tie is settled with whole numbers.
+  rounded = (F64(a) - F64(b)).abs()
+  if rounded != tolerance { return rounded < tolerance }
+  in_units(a).sub(in_units(b)).abs().compare(in_units(tolerance)) <= 0
+}
+
+// Every finite F32 is a whole number of 2^-149.
+fn in_units(number: F32) -> big.Integer {
+  (fraction, exponent) = F64(number).frexp()
+  big.Integer.from_int(Int(fraction.ldexp(24))).shl(exponent + 149).shr(24)
+}
+
 // With so few coordinates, many corners coincide, and many more differ on only one axis.
 const coordinates: [F32; 7] = [0.0, -0.0, 1.0, -1.0, F32.from_bits(1), F32.infinity(), F32.nan()]
 
@@ -72,6 +92,34 @@ pub fn mixed_triangles(edit rng: random.Rng, count: Size) -> List<Triangle> {
   }
 
   triangles_of(corners)
+}
+
+// A positive, finite float of any size. Half of them are powers of two, or just under one.
+pub fn any_size(edit rng: random.Rng) -> F32 {
+  fraction = [0, 0x7f_ffff, rng.below(4), rng.below(1 << 23)][rng.below(4)]
+  exponent = [0, 254, rng.below(255), rng.below(255), rng.below(255)][rng.below(5)]
+  F32.from_bits(u32(max(1, (exponent << 23) + fraction)))
+}
+
+// A coordinate that's awkward, of any size, or of a size where adding the tolerance rounds.
+pub fn coordinate_for(edit rng: random.Rng, tolerance: F32) -> F32 {
+  size = match rng.below(8) {
+    0 => coordinates[rng.below(7)]
+    1..=2 => any_size(edit rng)
+    3 => tolerance * F32(rng.below(9))
+    4..=5 => tolerance.ldexp(rng.below(60) - 30)
+    else => (tolerance * F32(rng.float())).ldexp(rng.below(30))
+  }
+
+  nudged(edit rng, if rng.below(2) == 0 { size } else { -size })
+}
+
+// Moves a number by up to two floats.
+pub fn nudged(edit rng: random.Rng, number: F32) -> F32 {
+  toward = if rng.below(2) == 0 { F32.infinity() } else { -F32.infinity() }
+  var moved = number
+  for _ in 0..rng.below(3) { moved = moved.nextafter(toward) }
+  moved
 }
 
 // A flat sheet of `side` by `side` squares, 0.01 apart, at `height` along one axis.
