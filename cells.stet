@@ -30,7 +30,7 @@ pub data Site { point: Point, home: Cell, cells: [Cell; max_cells_around], cell_
 
 pub inline fn Site.around(self) -> [Cell] { @cells[..@cell_count] }
 
-const no_cell = Cell { bits: 0 }
+pub const no_cell = Cell { bits: 0 }
 
 pub const nowhere = Site {
   point: origin,

@@ -124,6 +124,20 @@ pub fn FlatMap.prefetch(self, key: K) {
   for lane in 0..lane_count by 2 { @slots.prefetch(slot_of(group, lane)) }
 }
 
+// `prefetch` in two steps, which load far less when most keys are missing. This is the first.
+internal inline fn FlatMap.prefetch_tags(self, key: K) {
+  @words.prefetch(@first_group(hash_of(key, @seed)))
+}
+
+// The second reads the tags, to see which slot the key is likely to be in, or to be put in.
+internal inline fn FlatMap.prefetch_slot(self, key: K, will_insert: Bool) {
+  hash = hash_of(key, @seed)
+  group = @first_group(hash)
+  var likely = control.lanes_with(@words[group], tag_of(hash)).first()
+  if will_insert and likely is none { likely = control.empty_lanes(@words[group]).first() }
+  if likely is some(lane) { @slots.prefetch(slot_of(group, lane)) }
+}
+
 // Sets a key's value, and returns the value that it replaced, if any.
 pub inline fn FlatMap.insert(edit self, take key: K, take value: V) -> ignorable V? {
   claim identical(result, (old self).value_of(key)) and identical(@value_of(key), some(value))

@@ -122,6 +122,29 @@ pub fn nudged(edit rng: random.Rng, number: F32) -> F32 {
   moved
 }
 
+// Points in a few crowds, where many are equal, or just within or just beyond each other's reach.
+pub fn crowds(edit rng: random.Rng, count: Size, tolerance: F32) -> List<Point> {
+  centers = List.filled_by(2, _ => coordinate_for(edit rng, tolerance))
+  spread = 1 + rng.below(8)
+  var points = List<Point>()
+  for n in 0..count {
+    place = List.filled_by(3, _ => {
+      offset = tolerance * (F32(rng.below(2 * spread + 1) - spread) / 2.0)
+      nudged(edit rng, centers[Int(rng.below(8) == 0)] + offset)
+    })
+
+    point = match rng.below(16) {
+      0 => awkward_point(edit rng)
+      1..=4 if n > 0 => points[rng.below(n)]
+      else => at(place[0], place[1], place[2])
+    }
+
+    points.push(point)
+  }
+
+  points
+}
+
 // A flat sheet of `side` by `side` squares, 0.01 apart, at `height` along one axis.
 pub fn sheet(side: Size, axis: Size, height: F32) -> List<Triangle> {
   var corners = List<Point>()

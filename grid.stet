@@ -1,0 +1,126 @@
+// A list of vertices that can find the first one near a point, through a map of their cells.
+
+import ./cells { Cell, Cells, Site, max_cells_around, no_cell, nowhere }
+import ./crowds { Crowd, Crowds }
+import ./flat_map { FlatMap }
+import ./geometry { Point }
+import ./nearness { is_near }
+
+pub type Grid {
+  pub readonly cells: Cells,
+  pub readonly vertices: List<Point> = [],
+  occupants_of: FlatMap<Cell, Occupants>,
+  crowds: Crowds = Crowds.new(),
+}
+
+// With a small tolerance, nearly every vertex is alone in its cell.
+type Occupants = one(u32) | many(Crowd)
+
+pub fn Grid.new(cells: Cells, seed: u64) -> Grid { Grid { cells, occupants_of: FlatMap.new(seed) } }
+
+// Keeps the memory.
+pub fn Grid.clear(edit self) {
+  @vertices.clear()
+  @occupants_of.clear()
+  @crowds.clear()
+}
+
+pub fn Grid.into_vertices(take self) -> List<Point> { take @vertices }
+
+// Those of its map. A search reports its own.
+pub fn Grid.wasted_comparisons(self) -> Int { @occupants_of.wasted_comparisons }
+
+// `index` is that of the first vertex that's near, or else the number of vertices.
+pub data Found { index: Int, wasted_comparisons: Int }
+
+pub inline fn Grid.search(self, site: Site) -> Found {
+  (point, tolerance) = (site.point, @cells.tolerance)
+  var lowest = @vertices.size, comparisons = 0
+  for cell in site.around() {
+    match @occupants_of.get(cell) else continue {
+      :one(index) => {
+        comparisons += 1
+        if is_near(point, @vertices[index], tolerance) { lowest = min(lowest, index) }
+      }
+      :many(crowd) => {
+        comparisons += crowd.size
+        lowest = @crowds.lowest_near(crowd, point, tolerance, lowest)
+      }
+    }
+  }
+
+  Found { index: lowest, wasted_comparisons: comparisons - Int(lowest < @vertices.size) }
+}
+
+pub data Lookup { site: Site, found: Found }
+
+pub const no_lookup = Lookup { site: nowhere, found: Found { index: 0, wasted_comparisons: 0 } }
+
+// What this many searches read stays in a core's cache.
+pub const max_lookups = 128
+
+// Searches for several points together, so that their waits for memory overlap.
+pub simd fn Grid.look_up(self, points: [Point], edit lookups: [Lookup]) {
+  require points.size == lookups.size, points.size <= max_lookups
+
+  for at, point in points { lookups[at].site = @cells.site_of(point) }
+  @prefetch(lookups)
+  for at in 0..lookups.size { lookups[at].found = @search(lookups[at].site) }
+}
+
+// Each pass reads what the one before it asked for.
+inline fn Grid.prefetch(self, lookups: [Lookup]) {
+  var wanted = [no_cell; max_lookups * max_cells_around], count = 0
+  for lookup in lookups {
+    wanted[count..count + max_cells_around].copy_from(lookup.site.cells)
+    count += lookup.site.cell_count
+  }
+
+  for cell in wanted[..count] { @occupants_of.prefetch_tags(cell) }
+  for cell in wanted[..count] { @occupants_of.prefetch_slot(cell, will_insert: false) }
+  for cell in wanted[..count] {
+    match @occupants_of.get(cell) else continue {
+      :one(index) => @vertices.prefetch(index)
+      :many(crowd) => @crowds.prefetch(crowd)
+    }
+  }
+}
+
+// Makes a site's point the next vertex.
+internal inline fn Grid.add(edit self, site: Site) {
+  index = u32(@vertices.size)
+  @vertices.push(site.point)
+
+  // NaNs stay out of the map, since no search would want them.
+  if site.point != site.point { return }
+  crowd = match @occupants_of.copy_or_insert(site.home, :one(index)) {
+    :one(first) if first == index => return
+    :one(first) => @crowds.start(@vertices[first], first)
+    :many(others) => others
+  }
+
+  @occupants_of.insert(site.home, :many(@crowds.join(crowd, site.point, index)))
+}
+
+// How many sites apart the steps of loading a cell are.
+const lookahead = 12
+
+internal simd fn Grid.add_all(edit self, sites: [Site]) {
+  for at, site in sites {
+    @prefetch_homes(sites[at..])
+    @add(site)
+  }
+}
+
+inline fn Grid.prefetch_homes(self, upcoming: [Site]) {
+  if upcoming.get(3 * lookahead) is some(site) { @occupants_of.prefetch_tags(site.home) }
+  if upcoming.get(2 * lookahead) is some(site) {
+    @occupants_of.prefetch_slot(site.home, will_insert: true)
+  }
+
+  site = upcoming.get(lookahead) else return
+  match @occupants_of.get(site.home) else return {
+    :one(index) => @vertices.prefetch(index)
+    :many(crowd) => @crowds.prefetch_end(crowd)
+  }
+}

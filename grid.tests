@@ -1,0 +1,47 @@
+import random
+import ./plain { at }
+
+test "a search finds the first vertex that's near, also after a clear" (seed: u64) {
+  var rng = random.new(seed)
+  cells = Cells(plain.any_size(edit rng), seed)
+  var grid = Grid(cells, seed)
+  for _ in 0..2 {
+    points = plain.crowds(edit rng, 60, cells.tolerance)
+    vertices = points[..rng.below(61)]
+    grid.clear()
+    grid.add_all(vertices.map(vertex => cells.site_of(vertex)))
+
+    var lookups = List.filled(points.size, no_lookup)
+    grid.look_up(points, edit lookups)
+    for n, point in points {
+      first = vertices.find_where(vertex => plain.is_truly_near(point, vertex, cells.tolerance))
+      expect lookups[n].found.index == (first else vertices.size)
+    }
+  }
+}
+
+test "crowds that grow in turn keep all of their vertices, and each miss is counted" {
+  (cells, crowd_count) = (Cells(1.0, 0), each(1, 3))
+  var grid = Grid(cells, 0)
+  steps = [F32(-1.875), -0.625, 0.625, 1.875]
+  for n in 0..64 {
+    for crowd in 0..crowd_count {
+      grid.add(cells.site_of(at(F32(100 * crowd) + steps[n % 4], steps[n / 4 % 4], steps[n / 16])))
+    }
+
+    for index, vertex in grid.vertices {
+      expect grid.search(cells.site_of(vertex)) == Found { index, wasted_comparisons: n }
+    }
+  }
+}
+
+test "two cells that have one fingerprint keep their vertices apart" {
+  cells = Cells(1.0, 0)
+  first = cells.site_of(at(0.0, 0.0))
+  second = Site { ..first, point: at(100.0, 0.0) }
+  var grid = Grid(cells, 0)
+  grid.add(first)
+  expect grid.search(second) == Found { index: 1, wasted_comparisons: 1 }
+  grid.add(second)
+  expect grid.search(first).index == 0 and grid.search(second).index == 1
+}
