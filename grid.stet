@@ -16,7 +16,8 @@ pub type Grid {
 // With a small tolerance, nearly every vertex is alone in its cell.
 type Occupants = one(u32) | many(Crowd)
 
-pub fn Grid.new(cells: Cells, seed: u64) -> Grid { Grid { cells, occupants_of: FlatMap.new(seed) } }
+// The map needs no seed, since one has gone into the cells' fingerprints.
+pub fn Grid.new(cells: Cells) -> Grid { Grid { cells, occupants_of: FlatMap.new() } }
 
 // Keeps the memory.
 pub fn Grid.clear(edit self) {

@@ -4,7 +4,7 @@ import ./plain { at }
 test "a search finds the first vertex that's near, also after a clear" (seed: u64) {
   var rng = random.new(seed)
   cells = Cells(plain.any_size(edit rng), seed)
-  var grid = Grid(cells, seed)
+  var grid = Grid(cells)
   for _ in 0..2 {
     points = plain.crowds(edit rng, 60, cells.tolerance)
     vertices = points[..rng.below(61)]
@@ -22,7 +22,7 @@ test "a search finds the first vertex that's near, also after a clear" (seed: u6
 
 test "crowds that grow in turn keep all of their vertices, and each miss is counted" {
   (cells, crowd_count) = (Cells(1.0, 0), each(1, 3))
-  var grid = Grid(cells, 0)
+  var grid = Grid(cells)
   steps = [F32(-1.875), -0.625, 0.625, 1.875]
   for n in 0..64 {
     for crowd in 0..crowd_count {
@@ -39,7 +39,7 @@ test "two cells that have one fingerprint keep their vertices apart" {
   cells = Cells(1.0, 0)
   first = cells.site_of(at(0.0, 0.0))
   second = Site { ..first, point: at(100.0, 0.0) }
-  var grid = Grid(cells, 0)
+  var grid = Grid(cells)
   grid.add(first)
   expect grid.search(second) == Found { index: 1, wasted_comparisons: 1 }
   grid.add(second)

@@ -47,6 +47,18 @@ pub fn weld_by_std(corners: [Point]) -> Mesh {
   Mesh { vertices, indices }
 }
 
+// The plain welder with a tolerance.
+pub fn plain_weld_within(corners: [Point], tolerance: F32) -> Mesh {
+  var vertices = List<Point>(), indices = List<u32>()
+  for corner in corners {
+    first = vertices.find_where(vertex => is_truly_near(vertex, corner, tolerance))
+    indices.push(u32(first else vertices.size))
+    if first is none { vertices.push(corner) }
+  }
+
+  Mesh { vertices, indices }
+}
+
 pub fn is_truly_near(a: Point, b: Point, tolerance: F32) -> Bool {
   [(a.x, b.x), (a.y, b.y), (a.z, b.z)].all(((u, v)) => is_truly_within(u, v, tolerance))
 }
