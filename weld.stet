@@ -1,7 +1,7 @@
 // Turns loose triangles, which each have their own corners, into a mesh of shared vertices.
 //
-// Two corners share a vertex exactly when their coordinates are equal by `==`. So 0 and -0 are the
-// same, and a corner with a NaN in it gets a vertex to itself.
+// Without a tolerance, two corners share a vertex exactly when their coordinates are equal by `==`.
+// So 0 and -0 are the same, and a corner with a NaN in it gets a vertex to itself.
 
 pub module
 
@@ -10,8 +10,10 @@ import ./bulk { BulkWelder }
 import ./collapsed
 import ./flat_map { FlatMap }
 import ./geometry { Position, position_of }
+import ./nearness { Tolerance }
 import ./proofs/covering { is_welded }
 import ./rules { all_corners, follows_rules }
+import ./tolerant { TolerantWelder }
 
 pub type Point = geometry.Point
 pub type Triangle = geometry.Triangle
@@ -26,6 +28,12 @@ TooManyVertices is Shown {
   fn text(self) -> Text {
     "the mesh has more vertices than 32-bit indices can tell apart"
   }
+}
+
+pub data InvalidTolerance {}
+
+InvalidTolerance is Shown {
+  fn text(self) -> Text { "a tolerance can't be negative, infinite or NaN" }
 }
 
 // Fewer than this are welded soonest a corner at a time.
@@ -58,6 +66,17 @@ pub fn weld(triangles: [Triangle], seed: u64 = 0) -> Mesh fails TooManyVertices 
   welder.mesh
 }
 
+// Like `weld`, but each corner in turn takes the lowest-numbered vertex that's near it, or else
+// becomes the next vertex. Two points are near when, on each axis, their coordinates are equal or
+// differ by at most the tolerance, with no rounding.
+pub fn weld_within(triangles: [Triangle], tolerance: F32, seed: u64 = 0) -> Mesh
+    fails InvalidTolerance | TooManyVertices {
+  if tolerance == 0.0 { return weld(triangles, seed) }
+  var welder = Welder.within(tolerance, seed)
+  welder.add(triangles)
+  welder.finish()
+}
+
 // Drops each triangle that has one vertex at two or three of its corners, and returns their old
 // numbers, ascending. The vertices that are still used are numbered in the order that they're met.
 pub fn drop_collapsed(edit mesh: Mesh) -> ignorable List<Int> {
@@ -83,16 +102,24 @@ pub type Welder {
       identical(bulk.corners(), @corners) and bulk.block_count(0) * max_points <= @max_vertices
     :by_corner(welder) => welder.mesh.vertices.size <= @max_vertices
       and (not @has_all or is_welded(@corners, welder.mesh.indices, welder.mesh.vertices))
+    :tolerant(_) => true
   }
 
 // Welding in bulk puts work off, so it can't tell which triangle would be one too many. A welder
 // that gets near the limit goes on a corner at a time.
-type Method = in_bulk(BulkWelder) | by_corner(CornerWelder)
+type Method = in_bulk(BulkWelder) | by_corner(CornerWelder) | tolerant(TolerantWelder)
 
 pub fn Welder.new(seed: u64 = 0) -> Welder {
   claim result.corners.size == 0 and result.has_all and result.max_vertices == 1 << 32
 
   Welder { method: :in_bulk(BulkWelder(seed)) }
+}
+
+// Makes a welder that gives the mesh that `weld_within` does.
+pub fn Welder.within(tolerance: F32, seed: u64 = 0) -> Welder fails InvalidTolerance {
+  if tolerance == 0.0 { return Welder(seed) }
+  positive = Tolerance.of(tolerance) else fail InvalidTolerance {}
+  Welder { method: :tolerant(TolerantWelder(positive, seed)) }
 }
 
 // If this fails, the mesh keeps the triangles before the one that didn't fit, and perhaps one or
@@ -116,6 +143,7 @@ pub fn Welder.add(edit self, triangles: [Triangle]) fails TooManyVertices {
   match edit @method {
     :in_bulk(bulk) => bulk.add(triangles)
     :by_corner(welder) => welder.add(triangles, @max_vertices, earlier)
+    :tolerant(welder) => if not welder.add(triangles, @max_vertices) { fail TooManyVertices {} }
   }
 
   @has_all = had_all
@@ -124,15 +152,21 @@ pub fn Welder.add(edit self, triangles: [Triangle]) fails TooManyVertices {
 // Does the work that `add` has put off. `finish` does that too, so this is only for a caller that
 // wants the full count of wasted comparisons. It may go over every vertex, so call it seldom.
 pub fn Welder.flush(edit self) {
-  if edit @method is :in_bulk(bulk) { bulk.flush() }
+  match edit @method {
+    :in_bulk(bulk) => bulk.flush()
+    :by_corner(_) => {}
+    :tolerant(welder) => welder.flush()
+  }
 }
 
 // How often, in the work done so far, a map has matched a corner with a vertex that turned out to
-// be somewhere else.
+// be somewhere else. With a tolerance, that includes each vertex that a corner was measured against
+// and didn't take.
 pub fn Welder.wasted_comparisons(self) -> Int {
   match @method {
     :in_bulk(bulk) => bulk.wasted_comparisons
     :by_corner(welder) => welder.wasted_before + welder.index_at.wasted_comparisons
+    :tolerant(welder) => welder.wasted_comparisons()
   }
 }
 
@@ -146,6 +180,7 @@ pub fn Welder.finish(take self) -> Mesh {
   match edit @method {
     :in_bulk(bulk) => bulk.take_mesh()
     :by_corner(welder) => replace(edit welder.mesh, Mesh { vertices: [], indices: [] })
+    :tolerant(welder) => welder.take_mesh()
   }
 }
 

@@ -1,0 +1,133 @@
+import random
+import ./plain { at, bits, corners_of, expect_same_mesh, triangles_of }
+import ./weld { InvalidTolerance, Welder, drop_collapsed, weld_within }
+
+fn on_x_axis(xs: [F32]) -> List<Point> { xs.map(x => at(x, 0.0)) }
+
+fn two_to(power: Int) -> F32 { F32(1).ldexp(power) }
+
+test "a wider tolerance closes more, and a vertex stays where its first corner was" {
+  triangles = [
+    [at(0.0, 0.0), at(1.0, 0.0), at(0.0, 1.0)],
+    [at(1.125, -0.125, 0.125), at(1.0, 1.0), at(0.0, 1.25)],
+  ]
+
+  expect weld_within(triangles, 0.0).indices == [0, 1, 2, 3, 4, 5]
+  expect weld_within(triangles, 0.125).indices == [0, 1, 2, 1, 3, 4]
+  expect weld_within(triangles, 0.125).vertices[1] == at(1.0, 0.0)
+  expect weld_within(triangles, 0.25).indices == [0, 1, 2, 1, 3, 2]
+}
+
+test "a row of close corners doesn't chain into one vertex, whole or in batches" {
+  triangles = triangles_of(on_x_axis([0.0, 0.75, 1.5, 1.0, 2.25, 3.0]))
+  expected = Mesh { vertices: on_x_axis([0.0, 1.5, 3.0]), indices: [0, 0, 1, 0, 1, 2] }
+  expect weld_within(triangles, 1.0) == expected
+
+  var welder = Welder.within(1.0)
+  welder.add(triangles[..1])
+  if each(false, true) { welder.flush() }
+  welder.add(triangles[1..])
+  expect welder.finish() == expected
+}
+
+fn indices_of(xs: [F32], tolerance: F32) -> List<u32> {
+  weld_within(triangles_of(on_x_axis(xs)), tolerance).indices
+}
+
+test "differences aren't rounded" {
+  expect indices_of([1.0, -two_to(-100), 0.0], 1.0) == [0, 1, 0]
+}
+
+test "an infinity matches only the same infinity, and a NaN nothing" {
+  (endless, lost) = (F32.infinity(), at(F32.nan(), 0.0))
+  triangles = [
+    [at(endless, 0.0), at(endless, 0.5), at(-endless, 0.0)],
+    [lost, lost, at(two_to(127), 0.0)],
+  ]
+
+  expect weld_within(triangles, 0.5).indices == [0, 0, 1, 2, 3, 4]
+}
+
+test "a tolerance can be tiny or huge beside the coordinates" {
+  (tiny, huge) = (two_to(-149), two_to(127))
+  expect indices_of([0.0, tiny, two_to(-148), huge, huge, -huge], tiny) == [0, 0, 1, 2, 2, 3]
+  expect indices_of([-huge, huge, 0.0], huge) == [0, 1, 0]
+}
+
+test "a tolerance that's negative, infinite or NaN is refused, even with no triangles" {
+  tolerance = each(F32(-1), -two_to(-149), F32.infinity(), -F32.infinity(), F32.nan())
+  expect weld_within([], tolerance) fails InvalidTolerance {}
+  expect weld_within([[at(0.0, 0.0); 3]], tolerance) fails InvalidTolerance {}
+  expect Welder.within(tolerance) fails InvalidTolerance {}
+}
+
+test "no triangles give an empty mesh, with nothing to drop" {
+  var mesh = weld_within([], each(F32(-0.0), 1.0))
+  expect mesh == Mesh { vertices: [], indices: [] }
+  expect drop_collapsed(edit mesh) == []
+}
+
+test "the slivers that a tolerance collapses can be dropped" {
+  triangles = [
+    [at(5.0, 5.0), at(5.25, 5.0), at(0.0, 1.0)],
+    [at(0.0, 0.0), at(1.0, 0.0), at(0.0, 1.0)],
+    [at(1.0, 0.0), at(9.0, 9.0, 9.0), at(1.0, 0.25)],
+    [at(0.0, 0.0), at(1.0, 0.0), at(2.0, 0.0)],
+  ]
+
+  var mesh = weld_within(triangles, 0.25)
+  expect mesh.indices == [0, 0, 1, 2, 3, 1, 3, 4, 3, 2, 3, 5]
+  expect drop_collapsed(edit mesh) == [0, 2]
+  vertices = [at(0.0, 0.0), at(1.0, 0.0), at(0.0, 1.0), at(2.0, 0.0)].list()
+  expect mesh == Mesh { vertices, indices: [0, 1, 2, 0, 1, 3] }
+  expect drop_collapsed(edit mesh) == []
+  expect mesh == Mesh { vertices, indices: [0, 1, 2, 0, 1, 3] }
+}
+
+test "a tolerance of either zero gives the mesh that none does" (seed: u64) {
+  var rng = random.new(seed)
+  (triangles, zero) = (plain.mixed_triangles(edit rng, rng.below(20)), each(F32(0), -0.0))
+  var welder = Welder.within(zero, seed)
+  welder.add(triangles)
+  expect_same_mesh(welder.finish(), weld.weld(triangles))
+  expect_same_mesh(weld_within(triangles, zero, seed), weld.weld(triangles))
+}
+
+// Checks the rules that must hold on the mesh itself, and then that it's the plain welder's.
+pub fn expect_welded_within(triangles: [Triangle], tolerance: F32, mesh: Mesh) {
+  corners = corners_of(triangles)
+  expect mesh.indices.size == corners.size
+  for n, corner in corners {
+    vertex = mesh.vertices[mesh.indices[n]]
+    expect plain.is_truly_near(corner, vertex, tolerance) or bits(corner) == bits(vertex)
+    if corners.find(corner) is some(first) { expect mesh.indices[first] == mesh.indices[n] }
+  }
+
+  for n, vertex in mesh.vertices {
+    expect not mesh.vertices[..n].any(other => plain.is_truly_near(vertex, other, tolerance))
+  }
+
+  expect_same_mesh(mesh, plain.plain_weld_within(corners, tolerance))
+}
+
+test "any triangles are welded within any tolerance" (triangles: List<Triangle>, seed: u64) {
+  var rng = random.new(seed)
+  tolerance = plain.any_size(edit rng)
+  expect_welded_within(triangles, tolerance, weld_within(triangles, tolerance, seed))
+}
+
+test "crowded triangles get one mesh, however they're batched and flushed" (seed: u64) {
+  var rng = random.new(seed)
+  tolerance = plain.any_size(edit rng)
+  triangles = triangles_of(plain.crowds(edit rng, 3 * rng.below(40), tolerance))
+  mesh = weld_within(triangles, tolerance)
+  expect_welded_within(triangles, tolerance, mesh)
+
+  var welder = Welder.within(tolerance, seed)
+  for batch in triangles.chunks(1 + rng.below(20)) {
+    welder.add(batch)
+    if rng.below(2) == 0 { welder.flush() }
+  }
+
+  expect_same_mesh(welder.finish(), mesh)
+}
