@@ -1,5 +1,6 @@
 import random
 import sim
+import ./patch
 import ./plain { at, bits, corners_of, crowded_triangles, expect_same_mesh, is_same_place }
 
 const square: [Triangle; 2] = [
@@ -218,4 +219,73 @@ test "the welder allocates nothing for each corner or vertex, beyond its share o
   })
 
   expect bytes <= bytes_per_corner * corners.size
+}
+
+test "with a tolerance, the limit counts vertices, however many corners differ" {
+  var welder = Welder { ..Welder.within(0.25), max_vertices: 4 }
+  welder.add(square)
+  close = [at(0.25, 0.0), at(1.0, 0.25), at(0.0, 0.75)]
+  newcomer = each(at(0.5, 0.5), at(F32.nan(), 0.0))
+  expect welder.add([close, [at(0.0, 0.0), newcomer, at(1.0, 0.0)]]) fails TooManyVertices {}
+  mesh = welder.finish()
+  expect mesh.vertices.size == 4 and mesh.indices == [0, 1, 2, 1, 3, 2, 0, 1, 2]
+}
+
+test "a welder with a tolerance keeps each triangle that it took, through failures" (seed: u64) {
+  var rng = random.new(seed), taken = List<u32>()
+  (limit, tolerance) = (rng.below(40), plain.any_size(edit rng))
+  var welder = Welder { ..Welder.within(tolerance, seed), max_vertices: limit }
+  corners = plain.crowds(edit rng, 90, tolerance)
+  unlimited = plain.plain_weld_within(corners, tolerance)
+  for n, triangle in plain.triangles_of(corners) {
+    if unlimited.indices.chunk(n, 3).all(index => index < limit) {
+      welder.add([triangle])
+      taken.extend(unlimited.indices.chunk(n, 3))
+    } else {
+      expect welder.add([triangle]) fails TooManyVertices {}
+    }
+  }
+
+  vertices = unlimited.vertices.first_items(limit)
+  expect_same_mesh(welder.finish(), Mesh { vertices, indices: taken })
+}
+
+test "a welder with a tolerance does what it put off before a batch that might not fit" {
+  var rng = random.new(1), welder = Welder { ..Welder.within(1.0), max_vertices: 2 * max_points }
+  few = plain.triangles_of(plain.crowds(edit rng, 60, 1.0))
+  many = List.filled(patch.max_triangles, [at(50.0, 0.0), at(50.5, 0.0), at(52.0, 0.0)])
+  welder.add([many[0]] + few)
+  welder.add(many)
+  expect_same_mesh(
+    welder.finish(),
+    plain.plain_weld_within(corners_of([many[0]] + few + many), 1.0),
+  )
+}
+
+test "with a tolerance, each vertex that's measured and not taken is waste" {
+  // These are all in one cell. The second misses one vertex, and the third takes one of two.
+  var welder = Welder.within(1.0)
+  welder.add(List.filled(10, [at(-0.75, 0.0), at(0.75, 0.0), at(0.0, 0.0)]))
+  welder.flush()
+  expect welder.wasted_comparisons() == 2
+  expect waste_of([[at(0.5, 0.0), at(100.0, 0.0), at(F32.nan(), 0.0)]], welder) == 3
+}
+
+test "a sheet wastes few comparisons if the tolerance is well under its spacing" {
+  sheet = plain.sheet(40, each(0..3), each(F32(1), F32.max_value(), F32.infinity()))
+  expect waste_of(sheet, Welder.within(each(F32(1e-3), 1e-9, 1e-45))) < 3 * sheet.size / 20
+}
+
+// As above, the budget is overspent by one more byte for each corner.
+test "a welder with a tolerance allocates nothing for each corner, vertex or cell" {
+  set_time_limit(120s)
+  (tolerance, bytes_per_corner) = each((F32(1e-4), 89), (F32(0.009), 85))
+  triangles = plain.sheet(100, 0, 1.0)
+  var welder = Welder.within(tolerance)
+  bytes = sim.bytes_allocated(() => {
+    welder.add(triangles)
+    welder.flush()
+  })
+
+  expect bytes <= bytes_per_corner * 3 * triangles.size
 }
