@@ -1,11 +1,13 @@
 // Times a sculpting program's work on ten million triangles, and checks each answer.
 //
-// With no arguments, it does each job once. `bench JOB REPEATS` does one, and reports its median.
+// With no arguments, it does each job that has no tolerance once, and `bench within` does the
+// others. `bench JOB REPEATS` does one, and reports its median.
 import random
 import weld { Mesh, Triangle, Welder }
 import weld/flat_map { FlatMap }
 import weld/hashing { Hashable }
 import ./shapes { ball_vertex_count, triangle_count }
+import ./within
 
 type Job = ordered | shuffled | batches | patches | scattered | edges | singly | pairs
 
@@ -140,8 +142,15 @@ fn main() -> u8 {
     [name, count]
       if Job.from_name(name.utf8_lossy()) is some(job) and count.to_int() is some(n) and n > 0 =>
         measure(job, n)
+    [word] if word.utf8_lossy() == "within" => {
+      for job in within.Job.all { within.measure(job, 1) }
+    }
+    [name, count]
+      if within.Job.from_name(name.utf8_lossy()) is some(job)
+        and count.to_int() is some(n)
+        and n > 0 => within.measure(job, n)
     else => {
-      Log.line("usage: bench [JOB REPEATS]")
+      Log.line("usage: bench [within | JOB REPEATS]")
       return 2
     }
   }

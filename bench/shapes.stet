@@ -1,5 +1,6 @@
 // The ten million triangles that the benchmark welds.
 import math { pi, tau }
+import random
 import weld { Point, Triangle }
 
 const columns = 2500
@@ -49,4 +50,54 @@ pub fn confetti() -> List<Triangle> {
 
 fn lattice(n: Int) -> Point {
   Point { x: F32(n % 320), y: F32(n / 320 % 320), z: F32(n / 320 / 320) }
+}
+
+pub const ring_vertex_count = columns * rings
+pub const sheet_vertex_count = (columns + 1) * (rings + 1)
+
+// Two triangles for each square of a grid, given where each of its points is.
+fn surface(point_at: fn(Int, Int) -> Point) -> List<Triangle> {
+  var triangles = List<Triangle>(), above = List.filled_by(columns + 1, at => point_at(at, 0))
+  triangles.reserve_exact(triangle_count)
+  for row in 1..=rings {
+    below = List.filled_by(columns + 1, at => point_at(at, row))
+    for at in 0..columns {
+      triangles.push([above[at], below[at], above[at + 1]])
+      triangles.push([above[at + 1], below[at], below[at + 1]])
+    }
+
+    above = below
+  }
+
+  triangles
+}
+
+// Its seams are worked out once from angle 0 and once from a full turn, and so don't quite meet.
+pub fn cracked_ring() -> List<Triangle> {
+  surface((column, row) => {
+    (turn, twist) = (tau * F64(column) / F64(columns), tau * F64(row) / F64(rings))
+    radius = 3.0 + twist.cos()
+    Point { x: F32(radius * turn.cos()), y: F32(radius * turn.sin()), z: F32(twist.sin()) }
+  })
+}
+
+pub fn sheet() -> List<Triangle> { surface((x, y) => Point { x: F32(x), y: F32(y), z: 0.0 }) }
+
+// Its last row and column are its first again, so it's joined up as the ring should be.
+pub fn wrapped_sheet() -> List<Triangle> {
+  surface((x, y) => Point { x: F32(x % columns), y: F32(y % rings), z: 0.0 })
+}
+
+// The sheet, with each corner moved separately by up to 1/64 on each axis.
+pub fn shaken_sheet() -> List<Triangle> {
+  var triangles = sheet(), rng = random.new(2)
+  for edit triangle in triangles {
+    for edit corner in triangle {
+      corner.x += F32(rng.float() - 0.5) / 32.0
+      corner.y += F32(rng.float() - 0.5) / 32.0
+      corner.z += F32(rng.float() - 0.5) / 32.0
+    }
+  }
+
+  triangles
 }
