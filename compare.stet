@@ -26,6 +26,44 @@ fn compare(name: Str, corners: [Point]) {
   }
 }
 
+// Returns how many comparisons were wasted. Each size of batch gets another seed.
+fn compare_within(name: Str, corners: [Point], tolerance: F32, expected: Mesh) -> Int {
+  var wasted = 0
+  triangles = plain.triangles_of(corners)
+  if not is_same(weld.weld_within(triangles, tolerance), expected) {
+    fail Different { name, batch_size: triangles.size }
+  }
+
+  for batch_size in [25_000, 4000, 1] {
+    var welder = Welder.within(tolerance, seed: u64(batch_size))
+    for number, batch in triangles.chunks(batch_size) {
+      welder.add(batch)
+      if number % 20_000 == 2 { welder.flush() }
+    }
+
+    welder.flush()
+    wasted += welder.wasted_comparisons()
+    if not is_same(welder.finish(), expected) { fail Different { name, batch_size } }
+  }
+
+  wasted
+}
+
+fn compare_with_tolerances(edit rng: random.Rng) {
+  for side in [30, 100, 1000] {
+    corners = plain.dust(edit rng, 300_000, side)
+    wasted = compare_within("dust", corners, 1.0, plain.weld_within_one_by_std(corners))
+    Console.print("dust within 1: a side of {side}, {wasted} wasted comparisons")
+  }
+
+  // These try the vector instructions on tolerances and coordinates of every size.
+  for _ in 0..1000 {
+    tolerance = plain.any_size(edit rng)
+    corners = plain.crowds(edit rng, 300, tolerance)
+    _ = compare_within("crowds", corners, tolerance, plain.plain_weld_within(corners, tolerance))
+  }
+}
+
 fn main() {
   // Besides its NaNs and zeros, every block gets points that have one fingerprint.
   var rng = random.new(1), corners = corners_of(plain.mixed_triangles(edit rng, 1_000_000))
@@ -34,4 +72,5 @@ fn main() {
   rng.shuffle(edit corners)
   compare("shuffled", corners)
   compare("sheet", corners_of(plain.sheet(1000, 1, plain.blind_height)))
+  compare_with_tolerances(edit rng)
 }

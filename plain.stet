@@ -59,6 +59,37 @@ pub fn plain_weld_within(corners: [Point], tolerance: F32) -> Mesh {
   Mesh { vertices, indices }
 }
 
+// That's too slow for many corners too. This one's tolerance is 1, so a near vertex is in one of
+// the 27 unit cubes around a corner.
+pub fn weld_within_one_by_std(corners: [Point]) -> Mesh {
+  var vertices = List<Point>(), indices = List<u32>(), indices_in = Map<[u32; 3], List<Int>>()
+  for corner in corners {
+    var lowest = vertices.size
+    for n in 0..27 {
+      for index in indices_in.get(cube_of(corner, n % 3 - 1, n / 3 % 3 - 1, n / 9 - 1))
+          else continue {
+        if is_truly_near(vertices[index], corner, 1.0) { lowest = min(lowest, index) }
+      }
+    }
+
+    if lowest == vertices.size {
+      if corner == corner {
+        indices_in.get_or_insert(cube_of(corner, 0, 0, 0), []).push(lowest)
+      }
+
+      vertices.push(corner)
+    }
+
+    indices.push(u32(lowest))
+  }
+
+  Mesh { vertices, indices }
+}
+
+fn cube_of(point: Point, x: Int, y: Int, z: Int) -> [u32; 3] {
+  bits(at(point.x.floor() + F32(x), point.y.floor() + F32(y), point.z.floor() + F32(z)))
+}
+
 pub fn is_truly_near(a: Point, b: Point, tolerance: F32) -> Bool {
   [(a.x, b.x), (a.y, b.y), (a.z, b.z)].all(((u, v)) => is_truly_within(u, v, tolerance))
 }
@@ -155,6 +186,15 @@ pub fn crowds(edit rng: random.Rng, count: Size, tolerance: F32) -> List<Point> 
   }
 
   points
+}
+
+// Points that fill a cube, an eighth apart, so that many are exactly 1 from others. A few are
+// awkward.
+pub fn dust(edit rng: random.Rng, count: Size, side: Size) -> List<Point> {
+  List.filled_by(count, _ => {
+    place = List.filled_by(3, _ => F32(rng.below(8 * side) - 4 * side) / 8.0)
+    if rng.below(100) == 0 { awkward_point(edit rng) } else { at(place[0], place[1], place[2]) }
+  })
 }
 
 // A flat sheet of `side` by `side` squares, 0.01 apart, at `height` along one axis.

@@ -15,3 +15,9 @@ test "the two plain welders agree" (seed: u64) {
   corners = corners_of(mixed_triangles(edit rng, 60))
   expect_same_mesh(weld_by_std(corners), plain_weld(corners))
 }
+
+test "the two plain welders with a tolerance agree" (seed: u64) {
+  var rng = random.new(seed)
+  corners = dust(edit rng, 100, 5) + crowds(edit rng, 50, 1.0)
+  expect_same_mesh(weld_within_one_by_std(corners), plain_weld_within(corners, 1.0))
+}

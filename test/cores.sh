@@ -16,6 +16,7 @@ cat "$folder/1"
 
 # The others have points that were made to collide, and many vertices that are joined several times.
 awk '
+  $2 == "within" { tolerant++; next }
   $6 < ($1 == "sheet" ? 0.02 : 0.1) * $4 { passed++ }
-  END { exit !(NR == 12 && passed == 12) }
+  END { exit !(NR == 15 && passed == 12 && tolerant == 3) }
 ' "$folder/1"
