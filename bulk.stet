@@ -132,6 +132,7 @@ internal fn BulkWelder.take_mesh(edit self) -> Mesh {
   proved require @block_count(0) <= block.max_blocks
   claim is_welded((old self).corners(), result.indices, result.vertices)
   claim result.vertices.size <= (old self).block_count(0) * block.max_points
+  claim @corners().size == 0 and @block_count(0) == 0
 
   @flush()
 

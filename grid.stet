@@ -107,6 +107,8 @@ internal inline fn Grid.add(edit self, site: Site) {
 const lookahead = 12
 
 internal simd fn Grid.add_all(edit self, sites: [Site]) {
+  claim @vertices.size == old @vertices.size + sites.size
+
   for at, site in sites {
     @prefetch_homes(sites[at..])
     @add(site)

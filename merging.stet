@@ -19,11 +19,20 @@ pub data Merged { indices: List<u32>, wasted_comparisons: Int }
 // Stops at a point that would be one vertex too many, and so then returns fewer indices than
 // points.
 pub fn merge(edit settled: Grid, points: [Point], max_vertices: Int, size: RoundSize) -> Merged {
+  claim result.indices.size <= points.size
+  claim settled.vertices.size <= old settled.vertices.size + result.indices.size
+  claim if old settled.vertices.size <= max_vertices { settled.vertices.size <= max_vertices }
+  claim result.indices.size == points.size or settled.vertices.size == max_vertices
+
   var merged = Merged { indices: [], wasted_comparisons: 0 }
   var round = Round { fresh: Grid(settled.cells), sites: [] }
   var lookups = List.filled(min(points.size, size), no_lookup)
   merged.indices.reserve(points.size)
   while merged.indices.size < points.size {
+    invariant merged.indices.size <= points.size and lookups.size <= size
+    invariant settled.vertices.size <= old settled.vertices.size + merged.indices.size
+    invariant if old settled.vertices.size <= max_vertices { settled.vertices.size <= max_vertices }
+
     some_points = points[merged.indices.size..].first_items(size)
     lookups.truncate(some_points.size)
     look_up_on_all_cores(settled, some_points, edit lookups)
@@ -53,9 +62,22 @@ simd fn Round.weld(
   max_vertices: Int,
   edit merged: Merged,
 ) -> Bool {
+  claim @sites.size <= merged.indices.size - old merged.indices.size <= lookups.size
+  claim if settled.vertices.size <= max_vertices {
+    settled.vertices.size + @sites.size <= max_vertices
+  }
+
+  claim result or settled.vertices.size + @sites.size == max_vertices
+
   @fresh.clear()
   @sites.clear()
-  for lookup in lookups {
+  for at, lookup in lookups {
+    invariant @sites.size == @fresh.vertices.size <= at
+      and merged.indices.size == old merged.indices.size + at
+    invariant if settled.vertices.size <= max_vertices {
+      settled.vertices.size + @sites.size <= max_vertices
+    }
+
     var index = lookup.found.index
     merged.wasted_comparisons += lookup.found.wasted_comparisons
     if index == settled.vertices.size {

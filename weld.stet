@@ -92,17 +92,21 @@ pub type Welder {
   method: Method,
   max_vertices: Int = vertex_limit,  // Only a test lowers this.
 
-  // For claims: every corner that `add` has been given, and whether it has taken them all.
+  // For claims: its tolerance, every corner that `add` has been given, and whether it has taken
+  // them all.
+  pub readonly tolerance: ProofOnly<F32> = proof_only(0.0),
   pub readonly corners: ProofOnly<List<Point>> = proof_only([]),
   pub readonly has_all: ProofOnly<Bool> = proof_only(true),
 }
   claim @max_vertices <= vertex_limit
+  claim (@method is :tolerant(_)) == (@tolerance != 0.0)
   claim match @method {
     :in_bulk(bulk) =>
       identical(bulk.corners(), @corners) and bulk.block_count(0) * max_points <= @max_vertices
     :by_corner(welder) => welder.mesh.vertices.size <= @max_vertices
       and (not @has_all or is_welded(@corners, welder.mesh.indices, welder.mesh.vertices))
-    :tolerant(_) => true
+    :tolerant(welder) =>
+      welder.has_room_in(@max_vertices) and welder.most_vertices() <= @corners.size
   }
 
 // Welding in bulk puts work off, so it can't tell which triangle would be one too many. A welder
@@ -111,15 +115,24 @@ type Method = in_bulk(BulkWelder) | by_corner(CornerWelder) | tolerant(TolerantW
 
 pub fn Welder.new(seed: u64 = 0) -> Welder {
   claim result.corners.size == 0 and result.has_all and result.max_vertices == 1 << 32
+  claim result.tolerance == 0.0
 
   Welder { method: :in_bulk(BulkWelder(seed)) }
 }
 
 // Makes a welder that gives the mesh that `weld_within` does.
 pub fn Welder.within(tolerance: F32, seed: u64 = 0) -> Welder fails InvalidTolerance {
+  claim fails == (tolerance < 0.0 or not tolerance.is_finite())
+  claim if succeeds {
+    result.corners.size == 0
+      and result.has_all
+      and result.max_vertices == 1 << 32
+      and result.tolerance == tolerance
+  }
+
   if tolerance == 0.0 { return Welder(seed) }
   positive = Tolerance.of(tolerance) else fail InvalidTolerance {}
-  Welder { method: :tolerant(TolerantWelder(positive, seed)) }
+  Welder { method: :tolerant(TolerantWelder(positive, seed)), tolerance: proof_only(tolerance) }
 }
 
 // If this fails, the mesh keeps the triangles before the one that didn't fit, and perhaps one or
@@ -129,7 +142,11 @@ pub fn Welder.add(edit self, triangles: [Triangle]) fails TooManyVertices {
   claim @has_all == (old @has_all and succeeds)
   claim if old @has_all and @corners.size <= @max_vertices { succeeds }
   claim if fails {
-    @method is :by_corner(welder) and welder.mesh.vertices.size == @max_vertices
+    match @method {
+      :in_bulk(_) => false
+      :by_corner(welder) => welder.mesh.vertices.size == @max_vertices
+      :tolerant(welder) => welder.vertices().size == @max_vertices
+    }
   }
 
   earlier = @corners
@@ -171,7 +188,7 @@ pub fn Welder.wasted_comparisons(self) -> Int {
 }
 
 pub fn Welder.finish(take self) -> Mesh {
-  claim if @has_all { follows_rules(@corners, result) } by {
+  claim if @has_all and @tolerance == 0.0 { follows_rules(@corners, result) } by {
     covering.gives_the_rules(@corners, result)
   }
 
