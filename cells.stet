@@ -3,7 +3,7 @@
 import ./fingerprints { Fingerprint, fingerprint_of }
 import ./geometry { Point, origin }
 import ./hashing { hash_of, mix }
-import ./nearness { Tolerance }
+import ./nearness { Tolerance, are_near }
 
 // Cells that have one fingerprint count as one cell, which only costs comparisons.
 pub type Cell = Fingerprint
@@ -18,8 +18,12 @@ pub const max_cells_around = 8
 const far = 1 << 24
 
 pub type Cells { pub readonly tolerance: Tolerance, per_unit: F64, hash_state: u64 }
+  claim 0.0 < @per_unit <= 1e50
 
 pub fn Cells.new(tolerance: Tolerance, seed: u64) -> Cells {
+  claim result.tolerance == tolerance
+
+  prove 1e-45 <= tolerance
   per_unit = 1.0 / (tolerances_per_cell * F64(tolerance))
   Cells { tolerance, per_unit, hash_state: hash_of(0, seed) }
 }
@@ -39,20 +43,49 @@ pub const nowhere = Site {
   cell_count: 0,
 }
 
+// Whether a site is filed under its point's cell, and lists the cell of every point near it.
+pub spec fn Cells.has_site(self, site: Site) -> Bool {
+  (site.point != site.point or site.home == @home_of(site.point)) and every other: Point {
+    if are_near(site.point, other, @tolerance) { site.around().has(@home_of(other)) }
+  }
+}
+
+pub spec fn Cells.home_of(self, point: Point) -> Cell {
+  opaque
+
+  @cell_of(point)
+}
+
 // A point with a NaN has no cells around it.
 pub inline fn Cells.site_of(self, point: Point) -> Site {
+  claim identical(result.point, point) and @has_site(result)
+
   var site = Site { ..nowhere, point }
   if point != point { return site }
 
   site.home = @cell_of(point)
   (xs, ys, zs) = (@layers_around(point.x), @layers_around(point.y), @layers_around(point.z))
   for x in xs.start..xs.end {
+    invariant @lists_up_to(site.around(), xs, ys, zs, x, ys.start, zs.start)
+
     for y in ys.start..ys.end {
+      invariant @lists_up_to(site.around(), xs, ys, zs, x, y, zs.start)
+
       for z in zs.start..zs.end {
+        invariant @lists_up_to(site.around(), xs, ys, zs, x, y, z)
+
+        spec before = site.around()
         site.cells[site.cell_count] = @cell_at(x, y, z)
         site.cell_count += 1
+        prove site.around() == before + [@named(x, y, z)]
       }
     }
+  }
+
+  prove every other: Point {
+    if are_near(point, other, @tolerance) { site.around().has(@home_of(other)) }
+  } by {
+    @surrounds(point, other)
   }
 
   site
@@ -85,4 +118,69 @@ inline fn Cells.layer(self, coordinate: F32) -> Int {
 inline fn nearest_finite(coordinate: F32) -> F32 {
   most = F32.max_value()
   if coordinate > most { most } else if coordinate < -most { -most } else { coordinate }
+}
+
+spec fn Cells.named(self, x: Int, y: Int, z: Int) -> Cell {
+  opaque
+
+  @cell_at(Int.wrap(x), Int.wrap(y), Int.wrap(z))
+}
+
+// Whether `listed` has each of a box's cells that come before (x, y, z).
+spec fn Cells.lists_up_to(
+  self,
+  listed: [Cell],
+  xs: Layers,
+  ys: Layers,
+  zs: Layers,
+  x: Int,
+  y: Int,
+  z: Int,
+) -> Bool {
+  every a in xs.start..xs.end {
+    every b in ys.start..ys.end {
+      every c in zs.start..zs.end {
+        if a < x or (a == x and (b < y or (b == y and c < z))) { listed.has(@named(a, b, c)) }
+      }
+    }
+  }
+}
+
+spec fn Layers.has(self, layer: Int) -> Bool { @start <= layer < @end }
+
+proof fn Cells.surrounds(self, point: Point, other: Point) {
+  require are_near(point, other, @tolerance)
+  claim @layers_around(point.x).has(@layer(other.x))
+  claim @layers_around(point.y).has(@layer(other.y))
+  claim @layers_around(point.z).has(@layer(other.z))
+  claim @home_of(other) == @named(@layer(other.x), @layer(other.y), @layer(other.z))
+
+  @reaches(point.x, other.x)
+  @reaches(point.y, other.y)
+  @reaches(point.z, other.z)
+}
+
+proof fn Cells.reaches(self, from: F32, to: F32) {
+  require from - @tolerance <= to <= from + @tolerance
+  claim @layers_around(from).has(@layer(to))
+
+  @keeps_order(from - @tolerance, to)
+  @keeps_order(to, from + @tolerance)
+}
+
+proof fn Cells.keeps_order(self, low: F32, high: F32) {
+  require low <= high
+  claim @layer(low) <= @layer(high)
+
+  (u, v) = (nearest_finite(low), nearest_finite(high))
+  (p, q) = (F64(u) * @per_unit, F64(v) * @per_unit)
+  prove -F32.max_value() <= u <= v <= F32.max_value()
+  prove p <= q
+  prove if p >= far { u > 0.0 }
+  prove if q <= -far { v < 0.0 }
+  prove if 0.0 < u { u.bits() <= v.bits() }
+  prove if v < 0.0 { u.bits() >= v.bits() }
+  prove if -far < p < far { 0 <= Int(p + (far + 0.5)) <= 4 * far }
+  prove if -far < q < far { 0 <= Int(q + (far + 0.5)) <= 4 * far }
+  prove if -far < p <= q < far { Int(p + (far + 0.5)) <= Int(q + (far + 0.5)) }
 }
