@@ -45,6 +45,8 @@ pub const nowhere = Site {
 
 // Whether a site is filed under its point's cell, and lists the cell of every point near it.
 pub spec fn Cells.has_site(self, site: Site) -> Bool {
+  opaque
+
   (site.point != site.point or site.home == @home_of(site.point)) and every other: Point {
     if are_near(site.point, other, @tolerance) { site.around().has(@home_of(other)) }
   }

@@ -1,7 +1,7 @@
 // Keeps the vertices of each crowded cell side by side, where they're compared four at a time.
 
 import ./geometry { Point }
-import ./nearness { is_near }
+import ./nearness { are_near, is_near, is_near_at }
 
 const row_size = 4
 
@@ -22,18 +22,50 @@ inline fn Crowd.end_row(self) -> Int { @first_row + Int(@size).ceil_div(row_size
 // All crowds share one list, so that none needs an allocation.
 pub type Crowds { rows: List<Row> = [] }
 
-pub fn Crowds.new() -> Crowds { Crowds {} }
+pub fn Crowds.new() -> Crowds {
+  claim result.are_from([])
 
-pub fn Crowds.clear(edit self) { @rows.clear() }
+  Crowds {}
+}
+
+pub fn Crowds.clear(edit self) {
+  claim @are_from([])
+
+  @rows.clear()
+}
 
 // Starts a crowd with one vertex.
-pub inline fn Crowds.start(edit self, vertex: Point, index: u32) -> Crowd {
+internal inline fn Crowds.start(
+  edit self,
+  vertex: Point,
+  index: u32,
+  vertices: ProofOnly<List<Point>>,
+) -> Crowd {
+  proved require @are_from(vertices), index < vertices.size, identical(vertices[index], vertex)
+  claim @are_from(vertices)
+    and @keeps_all_of(old self)
+    and (vertex != vertex or @has(result, index))
+
   @rows.push(free_row)
   @seat(Crowd { first_row: u32(@rows.size - 1), size: 0 }, vertex, index)
 }
 
 // Returns the crowd with one more vertex. If it had no room, it has moved.
-pub inline fn Crowds.join(edit self, crowd: Crowd, vertex: Point, index: u32) -> Crowd {
+internal inline fn Crowds.join(
+  edit self,
+  crowd: Crowd,
+  vertex: Point,
+  index: u32,
+  vertices: ProofOnly<List<Point>>,
+) -> Crowd {
+  proved require @are_from(vertices), index < vertices.size, identical(vertices[index], vertex)
+  claim @are_from(vertices)
+    and @keeps_all_of(old self)
+    and (vertex != vertex or @has(result, index))
+  claim every other: u32 {
+    if (old self).has(crowd, other) { @has(result, other) }
+  }
+
   next_row = Int(crowd.first_row) + crowd.size / row_size
   has_room = next_row < @rows.size and @rows[next_row].x[crowd.size % row_size].is_nan()
   roomy = if has_room { crowd } else { @move_to_end(crowd) }
@@ -42,6 +74,16 @@ pub inline fn Crowds.join(edit self, crowd: Crowd, vertex: Point, index: u32) ->
 
 // Gives a crowd twice as many rows.
 fn Crowds.move_to_end(edit self, crowd: Crowd) -> Crowd {
+  spec count = crowd.end_row() - crowd.first_row
+
+  claim result.first_row == old @rows.size and result.size == crowd.size
+  claim @rows.size == old @rows.size + 2 * count and identical(@rows[..old @rows.size], old @rows)
+  claim every n in 0..count {
+    crowd.first_row + n < result.first_row + n
+      and identical(@rows[result.first_row + n], @rows[crowd.first_row + n])
+      and identical(@rows[result.first_row + count + n], free_row)
+  }
+
   first_row = u32(@rows.size)
   for row in Int(crowd.first_row)..crowd.end_row() { @rows.push(@rows[row]) }
   @rows.grow_by(crowd.end_row() - crowd.first_row, free_row)
@@ -60,15 +102,27 @@ inline fn Crowds.seat(edit self, crowd: Crowd, vertex: Point, index: u32) -> Cro
 
 // Returns the lowest index of the crowd's vertices that are near a point, if that's below `limit`,
 // and otherwise `limit`.
-pub inline fn Crowds.lowest_near(
+internal inline fn Crowds.lowest_near(
   self,
   crowd: Crowd,
   point: Point,
   tolerance: F32,
   limit: Int,
+  vertices: ProofOnly<List<Point>>,
 ) -> Int {
+  proved require @are_from(vertices)
+  claim result == limit or (result < limit and is_near_at(point, vertices, result, tolerance))
+  claim every index: u32 {
+    if @has(crowd, index) and is_near_at(point, vertices, index, tolerance) { result <= index }
+  }
+
   var lowest = limit
   for number in Int(crowd.first_row)..crowd.end_row() {
+    invariant lowest == limit or (lowest < limit and is_near_at(point, vertices, lowest, tolerance))
+    invariant every earlier in Int(crowd.first_row)..number {
+      earlier < @rows.size and @rows[earlier].has_none_below(lowest, point, tolerance)
+    }
+
     lowest = @rows[number].lowest_near(point, tolerance, lowest)
   }
 
@@ -76,6 +130,11 @@ pub inline fn Crowds.lowest_near(
 }
 
 inline fn Row.lowest_near(self, point: Point, tolerance: F32, limit: Int) -> Int {
+  claim result <= limit and @has_none_below(result, point, tolerance)
+  claim result == limit or any seat in 0..row_size {
+    result == @indices[seat] and are_near(point, @point(seat), tolerance)
+  }
+
   var near_seats: u32 = 0
   for seat in 0..row_size {
     near_seats |= if is_near(point, @point(seat), tolerance) { u32(1) << seat } else { 0 }
@@ -100,4 +159,53 @@ pub inline fn Crowds.prefetch_end(self, crowd: Crowd) {
   for more in 0..2 {
     @rows.prefetch(Int(crowd.first_row) + crowd.size / row_size + more)
   }
+}
+
+// The claims above are written in these terms.
+
+// Whether a crowd has the vertex with that index.
+pub spec fn Crowds.has(self, crowd: Crowd, index: u32) -> Bool {
+  opaque
+
+  any rank in 0..crowd.size {
+    @rows.get(crowd.first_row + rank / row_size) is some(row) and row.seats(rank % row_size, index)
+  }
+}
+
+spec fn Row.seats(self, seat: Int, index: u32) -> Bool {
+  0 <= seat < row_size and not @x[seat].is_nan() and @indices[seat] == index
+}
+
+// Whether every seat is free, or has one of these vertices under its own index.
+pub spec fn Crowds.are_from(self, vertices: [Point]) -> Bool {
+  opaque
+
+  every row in @rows { row.is_from(vertices) }
+}
+
+spec fn Row.is_from(self, vertices: [Point]) -> Bool {
+  every seat in 0..row_size {
+    @x[seat].is_nan()
+      or (@indices[seat] < vertices.size and identical(vertices[@indices[seat]], @point(seat)))
+  }
+}
+
+spec fn Row.has_none_below(self, limit: Int, point: Point, tolerance: F32) -> Bool {
+  every seat in 0..row_size {
+    limit <= @indices[seat] or not are_near(point, @point(seat), tolerance)
+  }
+}
+
+// Whether each crowd still has all that it had.
+pub spec fn Crowds.keeps_all_of(self, before: Crowds) -> Bool {
+  every crowd: Crowd {
+    every index: u32 {
+      if before.has(crowd, index) { @has(crowd, index) }
+    }
+  }
+}
+
+pub proof fn Crowds.stay_from(self, vertices: [Point], vertex: Point) {
+  require @are_from(vertices)
+  claim @are_from(vertices + [vertex])
 }

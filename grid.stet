@@ -4,7 +4,8 @@ import ./cells { Cell, Cells, Site, max_cells_around, no_cell, nowhere }
 import ./crowds { Crowd, Crowds }
 import ./flat_map { FlatMap }
 import ./geometry { Point }
-import ./nearness { is_near }
+import ./nearness { are_near, is_near, is_near_at }
+import ./rules { first_near }
 
 pub type Grid {
   pub readonly cells: Cells,
@@ -12,12 +13,28 @@ pub type Grid {
   occupants_of: FlatMap<Cell, Occupants>,
   crowds: Crowds = Crowds.new(),
 }
+  claim @crowds.are_from(@vertices)
+  claim every index, vertex in @vertices {
+    vertex != vertex or is_filed(@occupants_of.value_of(@cells.home_of(vertex)), @crowds, index)
+  }
+
+spec fn is_filed(occupants: Occupants?, crowds: Crowds, index: Int) -> Bool {
+  held = occupants else return false
+  match held {
+    :one(only) => only == index
+    :many(crowd) => u32.of(index) is some(narrow) and crowds.has(crowd, narrow)
+  }
+}
 
 // With a small tolerance, nearly every vertex is alone in its cell.
 type Occupants = one(u32) | many(Crowd)
 
 // The map needs no seed, since one has gone into the cells' fingerprints.
-pub fn Grid.new(cells: Cells) -> Grid { Grid { cells, occupants_of: FlatMap.new() } }
+pub fn Grid.new(cells: Cells) -> Grid {
+  claim identical(result.cells, cells) and result.vertices.is_empty()
+
+  Grid { cells, occupants_of: FlatMap.new() }
+}
 
 // Keeps the memory.
 pub fn Grid.clear(edit self) {
@@ -34,10 +51,21 @@ pub fn Grid.wasted_comparisons(self) -> Int { @occupants_of.wasted_comparisons }
 // `index` is that of the first vertex that's near, or else the number of vertices.
 pub data Found { index: Int, wasted_comparisons: Int }
 
-pub inline fn Grid.search(self, site: Site) -> Found {
+internal inline fn Grid.search(self, site: Site) -> Found {
+  claim if @cells.has_site(site) {
+    result.index == first_near(site.point, @vertices, @cells.tolerance)
+  }
+
   (point, tolerance) = (site.point, @cells.tolerance)
   var lowest = @vertices.size, comparisons = 0
-  for cell in site.around() {
+  for at, cell in site.around() {
+    invariant lowest == @vertices.size or is_near_at(point, @vertices, lowest, tolerance)
+    invariant every index in 0..lowest {
+      if is_near_at(point, @vertices, index, tolerance) {
+        not site.around()[..at].has(@cells.home_of(@vertices[index]))
+      }
+    }
+
     match @occupants_of.get(cell) else continue {
       :one(index) => {
         comparisons += 1
@@ -45,7 +73,7 @@ pub inline fn Grid.search(self, site: Site) -> Found {
       }
       :many(crowd) => {
         comparisons += crowd.size
-        lowest = @crowds.lowest_near(crowd, point, tolerance, lowest)
+        lowest = @crowds.lowest_near(crowd, point, tolerance, lowest, proof_only(@vertices))
       }
     }
   }
@@ -63,10 +91,17 @@ pub const max_lookups = 128
 // Searches for several points together, so that their waits for memory overlap.
 pub simd fn Grid.look_up(self, points: [Point], edit lookups: [Lookup]) {
   require points.size == lookups.size, points.size <= max_lookups
+  claim every at, lookup in lookups { @has_looked_up(points[at], lookup) }
 
   for at, point in points { lookups[at].site = @cells.site_of(point) }
   @prefetch(lookups)
   for at in 0..lookups.size { lookups[at].found = @search(lookups[at].site) }
+}
+
+pub spec fn Grid.has_looked_up(self, point: Point, lookup: Lookup) -> Bool {
+  identical(lookup.site.point, point)
+    and @cells.has_site(lookup.site)
+    and lookup.found.index == first_near(point, @vertices, @cells.tolerance)
 }
 
 // Each pass reads what the one before it asked for.
@@ -89,27 +124,37 @@ inline fn Grid.prefetch(self, lookups: [Lookup]) {
 
 // Makes a site's point the next vertex.
 internal inline fn Grid.add(edit self, site: Site) {
+  proved require @cells.has_site(site)
+  claim identical(@vertices, old @vertices + [site.point])
+
   index = u32(@vertices.size)
+  proof @crowds.stay_from(@vertices, site.point)
   @vertices.push(site.point)
 
   // NaNs stay out of the map, since no search would want them.
   if site.point != site.point { return }
   crowd = match @occupants_of.copy_or_insert(site.home, :one(index)) {
     :one(first) if first == index => return
-    :one(first) => @crowds.start(@vertices[first], first)
+    :one(first) => @crowds.start(@vertices[first], first, proof_only(@vertices))
     :many(others) => others
   }
 
-  @occupants_of.insert(site.home, :many(@crowds.join(crowd, site.point, index)))
+  @occupants_of.insert(
+    site.home,
+    :many(@crowds.join(crowd, site.point, index, proof_only(@vertices))),
+  )
 }
 
 // How many sites apart the steps of loading a cell are.
 const lookahead = 12
 
 internal simd fn Grid.add_all(edit self, sites: [Site]) {
-  claim @vertices.size == old @vertices.size + sites.size
+  proved require every site in sites { @cells.has_site(site) }
+  claim identical(@vertices, old @vertices + sites.map(site => site.point))
 
   for at, site in sites {
+    invariant identical(@vertices, old @vertices + sites[..at].map(one => one.point))
+
     @prefetch_homes(sites[at..])
     @add(site)
   }

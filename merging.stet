@@ -7,6 +7,8 @@
 import ./cells { Site }
 import ./geometry { Point }
 import ./grid { Grid, Lookup, max_lookups, no_lookup }
+import ./proofs/growing
+import ./rules { merges }
 
 // It changes no answer, and only tests make it smaller.
 pub type RoundSize = Int where 1 <= it <= max_round
@@ -19,8 +21,12 @@ pub data Merged { indices: List<u32>, wasted_comparisons: Int }
 // Stops at a point that would be one vertex too many, and so then returns fewer indices than
 // points.
 pub fn merge(edit settled: Grid, points: [Point], max_vertices: Int, size: RoundSize) -> Merged {
+  spec earlier = old settled.vertices
+  spec tolerance = old settled.cells.tolerance
+
   claim result.indices.size <= points.size
-  claim settled.vertices.size <= old settled.vertices.size + result.indices.size
+    and merges(points[..result.indices.size], result.indices, earlier, settled.vertices, tolerance)
+  claim identical(settled.cells, old settled.cells)
   claim if old settled.vertices.size <= max_vertices { settled.vertices.size <= max_vertices }
   claim result.indices.size == points.size or settled.vertices.size == max_vertices
 
@@ -28,16 +34,36 @@ pub fn merge(edit settled: Grid, points: [Point], max_vertices: Int, size: Round
   var round = Round { fresh: Grid(settled.cells), sites: [] }
   var lookups = List.filled(min(points.size, size), no_lookup)
   merged.indices.reserve(points.size)
+  proof growing.begins(earlier, tolerance)
   while merged.indices.size < points.size {
     invariant merged.indices.size <= points.size and lookups.size <= size
-    invariant settled.vertices.size <= old settled.vertices.size + merged.indices.size
+    invariant min(points.size - merged.indices.size, size) <= lookups.size
+    invariant identical(settled.cells, old settled.cells)
+      and identical(round.fresh.cells, settled.cells)
+    invariant merges(
+      points[..merged.indices.size],
+      merged.indices,
+      earlier,
+      settled.vertices,
+      tolerance,
+    )
     invariant if old settled.vertices.size <= max_vertices { settled.vertices.size <= max_vertices }
 
+    spec (done, between) = (merged.indices.size, settled.vertices)
     some_points = points[merged.indices.size..].first_items(size)
     lookups.truncate(some_points.size)
     look_up_on_all_cores(settled, some_points, edit lookups)
-    has_fitted = round.weld(lookups, settled, max_vertices, edit merged)
+    has_fitted = round.weld(lookups, settled, max_vertices, edit merged, proof_only(some_points))
     settled.add_all(round.sites)
+    proof growing.adds_up(
+      points[..merged.indices.size],
+      merged.indices,
+      done,
+      earlier,
+      between,
+      settled.vertices,
+      tolerance,
+    )
     if not has_fitted { break }
   }
 
@@ -46,13 +72,23 @@ pub fn merge(edit settled: Grid, points: [Point], max_vertices: Int, size: Round
 }
 
 fn look_up_on_all_cores(settled: Grid, points: [Point], edit lookups: [Lookup]) {
+  claim every at, lookup in lookups {
+    at < points.size and settled.has_looked_up(points[at], lookup)
+  }
+
   lookups.parallel_chunks(max_lookups, (at, edit part) => {
+    invariant every done in 0..min(at, lookups.size) {
+      done < points.size and settled.has_looked_up(points[done], lookups[done])
+    }
+
     settled.look_up(points[at..at + part.size], edit part)
   })
 }
 
 // The vertices that the latest round made, and their sites.
 type Round { fresh: Grid, sites: List<Site> }
+  claim identical(@sites.map(site => site.point), @fresh.vertices)
+  claim every site in @sites { @fresh.cells.has_site(site) }
 
 // Returns false if a point didn't fit.
 simd fn Round.weld(
@@ -61,8 +97,25 @@ simd fn Round.weld(
   settled: Grid,
   max_vertices: Int,
   edit merged: Merged,
+  points: ProofOnly<List<Point>>,
 ) -> Bool {
-  claim @sites.size <= merged.indices.size - old merged.indices.size <= lookups.size
+  spec done = old merged.indices.size
+  spec known = settled.vertices
+  spec tolerance = settled.cells.tolerance
+
+  proved require identical(@fresh.cells, settled.cells), points.size == lookups.size
+  proved require every at, lookup in lookups { settled.has_looked_up(points[at], lookup) }
+  claim identical(@fresh.cells, settled.cells)
+  claim (old merged.indices).is_prefix_of(merged.indices)
+    and merged.indices.size <= done + points.size
+  claim merges(
+    points[..merged.indices.size - done],
+    merged.indices[done..],
+    known,
+    known + @fresh.vertices,
+    tolerance,
+  )
+  claim result == (merged.indices.size == done + points.size)
   claim if settled.vertices.size <= max_vertices {
     settled.vertices.size + @sites.size <= max_vertices
   }
@@ -71,13 +124,25 @@ simd fn Round.weld(
 
   @fresh.clear()
   @sites.clear()
+  proof growing.begins(known, tolerance)
   for at, lookup in lookups {
-    invariant @sites.size == @fresh.vertices.size <= at
-      and merged.indices.size == old merged.indices.size + at
+    invariant identical(@fresh.cells, settled.cells)
+    invariant identical(@sites.map(site => site.point), @fresh.vertices)
+    invariant every site in @sites { settled.cells.has_site(site) }
+    invariant (old merged.indices).is_prefix_of(merged.indices) and merged.indices.size == done + at
+    invariant merges(
+      points[..at],
+      merged.indices[done..],
+      known,
+      known + @fresh.vertices,
+      tolerance,
+    )
     invariant if settled.vertices.size <= max_vertices {
       settled.vertices.size + @sites.size <= max_vertices
     }
 
+    spec before = known + @fresh.vertices
+    proof growing.searches_in_turn(points[at], known, @fresh.vertices, tolerance)
     var index = lookup.found.index
     merged.wasted_comparisons += lookup.found.wasted_comparisons
     if index == settled.vertices.size {
@@ -92,6 +157,14 @@ simd fn Round.weld(
     }
 
     merged.indices.push(u32(index))
+    proof growing.merges_one(
+      points[..at + 1],
+      merged.indices[done..],
+      known,
+      before,
+      known + @fresh.vertices,
+      tolerance,
+    )
   }
 
   true

@@ -32,12 +32,17 @@ pub spec fn are_near(a: Point, b: Point, tolerance: F32) -> Bool {
   is_near(a, b, tolerance)
 }
 
+pub spec fn is_near_at(point: Point, vertices: [Point], index: Int, tolerance: F32) -> Bool {
+  0 <= index < vertices.size and are_near(point, vertices[index], tolerance)
+}
+
 pub proof fn is_mutual(a: Point, b: Point, tolerance: F32) {
   claim are_near(a, b, tolerance) == are_near(b, a, tolerance)
 }
 
 // A point isn't `==` to itself if it has a NaN.
 pub proof fn leaves_out_nans(a: Point, b: Point, tolerance: F32) {
+  about are_near(a, b, tolerance)
   claim if are_near(a, b, tolerance) { a == a and b == b }
 }
 

@@ -1,6 +1,7 @@
 // The welder's rules, as its claims state them. `corners` has each triangle's three, in order.
 
 import ./geometry { Mesh, Point, Triangle, origin }
+import ./nearness { are_near }
 
 pub spec fn follows_rules(corners: [Point], mesh: Mesh) -> Bool {
   keeps_every_corner(corners, mesh.indices, mesh.vertices)
@@ -29,6 +30,50 @@ pub spec fn numbers_as_first_met(corners: [Point], indices: [u32], vertices: [Po
       and identical(vertex, corners[first])
       and every earlier in 0..first { indices[earlier] < number }
   }
+}
+
+// The lowest index of a vertex that's near a point, or else the number of vertices.
+pub spec fn first_near(point: Point, vertices: [Point], tolerance: F32) -> Int {
+  opaque
+
+  claim 0 <= result <= vertices.size
+  claim result == vertices.size or are_near(point, vertices[result], tolerance)
+  claim every lower in 0..result { not are_near(point, vertices[lower], tolerance) }
+
+  vertices.find_where(vertex => are_near(point, vertex, tolerance)) else vertices.size
+}
+
+// The vertices, once each corner in turn that's near none of them has been copied to the end.
+pub spec fn vertices_after(corners: [Point], earlier: [Point], tolerance: F32) -> [Point] {
+  opaque
+
+  decreases corners.size
+  claim earlier.size <= result.size <= earlier.size + corners.size
+
+  last = corners.last() else return earlier
+  so_far = vertices_after(corners[..corners.size - 1], earlier, tolerance)
+  if first_near(last, so_far, tolerance) < so_far.size { so_far } else { so_far + [last] }
+}
+
+// Whether each corner in turn took the first vertex so far that's near it, or else became the next.
+pub spec fn merges(
+  corners: [Point],
+  indices: [u32],
+  earlier: [Point],
+  vertices: [Point],
+  tolerance: F32,
+) -> Bool {
+  opaque
+
+  claim if result {
+    indices.size == corners.size and earlier.size <= vertices.size <= earlier.size + corners.size
+  }
+
+  identical(vertices, vertices_after(corners, earlier, tolerance))
+    and indices.size == corners.size
+    and every at, index in indices {
+      index == first_near(corners[at], vertices_after(corners[..at], earlier, tolerance), tolerance)
+    }
 }
 
 pub spec fn all_corners(triangles: [Triangle]) -> [Point] {
