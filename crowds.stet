@@ -11,7 +11,9 @@ data Row { x: [F32; row_size], y: [F32; row_size], z: [F32; row_size], indices: 
 const blank = [F32.nan(); row_size]
 const free_row = Row { x: blank, y: blank, z: blank, indices: [0; row_size] }
 
-inline fn Row.point(self, seat: Int) -> Point { Point { x: @x[seat], y: @y[seat], z: @z[seat] } }
+type Seat = Int where 0 <= it < row_size
+
+inline fn Row.point(self, seat: Seat) -> Point { Point { x: @x[seat], y: @y[seat], z: @z[seat] } }
 
 // Where one cell's vertices are. Counting those it has left, a crowd of two or more takes fewer
 // rows than it has vertices, so a row's number fits wherever an index does.

@@ -1,8 +1,8 @@
 // This file is only here for its proofs, which are about the calls that a user makes.
 import ./flat_map { FlatMap }
 import ./hashing { Hashable }
-import ./rules { all_corners, follows_rules }
-import ./weld { Mesh, Triangle, Welder }
+import ./rules { all_corners, follows_rules, follows_rules_within }
+import ./weld { Mesh, Point, Triangle, Welder }
 
 // A batch of up to that many triangles, or a flush.
 pub type Call = add(Size) | flush
@@ -12,7 +12,30 @@ pub fn weld_in_batches(triangles: [Triangle], calls: [Call], seed: u64) -> Mesh 
   claim if succeeds { follows_rules(all_corners(triangles), result) }
   claim if 3 * triangles.size <= 1 << 32 { succeeds }
 
-  var welder = Welder(seed), done = 0
+  feed(Welder(seed), triangles, calls)
+}
+
+// The same goes for a welder with a tolerance.
+pub fn weld_within_in_batches(
+  triangles: [Triangle],
+  tolerance: F32,
+  calls: [Call],
+  seed: u64,
+) -> Mesh {
+  claim if succeeds and tolerance == 0.0 { follows_rules(all_corners(triangles), result) }
+  claim if succeeds and tolerance != 0.0 {
+    follows_rules_within(all_corners(triangles), tolerance, result)
+  }
+
+  claim if 0.0 <= tolerance and tolerance.is_finite() and 3 * triangles.size <= 1 << 32 { succeeds }
+
+  feed(Welder.within(tolerance, seed), triangles, calls)
+}
+
+inline fn feed(take welder: Welder, triangles: [Triangle], calls: [Call]) -> Mesh {
+  proved require welder.has_all and welder.corners.size == 0
+
+  var done = 0
   for call in calls {
     invariant welder.has_all and identical(welder.corners, all_corners(triangles)[..3 * done])
 
@@ -28,6 +51,12 @@ pub fn weld_in_batches(triangles: [Triangle], calls: [Call], seed: u64) -> Mesh 
 
   welder.add(triangles[done..])
   welder.finish()
+}
+
+// Only one mesh follows those rules, so it can't depend on the seed or the batches.
+pub proof fn tolerance_leaves_no_choice(corners: [Point], tolerance: F32, a: Mesh, b: Mesh) {
+  require follows_rules_within(corners, tolerance, a), follows_rules_within(corners, tolerance, b)
+  claim identical(a, b)
 }
 
 // `get` and `get_or_insert` lend a place, and so can't have claims of their own.

@@ -32,6 +32,41 @@ pub spec fn numbers_as_first_met(corners: [Point], indices: [u32], vertices: [Po
   }
 }
 
+// With a tolerance above zero, `merges` leaves no choice of mesh. The others say what that's for.
+pub spec fn follows_rules_within(corners: [Point], tolerance: F32, mesh: Mesh) -> Bool {
+  merges(corners, mesh.indices, [], mesh.vertices, tolerance)
+    and keeps_corners_near(corners, mesh.indices, mesh.vertices, tolerance)
+    and keeps_vertices_apart(mesh.vertices, tolerance)
+    and opens_no_crack(corners, mesh.indices)
+    and numbers_as_first_met(corners, mesh.indices, mesh.vertices)
+}
+
+pub spec fn keeps_corners_near(
+  corners: [Point],
+  indices: [u32],
+  vertices: [Point],
+  tolerance: F32,
+) -> Bool {
+  indices.size == corners.size and every at, index in indices {
+    index < vertices.size
+      and (corners[at] != corners[at] or are_near(corners[at], vertices[index], tolerance))
+  }
+}
+
+pub spec fn keeps_vertices_apart(vertices: [Point], tolerance: F32) -> Bool {
+  every a in 0..vertices.size {
+    every b in 0..vertices.size { a == b or not are_near(vertices[a], vertices[b], tolerance) }
+  }
+}
+
+pub spec fn opens_no_crack(corners: [Point], indices: [u32]) -> Bool {
+  indices.size == corners.size and every a in 0..indices.size {
+    every b in 0..a {
+      if corners[a] == corners[b] { indices[a] == indices[b] }
+    }
+  }
+}
+
 // The lowest index of a vertex that's near a point, or else the number of vertices.
 pub spec fn first_near(point: Point, vertices: [Point], tolerance: F32) -> Int {
   opaque

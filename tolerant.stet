@@ -10,12 +10,25 @@ import ./geometry { Mesh, Point, Triangle }
 import ./grid { Grid }
 import ./merging { max_round, merge }
 import ./nearness { Tolerance }
+import ./proofs/growing
+import ./rules { all_corners, merges }
 
 pub type TolerantWelder {
   grid: Grid,
   indices: List<u32> = [],
   exact: BulkWelder,  // It has the triangles that come after those with indices.
   wasted_before: Int = 0,
+  indexed: ProofOnly<List<Point>> = proof_only([]),  // The corners that `exact` doesn't have.
+}
+
+// Every corner that it has been given.
+pub spec fn TolerantWelder.corners(self) -> [Point] { @indexed + @exact.corners() }
+
+pub spec fn TolerantWelder.tolerance(self) -> Tolerance { @grid.cells.tolerance }
+
+// That's so until a triangle doesn't fit.
+pub spec fn TolerantWelder.is_on_track(self) -> Bool {
+  merges(@indexed, @indices, [], @grid.vertices, @tolerance())
 }
 
 // Those that have been merged.
@@ -34,8 +47,12 @@ pub spec fn TolerantWelder.has_room_in(self, max_vertices: Int) -> Bool {
 }
 
 pub fn TolerantWelder.new(tolerance: Tolerance, seed: u64) -> TolerantWelder {
+  claim result.corners().size == 0 and result.is_on_track() and result.tolerance() == tolerance
   claim result.most_vertices() == 0 and result.has_room_in(0)
+  claim before Cells.new(_, given) { given == seed }
+  claim before BulkWelder.new(given, _) { given == seed }
 
+  proof growing.begins([], tolerance)
   TolerantWelder { grid: Grid(Cells(tolerance, seed)), exact: BulkWelder(seed) }
 }
 
@@ -46,6 +63,9 @@ internal fn TolerantWelder.add(edit self, triangles: [Triangle], max_vertices: I
   proved require @has_room_in(max_vertices)
   claim @has_room_in(max_vertices) and @most_vertices() <= most
   claim result or @vertices().size == max_vertices < most
+  claim identical(@corners(), (old self).corners() + all_corners(triangles))
+  claim identical(@tolerance(), (old self).tolerance())
+  claim if result and (old self).is_on_track() { @is_on_track() }
 
   if @exact.has_room(triangles.size, max_vertices - @grid.vertices.size) {
     @exact.add(triangles)
@@ -55,8 +75,11 @@ internal fn TolerantWelder.add(edit self, triangles: [Triangle], max_vertices: I
   // The limit is on merged vertices, so only merging can tell whether these fit.
   @flush()
   corners = List.filled_by(3 * triangles.size, at => triangles[at / 3][at % 3])
+  spec flushed = self
   indices = @merge(corners, max_vertices)
   @indices.extend(indices[..indices.size - indices.size % 3])
+  @indexed = proof_only(@indexed + all_corners(triangles))
+  proof if indices.size == corners.size { stays_on_track(flushed, self, corners, indices) }
   indices.size == corners.size
 }
 
@@ -65,11 +88,31 @@ internal fn TolerantWelder.flush(edit self) {
   claim @exact.corners().size == 0 and @exact.block_count(0) == 0
   claim @vertices().size <= (old self).most_vertices()
   claim @vertices().size <= (old self).vertices().size + (old @exact).block_count(0) * max_points
+  claim identical(@corners(), (old self).corners())
+    and identical(@tolerance(), (old self).tolerance())
+  claim if (old self).is_on_track() { @is_on_track() }
 
+  spec corners = @exact.corners()
   var welded = @exact.take_mesh()
   new_indices = @merge(welded.vertices, @grid.vertices.size + welded.vertices.size)
+  spec (first, kept) = (welded.indices, welded.vertices)
   welded.indices.parallel_each((_, edit index) => index = new_indices[index])
+  spec both = welded.indices
   @indices.append(take welded.indices)
+  @indexed = proof_only(@indexed + corners)
+  proof {
+    growing.composes(
+      corners,
+      first,
+      kept,
+      new_indices,
+      both,
+      (old self).vertices(),
+      @vertices(),
+      @tolerance(),
+    )
+    stays_on_track(old self, self, corners, both)
+  }
 }
 
 fn TolerantWelder.merge(edit self, points: [Point], max_vertices: Int) -> List<u32> {
@@ -87,8 +130,36 @@ internal fn TolerantWelder.take_mesh(edit self) -> Mesh {
   proved require @exact.block_count(0) <= max_blocks
   claim result.vertices.size
     <= (old self).vertices().size + (old @exact).block_count(0) * max_points
+  claim if (old self).is_on_track() {
+    merges((old self).corners(), result.indices, [], result.vertices, (old self).tolerance())
+  }
 
   @flush()
   vertices = replace(edit @grid, Grid(@grid.cells)).into_vertices()
   Mesh { vertices, indices: @indices.take() }
+}
+
+proof fn stays_on_track(
+  before: TolerantWelder,
+  after: TolerantWelder,
+  corners: [Point],
+  indices: [u32],
+) {
+  require identical(after.indexed, before.indexed + corners),
+    after.indices == before.indices + indices
+  require identical(after.tolerance(), before.tolerance())
+  require merges(corners, indices, before.vertices(), after.vertices(), before.tolerance())
+  claim if before.is_on_track() { after.is_on_track() }
+
+  if before.is_on_track() {
+    growing.adds_up(
+      after.indexed,
+      after.indices,
+      before.indexed.size,
+      [],
+      before.vertices(),
+      after.vertices(),
+      before.tolerance(),
+    )
+  }
 }

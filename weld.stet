@@ -12,7 +12,8 @@ import ./flat_map { FlatMap }
 import ./geometry { Position, position_of }
 import ./nearness { Tolerance }
 import ./proofs/covering { is_welded }
-import ./rules { all_corners, follows_rules }
+import ./proofs/growing
+import ./rules { all_corners, follows_rules, follows_rules_within }
 import ./tolerant { TolerantWelder }
 
 pub type Point = geometry.Point
@@ -71,6 +72,16 @@ pub fn weld(triangles: [Triangle], seed: u64 = 0) -> Mesh fails TooManyVertices 
 // differ by at most the tolerance, with no rounding.
 pub fn weld_within(triangles: [Triangle], tolerance: F32, seed: u64 = 0) -> Mesh
     fails InvalidTolerance | TooManyVertices {
+  claim if succeeds and tolerance == 0.0 { follows_rules(all_corners(triangles), result) }
+  claim if succeeds and tolerance != 0.0 {
+    follows_rules_within(all_corners(triangles), tolerance, result)
+  }
+
+  claim (fails InvalidTolerance) == (tolerance < 0.0 or not tolerance.is_finite())
+  claim if fails TooManyVertices { 3 * triangles.size > vertex_limit }
+  claim before weld(_, given) { given == seed }
+  claim before TolerantWelder.new(_, given) { given == seed }
+
   if tolerance == 0.0 { return weld(triangles, seed) }
   var welder = Welder.within(tolerance, seed)
   welder.add(triangles)
@@ -105,8 +116,11 @@ pub type Welder {
       identical(bulk.corners(), @corners) and bulk.block_count(0) * max_points <= @max_vertices
     :by_corner(welder) => welder.mesh.vertices.size <= @max_vertices
       and (not @has_all or is_welded(@corners, welder.mesh.indices, welder.mesh.vertices))
-    :tolerant(welder) =>
-      welder.has_room_in(@max_vertices) and welder.most_vertices() <= @corners.size
+    :tolerant(welder) => identical(welder.corners(), @corners)
+      and identical(F32(welder.tolerance()), @tolerance)
+      and (not @has_all or welder.is_on_track())
+      and welder.has_room_in(@max_vertices)
+      and welder.most_vertices() <= @corners.size
   }
 
 // Welding in bulk puts work off, so it can't tell which triangle would be one too many. A welder
@@ -128,7 +142,10 @@ pub fn Welder.within(tolerance: F32, seed: u64 = 0) -> Welder fails InvalidToler
       and result.has_all
       and result.max_vertices == 1 << 32
       and result.tolerance == tolerance
+      and (tolerance == 0.0 or identical(result.tolerance, tolerance))
   }
+
+  claim before TolerantWelder.new(_, given) { given == seed }
 
   if tolerance == 0.0 { return Welder(seed) }
   positive = Tolerance.of(tolerance) else fail InvalidTolerance {}
@@ -190,6 +207,12 @@ pub fn Welder.wasted_comparisons(self) -> Int {
 pub fn Welder.finish(take self) -> Mesh {
   claim if @has_all and @tolerance == 0.0 { follows_rules(@corners, result) } by {
     covering.gives_the_rules(@corners, result)
+  }
+
+  claim if @has_all and @tolerance != 0.0 {
+    follows_rules_within(@corners, @tolerance, result)
+  } by {
+    growing.gives_the_rules(@corners, @tolerance, result)
   }
 
   claim result.vertices.size <= @max_vertices

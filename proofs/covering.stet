@@ -86,7 +86,13 @@ pub proof fn welds_one(corners: [Point], indices: [u32], at: Int, before: [Point
 }
 
 // How many points there were before the last corner.
-spec fn count_before(corners: [Point], indices: [u32], points: [Point], from: Int, to: Int) -> Int {
+pub spec fn count_before(
+  corners: [Point],
+  indices: [u32],
+  points: [Point],
+  from: Int,
+  to: Int,
+) -> Int {
   opaque
 
   require covers(corners, indices, points, from, to), corners.size > 0
