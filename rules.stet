@@ -111,6 +111,48 @@ pub spec fn merges(
     }
 }
 
+// Whether a triangle has one vertex at two or three of its corners.
+pub spec fn is_collapsed(indices: [u32], number: Int) -> Bool {
+  (a, b, c) = (indices.get(3 * number), indices.get(3 * number + 1), indices.get(3 * number + 2))
+  a == b or a == c or b == c
+}
+
+pub spec fn collapsed_triangles(indices: [u32]) -> [Int] {
+  range_list(0, indices.size / 3).filter(number => is_collapsed(indices, number))
+}
+
+// The other triangles' indices, in order.
+pub spec fn without_collapsed(indices: [u32]) -> [u32] {
+  decreases indices.size
+  claim result.size % 3 == 0
+    and every number in 0..result.size / 3 { not is_collapsed(result, number) }
+
+  if indices.size < 3 { return [] }
+  (earlier, last) = (indices[..indices.size - 3], indices[indices.size - 3..])
+  if is_collapsed(last, 0) { without_collapsed(earlier) } else { without_collapsed(earlier) + last }
+}
+
+// Whether a mesh has the same corners on the same vertices, numbered as first met, and none unused.
+pub spec fn renumbers(indices: [u32], vertices: [Point], mesh: Mesh) -> Bool {
+  mesh.indices.size == indices.size
+    and (every at, index in mesh.indices {
+      index < mesh.vertices.size
+        and indices[at] < vertices.size
+        and identical(mesh.vertices[index], vertices[indices[at]])
+        and every earlier in 0..at {
+          (mesh.indices[earlier] == index) == (indices[earlier] == indices[at])
+        }
+    })
+    and is_in_first_met_order(mesh.indices, mesh.vertices.size)
+}
+
+pub spec fn is_in_first_met_order(indices: [u32], vertex_count: Int) -> Bool {
+  every number in 0..vertex_count {
+    indices.find_where(index => index == number) is some(first)
+      and every earlier in 0..first { indices[earlier] < number }
+  }
+}
+
 pub spec fn all_corners(triangles: [Triangle]) -> [Point] {
   opaque
 

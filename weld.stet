@@ -92,6 +92,11 @@ pub fn weld_within(triangles: [Triangle], tolerance: F32, seed: u64 = 0) -> Mesh
 // numbers, ascending. The vertices that are still used are numbered in the order that they're met.
 pub fn drop_collapsed(edit mesh: Mesh) -> ignorable List<Int> {
   require mesh.indices.size % 3 == 0
+  claim result == rules.collapsed_triangles(old mesh.indices)
+  claim rules.renumbers(rules.without_collapsed(old mesh.indices), old mesh.vertices, mesh)
+
+  // So dropping again would drop nothing.
+  claim every number in 0..mesh.indices.size / 3 { not rules.is_collapsed(mesh.indices, number) }
 
   dropped = collapsed.drop_triangles(edit mesh.indices)
   collapsed.renumber_vertices(edit mesh)
