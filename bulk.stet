@@ -72,7 +72,8 @@ pub fn BulkWelder.has_room(self, triangle_count: Size, max_vertices: Int) -> Boo
   block_count <= max_vertices / block.max_points
 }
 
-internal fn BulkWelder.add(edit self, triangles: [Triangle]) {
+// A call would add a tenth to the time of a weld that gets one triangle at a time.
+internal inline fn BulkWelder.add(edit self, triangles: [Triangle]) {
   proved require @block_count(triangles.size) <= block.max_blocks
   claim identical(@corners(), (old self).corners() + all_corners(triangles))
   claim @block_count(0) <= (old self).block_count(triangles.size)
