@@ -68,11 +68,7 @@ pub inline fn Cells.site_of(self, point: Point) -> Site {
   site.home = @cell_of(point)
   (xs, ys, zs) = (@layers_around(point.x), @layers_around(point.y), @layers_around(point.z))
   for x in xs.start..xs.end {
-    invariant @lists_up_to(site.around(), xs, ys, zs, x, ys.start, zs.start)
-
     for y in ys.start..ys.end {
-      invariant @lists_up_to(site.around(), xs, ys, zs, x, y, zs.start)
-
       for z in zs.start..zs.end {
         invariant @lists_up_to(site.around(), xs, ys, zs, x, y, z)
 
@@ -166,8 +162,9 @@ proof fn Cells.reaches(self, from: F32, to: F32) {
   require from - @tolerance <= to <= from + @tolerance
   claim @layers_around(from).has(@layer(to))
 
+  // A reach may be rounded, but the layers keep whatever order the floats have.
   @keeps_order(from - @tolerance, to)
-  @keeps_order(to, from + @tolerance)
+  @keeps_order(to, from + @tolerance)  // The prover can find this one by itself.
 }
 
 proof fn Cells.keeps_order(self, low: F32, high: F32) {

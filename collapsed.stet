@@ -12,7 +12,6 @@ pub fn drop_triangles(edit indices: List<u32>) -> List<Int> {
   kept.reserve(indices.size)
   for number in 0..indices.size / 3 {
     invariant dropped == range_list(0, number).filter(earlier => is_collapsed(indices, earlier))
-    invariant kept == without_collapsed(indices[..3 * number])
 
     (a, b, c) = (indices[3 * number], indices[3 * number + 1], indices[3 * number + 2])
     if a == b or b == c or c == a { dropped.push(number) } else { kept.extend([a, b, c]) }
@@ -28,9 +27,6 @@ pub fn renumber_vertices(edit mesh: Mesh) {
 
   var vertices = List<Point>(), new_indices: List<u32?> = List.filled(mesh.vertices.size, none)
   for at in 0..mesh.indices.size {
-    invariant mesh.indices.size == old mesh.indices.size
-      and mesh.indices[at..] == (old mesh.indices)[at..]
-    invariant new_indices.size == mesh.vertices.size
     invariant every done in 0..at {
       (old mesh.indices)[done] < new_indices.size
         and new_indices[(old mesh.indices)[done]] == mesh.indices[done]
@@ -43,8 +39,6 @@ pub fn renumber_vertices(edit mesh: Mesh) {
           and every b in 0..a { new_indices[b] != held }
       }
     }
-
-    invariant rules.is_in_first_met_order(mesh.indices[..at], vertices.size)
 
     index = mesh.indices[at]
     if new_indices[index] is some(new_index) {

@@ -120,11 +120,6 @@ internal inline fn Crowds.lowest_near(
 
   var lowest = limit
   for number in Int(crowd.first_row)..crowd.end_row() {
-    invariant lowest == limit or (lowest < limit and is_near_at(point, vertices, lowest, tolerance))
-    invariant every earlier in Int(crowd.first_row)..number {
-      earlier < @rows.size and @rows[earlier].has_none_below(lowest, point, tolerance)
-    }
-
     lowest = @rows[number].lowest_near(point, tolerance, lowest)
   }
 
@@ -205,9 +200,4 @@ pub spec fn Crowds.keeps_all_of(self, before: Crowds) -> Bool {
       if before.has(crowd, index) { @has(crowd, index) }
     }
   }
-}
-
-pub proof fn Crowds.stay_from(self, vertices: [Point], vertex: Point) {
-  require @are_from(vertices)
-  claim @are_from(vertices + [vertex])
 }

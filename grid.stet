@@ -128,7 +128,6 @@ internal inline fn Grid.add(edit self, site: Site) {
   claim identical(@vertices, old @vertices + [site.point])
 
   index = u32(@vertices.size)
-  proof @crowds.stay_from(@vertices, site.point)
   @vertices.push(site.point)
 
   // NaNs stay out of the map, since no search would want them.
@@ -153,8 +152,6 @@ internal simd fn Grid.add_all(edit self, sites: [Site]) {
   claim identical(@vertices, old @vertices + sites.map(site => site.point))
 
   for at, site in sites {
-    invariant identical(@vertices, old @vertices + sites[..at].map(one => one.point))
-
     @prefetch_homes(sites[at..])
     @add(site)
   }

@@ -36,10 +36,7 @@ pub fn merge(edit settled: Grid, points: [Point], max_vertices: Int, size: Round
   merged.indices.reserve(points.size)
   proof growing.begins(earlier, tolerance)
   while merged.indices.size < points.size {
-    invariant merged.indices.size <= points.size and lookups.size <= size
-    invariant min(points.size - merged.indices.size, size) <= lookups.size
-    invariant identical(settled.cells, old settled.cells)
-      and identical(round.fresh.cells, settled.cells)
+    // The grid has just the vertices that the points so far would make one at a time.
     invariant merges(
       points[..merged.indices.size],
       merged.indices,
@@ -47,7 +44,6 @@ pub fn merge(edit settled: Grid, points: [Point], max_vertices: Int, size: Round
       settled.vertices,
       tolerance,
     )
-    invariant if old settled.vertices.size <= max_vertices { settled.vertices.size <= max_vertices }
 
     spec (done, between) = (merged.indices.size, settled.vertices)
     some_points = points[merged.indices.size..].first_items(size)
@@ -77,10 +73,6 @@ fn look_up_on_all_cores(settled: Grid, points: [Point], edit lookups: [Lookup]) 
   }
 
   lookups.parallel_chunks(max_lookups, (at, edit part) => {
-    invariant every done in 0..min(at, lookups.size) {
-      done < points.size and settled.has_looked_up(points[done], lookups[done])
-    }
-
     settled.look_up(points[at..at + part.size], edit part)
   })
 }
@@ -126,22 +118,9 @@ simd fn Round.weld(
   @sites.clear()
   proof growing.begins(known, tolerance)
   for at, lookup in lookups {
-    invariant identical(@fresh.cells, settled.cells)
-    invariant identical(@sites.map(site => site.point), @fresh.vertices)
-    invariant every site in @sites { settled.cells.has_site(site) }
-    invariant (old merged.indices).is_prefix_of(merged.indices) and merged.indices.size == done + at
-    invariant merges(
-      points[..at],
-      merged.indices[done..],
-      known,
-      known + @fresh.vertices,
-      tolerance,
-    )
-    invariant if settled.vertices.size <= max_vertices {
-      settled.vertices.size + @sites.size <= max_vertices
-    }
-
     spec before = known + @fresh.vertices
+
+    // Searching the two grids in turn finds what searching all of their vertices would.
     proof growing.searches_in_turn(points[at], known, @fresh.vertices, tolerance)
     var index = lookup.found.index
     merged.wasted_comparisons += lookup.found.wasted_comparisons

@@ -52,7 +52,6 @@ pub fn TolerantWelder.new(tolerance: Tolerance, seed: u64) -> TolerantWelder {
   claim before Cells.new(_, given) { given == seed }
   claim before BulkWelder.new(given, _) { given == seed }
 
-  proof growing.begins([], tolerance)
   TolerantWelder { grid: Grid(Cells(tolerance, seed)), exact: BulkWelder(seed) }
 }
 

@@ -46,17 +46,11 @@ pub proof fn adds_up(
   require merges(points[middle..], indices[middle..], between, vertices, tolerance)
   claim merges(points, indices, earlier, vertices, tolerance)
 
-  goes_on(points, middle, earlier, tolerance)
   prove every at in middle..points.size {
     indices[at]
       == first_near(points[at], vertices_after(points[..at], earlier, tolerance), tolerance)
   } by {
     goes_on(points[..at], middle, earlier, tolerance)
-    prove indices[middle..][at - middle] == first_near(
-      points[middle..][at - middle],
-      vertices_after(points[middle..][..at - middle], between, tolerance),
-      tolerance,
-    )
   }
 }
 
@@ -128,11 +122,6 @@ proof fn answers_stand(
   before = before_last(points, indices, earlier, vertices, tolerance)
   answers_stand(points[..last], indices[..last], earlier, before, tolerance)
   nearness.takes_in_equals(points[last], points[last], tolerance)
-  prove every at in 0..points.size {
-    points[at] != points[at] or indices[at] == first_near(points[at], vertices, tolerance)
-  } by {
-    searches_in_turn(points[at], before, [points[last]], tolerance)
-  }
 }
 
 proof fn treats_equals_alike(a: Point, b: Point, vertices: [Point], tolerance: F32) {
@@ -181,7 +170,6 @@ pub proof fn composes(
     )
     answers_stand(kept[..count], second, earlier, vertices, tolerance)
     treats_equals_alike(kept[first[last]], corners[last], vertices, tolerance)
-    merges_one(corners, both, earlier, vertices, vertices, tolerance)
   } else {
     before = before_last(kept[..second.size], second, earlier, vertices, tolerance)
     composes(
@@ -194,7 +182,6 @@ pub proof fn composes(
       before,
       tolerance,
     )
-    merges_one(corners, both, earlier, before, vertices, tolerance)
   }
 }
 
@@ -226,6 +213,7 @@ proof fn stay_apart(corners: [Point], indices: [u32], vertices: [Point], toleran
   prove every vertex in before {
     are_near(vertex, corners[last], tolerance) == are_near(corners[last], vertex, tolerance)
   } by {
+    // A new vertex was only measured against the earlier ones, and not they against it.
     nearness.is_mutual(vertex, corners[last], tolerance)
   }
 }
