@@ -29,10 +29,10 @@ demo/main.stet is a longer example, with a key type of its own.
 `weld(triangles)` returns a `Mesh`, with three indices for each triangle. For triangles that arrive
 in batches, make a `Welder`, `add` each batch and call `finish`.
 
-- Corners share a vertex exactly when their coordinates are equal. There's no tolerance.
+- Corners share a vertex exactly when their coordinates are equal, unless you give a tolerance.
 - 0 and -0 are equal, and a vertex has the signs of the first corner that was there.
 - A NaN is equal to nothing, so each corner that has one gets its own vertex.
-- No triangle is dropped or turned, even if its corners coincide.
+- Welding drops and turns no triangle, even if its corners coincide.
 - Indices are `u32`, so it fails with `TooManyVertices` past 2^32 vertices.
 - A large mesh is welded on every core, and is the same on any number of them. `STET_CORES` limits
   how many are used.
@@ -47,6 +47,43 @@ It works in three stages, so that every map is small enough for the cache:
 A `Welder` collects small batches before it welds them, so some calls of `add` take much longer than
 others, and `finish` does about a third of the work. `wasted_comparisons` counts the work done so
 far, so call `flush` first for the full count.
+
+## Welding within a tolerance
+Corners that should meet often differ by rounding. To close those cracks, call
+`weld_within(triangles, tolerance)`, or for batches start with `Welder.within(tolerance)`. Both take
+a `seed` too.
+
+```stet
+var mesh = weld.weld_within(triangles, 1e-5)
+dropped = weld.drop_collapsed(edit mesh)  // The old numbers of the triangles that went.
+```
+
+- Two points are near when, on each axis, their coordinates are equal or differ by at most the
+  tolerance, with no rounding. So an infinity is near only the same infinity, and a NaN nothing.
+- Each corner in turn takes the lowest-numbered vertex that's near it, or else is copied as the next
+  one. Vertices never move, so a row of close corners doesn't chain into one.
+- A tolerance of 0 or -0 gives `weld`'s mesh. A negative, infinite or NaN one fails with
+  `InvalidTolerance`.
+
+Equal corners are welded first, as above, and only the vertices of that mesh are merged
+(tolerant.stet). Space is divided into cubes four tolerances wide, so a point has to search at most
+eight (cells.stet), which it finds through a `FlatMap` (grid.stet). Every core searches, and one adds
+the new vertices (merging.stet). A `Welder` leaves that to `flush` or `finish`, which so do most of
+the work, and until then it keeps every corner that differs from the others.
+
+With a tolerance, `wasted_comparisons` also counts each vertex that a point was measured against and
+didn't take, even a near one that lost to a lower number. Equal corners are measured only once
+between flushes, and the grid's lookups of cubes aren't counted. So the count says how crowded the
+cubes are, and a high one doesn't mean a poor hash. It's about 0.1 per corner or less when the
+tolerance is far below the spacing of the vertices, and can pass 100 in a solid block of vertices
+that are only just over a tolerance apart. Unlike the mesh, it can change with the seed and the
+batches.
+
+## Dropping collapsed triangles
+`drop_collapsed(edit mesh)` takes any mesh that the welder made, with or without a tolerance. It
+drops each triangle that has one vertex at two or three of its corners, and returns their old
+numbers from 0, ascending. The rest keep their order, corner order and positions. Unused vertices go
+too, and the others are numbered in the order that the kept triangles first meet them.
 
 ## The map
 `FlatMap<K, V>` has `get`, `has`, `insert`, `get_or_insert`, `remove`, `entries`, `reserve`, `clear`
@@ -80,15 +117,45 @@ faster when it was quiet. Peak memory leaves out the 343 MB of triangles, and in
 
 Each wastes at most 0.02 key comparisons per corner. A smaller mesh in no order can waste 0.06.
 
+`tmp/bench within` does the jobs that have a tolerance. The ring and the sheet have five million
+vertices, and the shaken sheet has each corner moved by up to 1/64 of a square on each axis. The
+lattice is a solid block of thirty million points, 1 apart. Waste is per corner.
+
+| Job | What it welds | Tolerance | Four cores | One core | Waste | Peak memory |
+|-|-|-:|-:|-:|-:|-:|
+| `seams` | A ring whose seams don't quite meet | 1e-5 | 1.4 s | 1.9 s | 0.02 | 490 MB |
+| `tiny` | The sheet | 2^-100 | 1.1 s | 1.5 s | 0.02 | 490 MB |
+| `huge` | The sheet, into one vertex | 4,096 | 0.4 s | 1.0 s | 0.01 | 190 MB |
+| `shaken` | The shaken sheet | 1/16 | 2.5 s | 3.9 s | 0.03 | 800 MB |
+| `shaken_shuffled` | The same, shuffled | 1/16 | 2.4 s | 4.5 s | 0.03 | 780 MB |
+| `shaken_batches` | In order, 4,000 triangles at a time | 1/16 | 2.9 s | 4.7 s | 0.05 | 840 MB |
+| `shaken_singly` | Shuffled, one triangle at a time | 1/16 | 3.1 s | 5.9 s | 0.05 | 840 MB |
+| `shaken_wide` | Shuffled and whole | 0.9 | 3.6 s | 9.2 s | 25 | 810 MB |
+| `sparse` | The lattice, shuffled | 0.0013 | 8.0 s | 11 s | 0.11 | 2,550 MB |
+| `packed` | The same | 0.99 | 10 s | 21 s | 105 | 1,850 MB |
+
+The last two are the slowest kind that we know, since every corner becomes a vertex. After any of
+them, `drop_collapsed` takes at most 0.35 s, on one core.
+
 ## What's proved, and what's tested
 Proved, for every input and seed:
-- **The mesh follows the rules** (rules.stet). Corners share a vertex exactly when their coordinates
-  are equal. Each triangle keeps its place, positions and corner order. Vertices come in the order
-  first met, and each is a copy of the first corner there. That holds for `weld`, and for a `Welder`
-  through any batches and flushes, as long as no `add` has failed. The proof goes through the real
-  code of all three stages, and of the welder that goes a corner at a time.
-- Up to 2^32 corners are never refused. A `Welder` fails only when it has 2^32 vertices, and never has
-  more. Every point in a join has an id.
+- **Without a tolerance, the mesh follows the rules** (rules.stet). Corners share a vertex exactly
+  when their coordinates are equal. Each triangle keeps its place, positions and corner order.
+  Vertices come in the order first met, and each is a copy of the first corner there. That holds for
+  `weld`, and for a `Welder` through any batches and flushes, as long as no `add` has failed. The
+  proof goes through the real code of all three stages, and of the welder that goes a corner at a
+  time.
+- **With a tolerance, each corner takes the first vertex that's near it,** or else is copied as the
+  next. So each corner without a NaN is near its vertex, no two vertices are near each other, equal
+  corners share a vertex, and the seed and the batches change nothing. That holds for `weld_within`,
+  and for a `Welder` as long as no `add` has failed. "Near" there is what `is_near` says. That it
+  goes by the true difference is only tested.
+- A tolerance is refused exactly when it's negative, infinite or NaN, and either zero keeps the rules
+  for no tolerance.
+- **Dropping reports just the collapsed triangles,** and leaves the others in order, with their
+  positions and the same corners sharing vertices. Those are numbered as first met, with none unused.
+- Up to 2^32 corners are never refused. A `Welder` refuses a batch only when it has 2^32 vertices,
+  and never has more. Every point in a join has an id.
 - **The map answers as a list of pairs does,** and has its size, through any series of `get`,
   `insert`, `get_or_insert`, `remove`, `reserve` and `clear` (proved.stet). `has` agrees with `get`,
   and changing a value in place changes no other. That's for any key type and however poor a hash,
@@ -107,24 +174,29 @@ Proved, for every input and seed:
 
 Where those proofs stop:
 - Apart from the last, they don't rule out a panic. The map's and the welder's indexes and counts are
-  checked at run time. That the welder's own loops end is only tested.
+  checked at run time, and so is the limit of eight cubes around a point. That the welder's own loops
+  end is only tested.
 - They take a parallel loop to give a plain loop's result, as Stet promises.
-- They take any NaN as a copy of any other. So do the tests, since Stet gives every NaN the same bits.
+- They take any NaN as a copy of any other. So do the tests, since Stet gives every NaN the same
+  bits.
 
 The compiler checks that `has`, `remove` and storing an entry in its slot don't allocate, for the key
 types used here.
 
 Only tested:
 - `entries` visits each entry once.
+- `is_near` agrees with whole-number arithmetic, at the edge of tolerances of every size.
 - What's left in a mesh after `add` fails. Those tests lower the limit, and none reaches 2^32.
-- The built welder gives a plain one's mesh, bit for bit, on one to four cores (test/cores.sh).
+- The built welder gives a plain one's mesh, bit for bit, with and without a tolerance, on one to
+  four cores (test/cores.sh).
 - `insert` and `get_or_insert` allocate only when the table is rebuilt. On each of its routes, the
   welder keeps to a budget that one more byte for each corner would overspend.
 - The welder's count of wasted comparisons. It leaves out the one that a corner with a NaN can cost,
   and those made once the mesh has all the vertices that it can hold.
-- Another seed parts keys or points that were made to collide. That `weld` hands its seed to its
-  welder is proved.
-- The time that ten million triangles take, and that few comparisons are wasted on a ball, a lattice
-  and flat sheets. Someone who knows the seed can still choose points that collide.
+- Another seed parts keys or points that were made to collide. That `weld` and `weld_within` hand
+  their seed on is proved.
+- The time that ten million triangles take to weld and to drop, and that few comparisons are wasted
+  on a ball, a lattice and flat sheets. Someone who knows the seed can still choose points that
+  collide.
 
 proofs/ has the lemmas. `stet doc FILE --code` prints a file without its claims and proof steps.
