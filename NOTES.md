@@ -1,7 +1,11 @@
 # Notes
 
 ## Open questions
-None.
+- **Should a repeated corner move to a nearer vertex that has appeared since?** The ticket for the nearest
+  vertex says that every corner takes the nearest so far, but that would break rule 10, which it doesn't
+  name. With tolerance 1, [0, 1, 1.5] [1, 5, 9] would put the first 1 on vertex 0 and the second on vertex
+  1, and so open a crack. So rule 10 wins: a corner that equals an earlier one takes that one's vertex, and
+  the indices are 0 0 1 0 2 3. All of the ticket's cases and both of its "must hold" rules are met.
 
 ## Rules that must always hold
 1. Whatever I insert and remove, and however the map grows, it answers as a plain list of pairs would.
@@ -15,14 +19,17 @@ None.
 6. A map that I keep inserting into and removing from never hangs, and doesn't keep growing.
 7. Vertices are numbered in the order that they're first met, so the mesh doesn't depend on the seed,
    the number of cores or how the triangles were batched. That holds with a tolerance too.
-8. With a tolerance, each corner in turn takes the lowest-numbered vertex so far that is near it, or else
-   is copied as the next vertex. Near means that on each axis the coordinates are equal, or differ by
-   at most the tolerance with no rounding.
+8. With a tolerance, each corner in turn takes the nearest of the vertices so far that are near it, and the
+   lowest-numbered in a tie, unless rule 10 has settled its vertex. If none is near, it's copied as the
+   next vertex. Near means that on each axis the coordinates are equal, or differ by at most the tolerance
+   with no rounding. Nearest goes by the largest difference on any axis, rounded to a 32-bit float.
 9. With any tolerance, each corner without a NaN is near its vertex, and no two vertices are near each
    other.
 10. Corners with equal coordinates always share a vertex, so a tolerance never opens a crack.
 11. Dropping collapsed triangles drops just those with one vertex at two or three corners, and tells me
     which. The rest keep their order, corner order and positions, and no vertex is left unused.
+12. Taking the nearest vertex gives the same vertices, bit for bit, as taking the lowest-numbered near one
+    would, and leaves no corner farther from its vertex.
 
 ## Other rules
 - Coordinates are 32-bit floats, and indices are 32-bit.
@@ -30,7 +37,7 @@ None.
 - Screening a corner against the eight before it doesn't count as a wasted key comparison.
 - A `Welder.add` that fails isn't undone. The triangles before the one that didn't fit stay in the mesh,
   with up to two of that one's vertices, perhaps unused. From then on rule 7's order counts those
-  corners too.
+  corners too. Rule 10 doesn't, since they aren't in the mesh.
 - The map mixes a caller's hash once, however weak it is.
 - `entries` and `clear` take time for a map's whole capacity, however few entries it has.
 - A map never shrinks, and the order of its entries changes with its seed and as it grows.
