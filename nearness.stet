@@ -1,4 +1,4 @@
-// When two points are near each other.
+// When two points are near each other, and how far apart they are.
 
 must not panic
 
@@ -23,6 +23,29 @@ inline fn is_within(a: F32, b: F32, tolerance: F32) -> Bool {
 inline fn is_not_far_above(a: F32, b: F32, tolerance: F32) -> Bool {
   (a - tolerance <= b) & (a <= b + tolerance) & (not (a - b > tolerance))
 }
+
+// The largest difference on any axis, rounded as subtraction rounds it.
+pub inline fn distance(a: Point, b: Point) -> F32 {
+  larger(gap(a.x, b.x), larger(gap(a.y, b.y), gap(a.z, b.z)))
+}
+
+// Subtracting equal infinities would give a NaN.
+inline fn gap(a: F32, b: F32) -> F32 {
+  if a > b { a - b } else if b > a { b - a } else { 0.0 }
+}
+
+inline fn larger(a: F32, b: F32) -> F32 {
+  if a > b { a } else { b }
+}
+
+// Vertices are over a tolerance apart, so one that's under half of that from a point is its nearest
+// for good. This only saves work, and so can say no wherever rounding or overflow leaves a doubt.
+pub inline fn is_snug(length: F32, tolerance: F32) -> Bool {
+  radius = snug_radius(tolerance)
+  length == 0.0 or (length < radius and radius + radius < tolerance)
+}
+
+inline fn snug_radius(tolerance: F32) -> F32 { min(0.499 * tolerance, 1e37) }
 
 // The welder's claims are written with this. Their proofs need only the facts below, and leave it
 // to tests that it goes by the true difference.
@@ -64,4 +87,63 @@ proof fn treats_equal_numbers_alike(a: F32, b: F32, other: F32, tolerance: F32) 
   claim if a == b {
     is_within(a, other, tolerance) == is_within(b, other, tolerance)
   }
+}
+
+pub spec fn distance_between(a: Point, b: Point) -> F32 {
+  opaque
+
+  claim result >= 0.0
+
+  distance(a, b)
+}
+
+pub spec fn is_snug_at(point: Point, vertices: [Point], index: Int, tolerance: F32) -> Bool {
+  opaque
+
+  claim if result { is_near_at(point, vertices, index, tolerance) }
+
+  is_near_at(point, vertices, index, tolerance)
+    and is_snug(distance_between(point, vertices[index]), tolerance)
+}
+
+// Any rival to a snug vertex is near that vertex, and so can't be one itself.
+pub proof fn leaves_no_rival(point: Point, vertex: Point, rival: Point, tolerance: Tolerance) {
+  require are_near(point, vertex, tolerance), are_near(point, rival, tolerance)
+  require is_snug(distance_between(point, vertex), tolerance)
+  require distance_between(point, rival) <= distance_between(point, vertex)
+  claim are_near(vertex, rival, tolerance) and are_near(rival, vertex, tolerance)
+
+  length = distance_between(point, vertex)
+  meet_halfway(point.x, vertex.x, rival.x, length, tolerance)
+  meet_halfway(point.y, vertex.y, rival.y, length, tolerance)
+  meet_halfway(point.z, vertex.z, rival.z, length, tolerance)
+}
+
+proof fn meet_halfway(from: F32, a: F32, b: F32, length: F32, tolerance: Tolerance) {
+  require from == from, a == a, b == b
+  require gap(from, a) <= length, gap(from, b) <= length, is_snug(length, tolerance)
+  claim is_within(a, b, tolerance) and is_within(b, a, tolerance)
+
+  if a == b { return }
+  radius = snug_radius(tolerance)
+  if a > b { spans(b, from, a, radius, tolerance) } else { spans(a, from, b, radius, tolerance) }
+}
+
+proof fn spans(low: F32, from: F32, high: F32, radius: F32, tolerance: Tolerance) {
+  spec most = F32.max_value()
+
+  require -most <= low < high <= most, -most <= from <= most
+  require high - from < radius,
+    from - low < radius,
+    radius + radius < tolerance,
+    0.0 <= radius <= 1e37
+
+  claim is_within(low, high, tolerance)
+
+  prove if high > 1.7e38 { low > 0.0 }
+  prove if low < -1.7e38 { high < 0.0 }
+  prove if low > 0.0 { high - low <= high - 0.0 }
+  prove if high < 0.0 { high - low <= 0.0 - low }
+  prove high - low <= most
+  prove high - low <= tolerance
 }

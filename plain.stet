@@ -103,6 +103,15 @@ fn is_truly_within(a: F32, b: F32, tolerance: F32) -> Bool {
   in_units(a).sub(in_units(b)).abs().compare(in_units(tolerance)) <= 0
 }
 
+pub fn rounded_distance(a: Point, b: Point) -> F32 {
+  var largest: F32 = 0.0
+  for (u, v) in [(a.x, b.x), (a.y, b.y), (a.z, b.z)] {
+    if u != v { largest = max(largest, (u - v).abs()) }
+  }
+
+  largest
+}
+
 // Every finite F32 is a whole number of 2^-149.
 fn in_units(number: F32) -> big.Integer {
   (fraction, exponent) = F64(number).frexp()
