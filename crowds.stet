@@ -1,7 +1,7 @@
 // Keeps the vertices of each crowded cell side by side, where they're compared four at a time.
 
 import ./geometry { Point }
-import ./nearness { are_near, is_near, is_near_at }
+import ./nearness { Candidate, are_near, distance, distance_between, is_near }
 
 const row_size = 4
 
@@ -102,34 +102,37 @@ inline fn Crowds.seat(edit self, crowd: Crowd, vertex: Point, index: u32) -> Cro
   Crowd { first_row: crowd.first_row, size: crowd.size + 1 }
 }
 
-// Returns the lowest index of the crowd's vertices that are near a point, if that's below `limit`,
-// and otherwise `limit`.
-internal inline fn Crowds.lowest_near(
+// Returns the best of `so_far` and those of the crowd's vertices that are near a point.
+internal inline fn Crowds.nearest(
   self,
   crowd: Crowd,
   point: Point,
   tolerance: F32,
-  limit: Int,
+  so_far: Candidate,
   vertices: ProofOnly<List<Point>>,
-) -> Int {
-  proved require @are_from(vertices)
-  claim result == limit or (result < limit and is_near_at(point, vertices, result, tolerance))
+) -> Candidate {
+  proved require @are_from(vertices), so_far.is_for(point, vertices, tolerance)
+  claim result.is_for(point, vertices, tolerance) and not so_far.beats(result)
   claim every index: u32 {
-    if @has(crowd, index) and is_near_at(point, vertices, index, tolerance) { result <= index }
+    if @has(crowd, index) and index < vertices.size {
+      not result.loses_to(index, vertices[index], point, tolerance)
+    }
   }
 
-  var lowest = limit
+  var best = so_far
   for number in Int(crowd.first_row)..crowd.end_row() {
-    lowest = @rows[number].lowest_near(point, tolerance, lowest)
+    best = @rows[number].nearest(point, tolerance, best)
   }
 
-  lowest
+  best
 }
 
-inline fn Row.lowest_near(self, point: Point, tolerance: F32, limit: Int) -> Int {
-  claim result <= limit and @has_none_below(result, point, tolerance)
-  claim result == limit or any seat in 0..row_size {
-    result == @indices[seat] and are_near(point, @point(seat), tolerance)
+inline fn Row.nearest(self, point: Point, tolerance: F32, so_far: Candidate) -> Candidate {
+  claim not so_far.beats(result) and @has_none_better(result, point, tolerance)
+  claim identical(result, so_far) or any seat in 0..row_size {
+    result.index == @indices[seat]
+      and result.distance == distance_between(point, @point(seat))
+      and are_near(point, @point(seat), tolerance)
   }
 
   var near_seats: u32 = 0
@@ -137,13 +140,15 @@ inline fn Row.lowest_near(self, point: Point, tolerance: F32, limit: Int) -> Int
     near_seats |= if is_near(point, @point(seat), tolerance) { u32(1) << seat } else { 0 }
   }
 
-  if near_seats == 0 { return limit }
-  var lowest = limit
+  if near_seats == 0 { return so_far }
+  var best = so_far
   for seat in 0..row_size {
-    lowest = min(lowest, if (near_seats >> seat) & 1 == 1 { Int(@indices[seat]) } else { limit })
+    if (near_seats >> seat) & 1 == 0 { continue }
+    best =
+      best.or_better(Candidate { index: @indices[seat], distance: distance(point, @point(seat)) })
   }
 
-  lowest
+  best
 }
 
 // A row can lie across two cache lines, so this asks for one more.
@@ -187,9 +192,9 @@ spec fn Row.is_from(self, vertices: [Point]) -> Bool {
   }
 }
 
-spec fn Row.has_none_below(self, limit: Int, point: Point, tolerance: F32) -> Bool {
+spec fn Row.has_none_better(self, best: Candidate, point: Point, tolerance: F32) -> Bool {
   every seat in 0..row_size {
-    limit <= @indices[seat] or not are_near(point, @point(seat), tolerance)
+    not best.loses_to(@indices[seat], @point(seat), point, tolerance)
   }
 }
 

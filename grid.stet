@@ -1,11 +1,11 @@
-// A list of vertices that can find the first one near a point, through a map of their cells.
+// A list of vertices that can find the one nearest a point, through a map of their cells.
 
 import ./cells { Cell, Cells, Site, max_cells_around, no_cell, nowhere }
 import ./crowds { Crowd, Crowds }
 import ./flat_map { FlatMap }
 import ./geometry { Point }
-import ./nearness { are_near, is_near, is_near_at }
-import ./rules { first_near }
+import ./nearness { Candidate, distance, is_near, no_candidate }
+import ./rules { nearest }
 
 pub type Grid {
   pub readonly cells: Cells,
@@ -48,42 +48,50 @@ pub fn Grid.into_vertices(take self) -> List<Point> { take @vertices }
 // Those of its map. A search reports its own.
 pub fn Grid.wasted_comparisons(self) -> Int { @occupants_of.wasted_comparisons }
 
-// `index` is that of the first vertex that's near, or else the number of vertices.
-pub data Found { index: Int, wasted_comparisons: Int }
+pub data Found { best: Candidate, wasted_comparisons: Int }
 
 internal inline fn Grid.search(self, site: Site) -> Found {
-  claim if @cells.has_site(site) {
-    result.index == first_near(site.point, @vertices, @cells.tolerance)
-  }
+  claim if @cells.has_site(site) { @is_nearest(result.best, site.point) }
 
   (point, tolerance) = (site.point, @cells.tolerance)
-  var lowest = @vertices.size, comparisons = 0
+  var best = no_candidate(@vertices.size), comparisons = 0
   for at, cell in site.around() {
-    invariant lowest == @vertices.size or is_near_at(point, @vertices, lowest, tolerance)
-    invariant every index in 0..lowest {
-      if is_near_at(point, @vertices, index, tolerance) {
-        not site.around()[..at].has(@cells.home_of(@vertices[index]))
+    invariant best.is_for(point, @vertices, tolerance)
+    invariant every index, vertex in @vertices {
+      if best.loses_to(index, vertex, point, tolerance) {
+        not site.around()[..at].has(@cells.home_of(vertex))
       }
     }
 
     match @occupants_of.get(cell) else continue {
       :one(index) => {
         comparisons += 1
-        if is_near(point, @vertices[index], tolerance) { lowest = min(lowest, index) }
+        if is_near(point, @vertices[index], tolerance) {
+          best = best.or_better(Candidate { index, distance: distance(point, @vertices[index]) })
+        }
       }
       :many(crowd) => {
         comparisons += crowd.size
-        lowest = @crowds.lowest_near(crowd, point, tolerance, lowest, proof_only(@vertices))
+        best = @crowds.nearest(crowd, point, tolerance, best, proof_only(@vertices))
       }
     }
   }
 
-  Found { index: lowest, wasted_comparisons: comparisons - Int(lowest < @vertices.size) }
+  Found { best, wasted_comparisons: comparisons - Int(best.index < @vertices.size) }
 }
 
-pub data Lookup { site: Site, found: Found }
+pub spec fn Grid.is_nearest(self, best: Candidate, point: Point) -> Bool {
+  best.index == nearest(point, @vertices, @cells.tolerance)
+    and best.is_for(point, @vertices, @cells.tolerance)
+}
 
-pub const no_lookup = Lookup { site: nowhere, found: Found { index: 0, wasted_comparisons: 0 } }
+// A site and what a search found for it. With a `Found` inside, padding would make it a ninth
+// larger.
+pub data Lookup { site: Site, distance: F32, index: Int, wasted_comparisons: Int }
+
+pub inline fn Lookup.best(self) -> Candidate { Candidate { index: @index, distance: @distance } }
+
+pub const no_lookup = Lookup { site: nowhere, distance: 0.0, index: 0, wasted_comparisons: 0 }
 
 // What this many searches read stays in a core's cache.
 pub const max_lookups = 128
@@ -95,13 +103,18 @@ pub simd fn Grid.look_up(self, points: [Point], edit lookups: [Lookup]) {
 
   for at, point in points { lookups[at].site = @cells.site_of(point) }
   @prefetch(lookups)
-  for at in 0..lookups.size { lookups[at].found = @search(lookups[at].site) }
+  for at in 0..lookups.size {
+    found = @search(lookups[at].site)
+    lookups[at].distance = found.best.distance
+    lookups[at].index = found.best.index
+    lookups[at].wasted_comparisons = found.wasted_comparisons
+  }
 }
 
 pub spec fn Grid.has_looked_up(self, point: Point, lookup: Lookup) -> Bool {
   identical(lookup.site.point, point)
     and @cells.has_site(lookup.site)
-    and lookup.found.index == first_near(point, @vertices, @cells.tolerance)
+    and @is_nearest(lookup.best(), point)
 }
 
 // Each pass reads what the one before it asked for.

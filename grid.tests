@@ -1,7 +1,7 @@
 import random
 import ./plain { at }
 
-test "a search finds the first vertex that's near, also after a clear" (seed: u64) {
+test "a search finds the nearest vertex, also after a clear" (seed: u64) {
   var rng = random.new(seed)
   cells = Cells(plain.any_size(edit rng), seed)
   var grid = Grid(cells)
@@ -14,8 +14,7 @@ test "a search finds the first vertex that's near, also after a clear" (seed: u6
     var lookups = List.filled(points.size, no_lookup)
     grid.look_up(points, edit lookups)
     for n, point in points {
-      first = vertices.find_where(vertex => plain.is_truly_near(point, vertex, cells.tolerance))
-      expect lookups[n].found.index == (first else vertices.size)
+      expect lookups[n].index == plain.nearest_to(point, vertices, cells.tolerance)
     }
   }
 }
@@ -30,7 +29,8 @@ test "crowds that grow in turn keep all of their vertices, and each miss is coun
     }
 
     for index, vertex in grid.vertices {
-      expect grid.search(cells.site_of(vertex)) == Found { index, wasted_comparisons: n }
+      expect grid.search(cells.site_of(vertex))
+        == Found { best: Candidate { index, distance: 0.0 }, wasted_comparisons: n }
     }
   }
 }
@@ -41,7 +41,7 @@ test "two cells that have one fingerprint keep their vertices apart" {
   second = Site { ..first, point: at(100.0, 0.0) }
   var grid = Grid(cells)
   grid.add(first)
-  expect grid.search(second) == Found { index: 1, wasted_comparisons: 1 }
+  expect grid.search(second) == Found { best: no_candidate(1), wasted_comparisons: 1 }
   grid.add(second)
-  expect grid.search(first).index == 0 and grid.search(second).index == 1
+  expect grid.search(first).best.index == 0 and grid.search(second).best.index == 1
 }

@@ -1,12 +1,13 @@
-// Gives each point in turn the first vertex that's near it, or else makes it the next vertex.
+// Gives each point in turn the nearest vertex that's near it, or else makes it the next vertex.
 //
 // A point's answer depends on all of those before it, so the points go in rounds. Every core looks
-// for a round's points among the earlier rounds' vertices. A match there is final, since any later
-// vertex has a higher index. One core then welds the rest with each other, in a small grid.
+// for a round's points among the earlier rounds' vertices. A snug match there is final. One core
+// then takes the rest in order, and looks among the round's own vertices, in a small grid.
 
 import ./cells { Site }
 import ./geometry { Point }
 import ./grid { Grid, Lookup, max_lookups, no_lookup }
+import ./nearness { is_snug }
 import ./proofs/growing
 import ./rules { merges }
 
@@ -122,13 +123,18 @@ simd fn Round.weld(
 
     // Searching the two grids in turn finds what searching all of their vertices would.
     proof growing.searches_in_turn(points[at], known, @fresh.vertices, tolerance)
-    var index = lookup.found.index
-    merged.wasted_comparisons += lookup.found.wasted_comparisons
-    if index == settled.vertices.size {
+    var index = lookup.index
+    merged.wasted_comparisons += lookup.wasted_comparisons
+    if not is_snug(lookup.distance, settled.cells.tolerance) {
       found = @fresh.search(lookup.site)
-      index += found.index
-      merged.wasted_comparisons += found.wasted_comparisons
-      if found.index == @fresh.vertices.size {
+      (has_known, has_fresh) =
+        (index < settled.vertices.size, found.best.index < @fresh.vertices.size)
+      merged.wasted_comparisons += found.wasted_comparisons + Int(has_known and has_fresh)
+      if not has_known or found.best.distance < lookup.distance {
+        index = settled.vertices.size + found.best.index
+      }
+
+      if not has_known and not has_fresh {
         if index == max_vertices { return false }
         @fresh.add(lookup.site)
         @sites.push(lookup.site)

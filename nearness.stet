@@ -47,6 +47,22 @@ pub inline fn is_snug(length: F32, tolerance: F32) -> Bool {
 
 inline fn snug_radius(tolerance: F32) -> F32 { min(0.499 * tolerance, 1e37) }
 
+// A vertex that's near some point, and how far from it.
+pub data Candidate { index: Int, distance: F32 }
+
+// Stands for none of that many vertices, and loses to any of them.
+pub inline fn no_candidate(vertex_count: Int) -> Candidate {
+  Candidate { index: vertex_count, distance: F32.infinity() }
+}
+
+pub inline fn Candidate.beats(self, other: Candidate) -> Bool {
+  @distance < other.distance or (@distance == other.distance and @index < other.index)
+}
+
+pub inline fn Candidate.or_better(self, other: Candidate) -> Candidate {
+  if other.beats(self) { other } else { self }
+}
+
 // The welder's claims are written with this. Their proofs need only the facts below, and leave it
 // to tests that it goes by the true difference.
 pub spec fn are_near(a: Point, b: Point, tolerance: F32) -> Bool {
@@ -95,6 +111,28 @@ pub spec fn distance_between(a: Point, b: Point) -> F32 {
   claim result >= 0.0
 
   distance(a, b)
+}
+
+// Whether it has a near vertex and the right distance, or else stands for none.
+pub spec fn Candidate.is_for(self, point: Point, vertices: [Point], tolerance: F32) -> Bool {
+  if is_near_at(point, vertices, @index, tolerance) {
+    @distance == distance_between(point, vertices[@index])
+  } else {
+    @index == vertices.size and @distance == F32.infinity()
+  }
+}
+
+// Whether a vertex with that index would beat it.
+pub spec fn Candidate.loses_to(
+  self,
+  index: Int,
+  vertex: Point,
+  point: Point,
+  tolerance: F32,
+) -> Bool {
+  length = distance_between(point, vertex)
+  are_near(point, vertex, tolerance)
+    and (length < @distance or (length == @distance and index < @index))
 }
 
 pub spec fn is_snug_at(point: Point, vertices: [Point], index: Int, tolerance: F32) -> Bool {

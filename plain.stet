@@ -49,6 +49,37 @@ pub fn weld_by_std(corners: [Point]) -> Mesh {
 
 // The plain welder with a tolerance.
 pub fn plain_weld_within(corners: [Point], tolerance: F32) -> Mesh {
+  var vertices = List<Point>(), indices = List<u32>(), first_corners = List<(Point, Int)>()
+  for corner in corners {
+    index = match first_corners.first_where(pair => is_same_place(pair.0, corner)) {
+      some((_, taken)) => taken
+      none => {
+        chosen = nearest_to(corner, vertices, tolerance)
+        first_corners.push((corner, chosen))
+        chosen
+      }
+    }
+
+    indices.push(u32(index))
+    if index == vertices.size { vertices.push(corner) }
+  }
+
+  Mesh { vertices, indices }
+}
+
+// Returns the number of vertices if none is near.
+pub fn nearest_to(point: Point, vertices: [Point], tolerance: F32) -> Int {
+  nearest_among(List.filled_by(vertices.size, n => n), point, vertices, tolerance)
+}
+
+fn nearest_among(indices: [Int], point: Point, vertices: [Point], tolerance: F32) -> Int {
+  near = indices.filter(index => is_truly_near(vertices[index], point, tolerance))
+  near.min_by(index => (rounded_distance(vertices[index], point), index)) else vertices.size
+}
+
+// A welder whose corners take the lowest-numbered near vertex. The real one has to give the same
+// vertices, and leave no corner farther from its own.
+pub fn weld_to_first_near(corners: [Point], tolerance: F32) -> Mesh {
   var vertices = List<Point>(), indices = List<u32>()
   for corner in corners {
     first = vertices.find_where(vertex => is_truly_near(vertex, corner, tolerance))
@@ -59,28 +90,30 @@ pub fn plain_weld_within(corners: [Point], tolerance: F32) -> Mesh {
   Mesh { vertices, indices }
 }
 
-// That's too slow for many corners too. This one's tolerance is 1, so a near vertex is in one of
+// Those are too slow for many corners too. This one's tolerance is 1, so a near vertex is in one of
 // the 27 unit cubes around a corner.
 pub fn weld_within_one_by_std(corners: [Point]) -> Mesh {
   var vertices = List<Point>(), indices = List<u32>(), indices_in = Map<[u32; 3], List<Int>>()
+  var index_at = Map<[u32; 3], Int>()
   for corner in corners {
-    var lowest = vertices.size
+    var around = List<Int>()
     for n in 0..27 {
-      for index in indices_in.get(cube_of(corner, n % 3 - 1, n / 3 % 3 - 1, n / 9 - 1))
-          else continue {
-        if is_truly_near(vertices[index], corner, 1.0) { lowest = min(lowest, index) }
+      around.extend(
+        indices_in.get(cube_of(corner, n % 3 - 1, n / 3 % 3 - 1, n / 9 - 1)) else continue
+      )
+    }
+
+    var index = nearest_among(around, corner, vertices, 1.0)
+    if corner == corner {
+      index =
+        index_at.get_or_insert(bits(at(0.0 - corner.x, 0.0 - corner.y, 0.0 - corner.z)), index)
+      if index == vertices.size {
+        indices_in.get_or_insert(cube_of(corner, 0, 0, 0), []).push(index)
       }
     }
 
-    if lowest == vertices.size {
-      if corner == corner {
-        indices_in.get_or_insert(cube_of(corner, 0, 0, 0), []).push(lowest)
-      }
-
-      vertices.push(corner)
-    }
-
-    indices.push(u32(lowest))
+    if index == vertices.size { vertices.push(corner) }
+    indices.push(u32(index))
   }
 
   Mesh { vertices, indices }

@@ -1,7 +1,7 @@
 // The welder's rules, as its claims state them. `corners` has each triangle's three, in order.
 
 import ./geometry { Mesh, Point, Triangle, origin }
-import ./nearness { are_near }
+import ./nearness { are_near, distance_between }
 
 pub spec fn follows_rules(corners: [Point], mesh: Mesh) -> Bool {
   keeps_every_corner(corners, mesh.indices, mesh.vertices)
@@ -32,10 +32,12 @@ pub spec fn numbers_as_first_met(corners: [Point], indices: [u32], vertices: [Po
   }
 }
 
-// With a tolerance above zero, `merges` leaves no choice of mesh. The others say what that's for.
+// With a tolerance above zero, `takes_nearest` leaves no choice of mesh. The others say what that's
+// for.
 pub spec fn follows_rules_within(corners: [Point], tolerance: F32, mesh: Mesh) -> Bool {
-  merges(corners, mesh.indices, [], mesh.vertices, tolerance)
+  takes_nearest(corners, mesh.indices, mesh.vertices, tolerance)
     and keeps_corners_near(corners, mesh.indices, mesh.vertices, tolerance)
+    and improves_on_first_near(corners, mesh.indices, mesh.vertices, tolerance)
     and keeps_vertices_apart(mesh.vertices, tolerance)
     and opens_no_crack(corners, mesh.indices)
     and numbers_as_first_met(corners, mesh.indices, mesh.vertices)
@@ -50,6 +52,23 @@ pub spec fn keeps_corners_near(
   indices.size == corners.size and every at, index in indices {
     index < vertices.size
       and (corners[at] != corners[at] or are_near(corners[at], vertices[index], tolerance))
+  }
+}
+
+// A corner passes over the lowest-numbered vertex that's near it only for one that's closer.
+pub spec fn improves_on_first_near(
+  corners: [Point],
+  indices: [u32],
+  vertices: [Point],
+  tolerance: F32,
+) -> Bool {
+  indices.size == corners.size and every at, corner in corners {
+    first = first_near(corner, vertices, tolerance)
+    corner != corner
+      or indices[at] == first
+      or (first < indices[at] < vertices.size
+        and distance_between(corner, vertices[indices[at]])
+          < distance_between(corner, vertices[first]))
   }
 }
 
@@ -78,6 +97,38 @@ pub spec fn first_near(point: Point, vertices: [Point], tolerance: F32) -> Int {
   vertices.find_where(vertex => are_near(point, vertex, tolerance)) else vertices.size
 }
 
+// The index of the closest vertex that's near a point, and the lowest in a tie, or else the number
+// of vertices.
+pub spec fn nearest(point: Point, vertices: [Point], tolerance: F32) -> Int {
+  opaque
+
+  decreases vertices.size
+  claim 0 <= result <= vertices.size
+  claim result == vertices.size or are_near(point, vertices[result], tolerance)
+  claim every other, vertex in vertices {
+    if are_near(point, vertex, tolerance) {
+      result < vertices.size
+        and distance_between(point, vertices[result]) <= distance_between(point, vertex)
+        and (result <= other
+          or distance_between(point, vertices[result]) < distance_between(point, vertex))
+    }
+  }
+
+  if vertices.size == 0 { return 0 }
+  last = vertices.size - 1
+  best = nearest(point, vertices[..last], tolerance)
+  if not are_near(point, vertices[last], tolerance) {
+    return if best < last { best } else { vertices.size }
+  }
+
+  if best < last
+      and distance_between(point, vertices[best]) <= distance_between(point, vertices[last]) {
+    best
+  } else {
+    last
+  }
+}
+
 // The vertices, once each corner in turn that's near none of them has been copied to the end.
 pub spec fn vertices_after(corners: [Point], earlier: [Point], tolerance: F32) -> [Point] {
   opaque
@@ -90,7 +141,32 @@ pub spec fn vertices_after(corners: [Point], earlier: [Point], tolerance: F32) -
   if first_near(last, so_far, tolerance) < so_far.size { so_far } else { so_far + [last] }
 }
 
-// Whether each corner in turn took the first vertex so far that's near it, or else became the next.
+// The vertex that a corner takes after those `before` it. It's the nearest that there was when a
+// corner first came to that place, or else the one that this first corner became.
+pub spec fn vertex_for(corner: Point, before: [Point], tolerance: F32) -> Int {
+  opaque
+
+  first = before.find_where(other => other == corner) else before.size
+  nearest(corner, vertices_after(before[..first], [], tolerance), tolerance)
+}
+
+pub spec fn takes_nearest(
+  corners: [Point],
+  indices: [u32],
+  vertices: [Point],
+  tolerance: F32,
+) -> Bool {
+  opaque
+
+  claim if result { indices.size == corners.size }
+
+  identical(vertices, vertices_after(corners, [], tolerance))
+    and indices.size == corners.size
+    and every at, index in indices { index == vertex_for(corners[at], corners[..at], tolerance) }
+}
+
+// Whether each corner in turn took the nearest vertex so far, or else became the next. That alone
+// could part equal corners.
 pub spec fn merges(
   corners: [Point],
   indices: [u32],
@@ -107,7 +183,7 @@ pub spec fn merges(
   identical(vertices, vertices_after(corners, earlier, tolerance))
     and indices.size == corners.size
     and every at, index in indices {
-      index == first_near(corners[at], vertices_after(corners[..at], earlier, tolerance), tolerance)
+      index == nearest(corners[at], vertices_after(corners[..at], earlier, tolerance), tolerance)
     }
 }
 

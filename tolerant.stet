@@ -6,15 +6,16 @@
 import ./block { max_blocks, max_points }
 import ./bulk { BulkWelder }
 import ./cells { Cells }
+import ./choices { Choices }
 import ./geometry { Mesh, Point, Triangle }
 import ./grid { Grid }
 import ./merging { max_round, merge }
 import ./nearness { Tolerance }
-import ./proofs/growing
-import ./rules { all_corners, merges }
+import ./rules { all_corners, takes_nearest }
 
 pub type TolerantWelder {
   grid: Grid,
+  choices: Choices,
   indices: List<u32> = [],
   exact: BulkWelder,  // It has the triangles that come after those with indices.
   wasted_before: Int = 0,
@@ -28,7 +29,7 @@ pub spec fn TolerantWelder.tolerance(self) -> Tolerance { @grid.cells.tolerance 
 
 // That's so until a triangle doesn't fit.
 pub spec fn TolerantWelder.is_on_track(self) -> Bool {
-  merges(@indexed, @indices, [], @grid.vertices, @tolerance())
+  takes_nearest(@indexed, @indices, @grid.vertices, @tolerance())
 }
 
 // Those that have been merged.
@@ -50,9 +51,14 @@ pub fn TolerantWelder.new(tolerance: Tolerance, seed: u64) -> TolerantWelder {
   claim result.corners().size == 0 and result.is_on_track() and result.tolerance() == tolerance
   claim result.most_vertices() == 0 and result.has_room_in(0)
   claim before Cells.new(_, given) { given == seed }
+  claim before Choices.new(given) { given == seed }
   claim before BulkWelder.new(given, _) { given == seed }
 
-  TolerantWelder { grid: Grid(Cells(tolerance, seed)), exact: BulkWelder(seed) }
+  TolerantWelder {
+    grid: Grid(Cells(tolerance, seed)),
+    choices: Choices(seed),
+    exact: BulkWelder(seed),
+  }
 }
 
 // Returns false if a triangle didn't fit.
@@ -74,15 +80,22 @@ internal fn TolerantWelder.add(edit self, triangles: [Triangle], max_vertices: I
   // The limit is on merged vertices, so only merging can tell whether these fit.
   @flush()
   corners = List.filled_by(3 * triangles.size, at => triangles[at / 3][at % 3])
-  spec flushed = self
-  indices = @merge(corners, max_vertices)
-  @indices.extend(indices[..indices.size - indices.size % 3])
+  var indices = @merge(corners, max_vertices)
+  indices.truncate(indices.size - indices.size % 3)
+  @choices.uphold(
+    corners[..indices.size],
+    edit indices,
+    @grid.vertices,
+    @grid.cells.tolerance,
+    may_repeat: true,
+  )
+  @indices.extend(indices)
   @indexed = proof_only(@indexed + all_corners(triangles))
-  proof if indices.size == corners.size { stays_on_track(flushed, self, corners, indices) }
   indices.size == corners.size
 }
 
-internal fn TolerantWelder.flush(edit self) {
+// The last flush needn't keep any choices, since its points all differ.
+internal fn TolerantWelder.flush(edit self, is_last: Bool = false) {
   proved require @exact.block_count(0) <= max_blocks
   claim @exact.corners().size == 0 and @exact.block_count(0) == 0
   claim @vertices().size <= (old self).most_vertices()
@@ -93,25 +106,17 @@ internal fn TolerantWelder.flush(edit self) {
 
   spec corners = @exact.corners()
   var welded = @exact.take_mesh()
-  new_indices = @merge(welded.vertices, @grid.vertices.size + welded.vertices.size)
-  spec (first, kept) = (welded.indices, welded.vertices)
+  var new_indices = @merge(welded.vertices, @grid.vertices.size + welded.vertices.size)
+  @choices.uphold(
+    welded.vertices,
+    edit new_indices,
+    @grid.vertices,
+    @grid.cells.tolerance,
+    may_repeat: not is_last,
+  )
   welded.indices.parallel_each((_, edit index) => index = new_indices[index])
-  spec both = welded.indices
   @indices.append(take welded.indices)
   @indexed = proof_only(@indexed + corners)
-  proof {
-    growing.composes(
-      corners,
-      first,
-      kept,
-      new_indices,
-      both,
-      (old self).vertices(),
-      @vertices(),
-      @tolerance(),
-    )
-    stays_on_track(old self, self, corners, both)
-  }
 }
 
 fn TolerantWelder.merge(edit self, points: [Point], max_vertices: Int) -> List<u32> {
@@ -121,7 +126,10 @@ fn TolerantWelder.merge(edit self, points: [Point], max_vertices: Int) -> List<u
 }
 
 pub fn TolerantWelder.wasted_comparisons(self) -> Int {
-  @wasted_before + @exact.wasted_comparisons + @grid.wasted_comparisons()
+  @wasted_before
+    + @exact.wasted_comparisons
+    + @grid.wasted_comparisons()
+    + @choices.wasted_comparisons()
 }
 
 // Leaves the welder empty.
@@ -130,35 +138,10 @@ internal fn TolerantWelder.take_mesh(edit self) -> Mesh {
   claim result.vertices.size
     <= (old self).vertices().size + (old @exact).block_count(0) * max_points
   claim if (old self).is_on_track() {
-    merges((old self).corners(), result.indices, [], result.vertices, (old self).tolerance())
+    takes_nearest((old self).corners(), result.indices, result.vertices, (old self).tolerance())
   }
 
-  @flush()
+  @flush(is_last: true)
   vertices = replace(edit @grid, Grid(@grid.cells)).into_vertices()
   Mesh { vertices, indices: @indices.take() }
-}
-
-proof fn stays_on_track(
-  before: TolerantWelder,
-  after: TolerantWelder,
-  corners: [Point],
-  indices: [u32],
-) {
-  require identical(after.indexed, before.indexed + corners),
-    after.indices == before.indices + indices
-  require identical(after.tolerance(), before.tolerance())
-  require merges(corners, indices, before.vertices(), after.vertices(), before.tolerance())
-  claim if before.is_on_track() { after.is_on_track() }
-
-  if before.is_on_track() {
-    growing.adds_up(
-      after.indexed,
-      after.indices,
-      before.indexed.size,
-      [],
-      before.vertices(),
-      after.vertices(),
-      before.tolerance(),
-    )
-  }
 }

@@ -18,24 +18,81 @@ test "a wider tolerance closes more, and a vertex stays where its first corner w
   expect weld_within(triangles, 0.25).indices == [0, 1, 2, 1, 3, 2]
 }
 
-test "a row of close corners doesn't chain into one vertex, whole or in batches" {
-  triangles = triangles_of(on_x_axis([0.0, 0.75, 1.5, 1.0, 2.25, 3.0]))
-  expected = Mesh { vertices: on_x_axis([0.0, 1.5, 3.0]), indices: [0, 0, 1, 0, 1, 2] }
-  expect weld_within(triangles, 1.0) == expected
+// Welds them whole, and a triangle at a time with and without flushes.
+fn expect_mesh_of(corners: [Point], tolerance: F32, expected: Mesh) {
+  triangles = triangles_of(corners)
+  expect weld_within(triangles, tolerance) == expected
+  for is_flushed in [false, true] {
+    var welder = Welder.within(tolerance)
+    for n, triangle in triangles {
+      if n > 0 and is_flushed { welder.flush() }
+      welder.add([triangle])
+    }
 
-  var welder = Welder.within(1.0)
-  welder.add(triangles[..1])
-  if each(false, true) { welder.flush() }
-  welder.add(triangles[1..])
-  expect welder.finish() == expected
+    expect welder.finish() == expected
+  }
+}
+
+test "a row of close corners doesn't chain into one vertex, whole or in batches" {
+  expected = Mesh { vertices: on_x_axis([0.0, 1.5, 3.0]), indices: [0, 0, 1, 1, 1, 2] }
+  expect_mesh_of(on_x_axis([0.0, 0.75, 1.5, 1.0, 2.25, 3.0]), 1.0, expected)
+}
+
+test "a corner takes the nearest vertex, which keeps its triangle from collapsing" {
+  triangles = [
+    [at(0.0, 0.0), at(1.25, 0.0), at(0.0, 3.0)],
+    [at(1.0, 0.0), at(0.25, 0.0), at(0.0, -3.0)],
+  ]
+
+  var mesh = weld_within(triangles, 1.0)
+  expect mesh.indices == [0, 1, 2, 1, 0, 3]
+  expect drop_collapsed(edit mesh) == []
+}
+
+test "a tie goes to the lowest-numbered vertex, whole or in batches" {
+  expected = Mesh { vertices: on_x_axis([2.0, 0.0]), indices: [0, 1, 0, 1, 0, 0] }
+  expect_mesh_of(on_x_axis([2.0, 0.0, 1.0, 0.75, 1.25, 3.5]), 1.5, expected)
+}
+
+test "the nearest goes by the largest difference on any axis" {
+  triangle = [at(0.875, 0.0), at(-0.75, 0.75, 0.75), at(0.0, 0.0)]
+  expect weld_within([triangle], 1.0).indices == [0, 1, 1]
+}
+
+test "a corner chooses only among the vertices so far" {
+  expected = Mesh { vertices: on_x_axis([0.0, 1.5]), indices: [0, 0, 1, 1, 0, 0] }
+  expect_mesh_of(on_x_axis([0.0, 1.0, 1.5, 1.125, 0.5, 0.75]), 1.0, expected)
+}
+
+test "a corner that comes again keeps its vertex, though a nearer one has appeared" {
+  expected = Mesh { vertices: on_x_axis([0.0, 1.5, 5.0, 9.0]), indices: [0, 0, 1, 0, 2, 3] }
+  expect_mesh_of(on_x_axis([0.0, 1.0, 1.5, 1.0, 5.0, 9.0]), 1.0, expected)
+}
+
+test "equal infinities add nothing to a distance" {
+  endless = F32.infinity()
+  triangles = [
+    [at(endless, 0.0), at(endless, 1.5), at(endless, 1.0)],
+    [at(-endless, 1.0), at(F32.nan(), 1.0), at(endless, 0.5)],
+  ]
+
+  expect weld_within(triangles, 1.0).indices == [0, 1, 1, 2, 3, 0]
 }
 
 fn indices_of(xs: [F32], tolerance: F32) -> List<u32> {
   weld_within(triangles_of(on_x_axis(xs)), tolerance).indices
 }
 
-test "differences aren't rounded" {
-  expect indices_of([1.0, -two_to(-100), 0.0], 1.0) == [0, 1, 0]
+test "differences aren't rounded to tell what's near" {
+  expect indices_of([1.0, -two_to(-100), 0.0], 1.0) == [0, 1, 1]
+}
+
+test "differences are rounded to choose the nearest" {
+  xs = [1.0, -1.0, -two_to(-100), -two_to(-20), two_to(-20), 0.0]
+  expect_mesh_of(on_x_axis(xs), 1.5, Mesh {
+    vertices: on_x_axis([1.0, -1.0]),
+    indices: [0, 1, 0, 1, 0, 0],
+  })
 }
 
 test "an infinity matches only the same infinity, and a NaN nothing" {
@@ -105,6 +162,14 @@ pub fn expect_welded_within(triangles: [Triangle], tolerance: F32, mesh: Mesh) {
 
   for n, vertex in mesh.vertices {
     expect not mesh.vertices[..n].any(other => plain.is_truly_near(vertex, other, tolerance))
+  }
+
+  by_first = plain.weld_to_first_near(corners, tolerance)
+  expect mesh.vertices.map(bits) == by_first.vertices.map(bits)
+  for n, corner in corners {
+    (taken, first) = (mesh.vertices[mesh.indices[n]], mesh.vertices[by_first.indices[n]])
+    expect mesh.indices[n] == by_first.indices[n]
+      or plain.rounded_distance(corner, taken) < plain.rounded_distance(corner, first)
   }
 
   expect_same_mesh(mesh, plain.plain_weld_within(corners, tolerance))

@@ -67,9 +67,10 @@ pub fn weld(triangles: [Triangle], seed: u64 = 0) -> Mesh fails TooManyVertices 
   welder.mesh
 }
 
-// Like `weld`, but each corner in turn takes the lowest-numbered vertex that's near it, or else
+// Like `weld`, but each corner in turn takes the nearest of the vertices that are near it, or else
 // becomes the next vertex. Two points are near when, on each axis, their coordinates are equal or
-// differ by at most the tolerance, with no rounding.
+// differ by at most the tolerance, with no rounding. A tie goes to the lowest-numbered vertex, and
+// a corner that equals an earlier one takes that one's vertex, so that no crack opens.
 pub fn weld_within(triangles: [Triangle], tolerance: F32, seed: u64 = 0) -> Mesh
     fails InvalidTolerance | TooManyVertices {
   claim if succeeds and tolerance == 0.0 { follows_rules(all_corners(triangles), result) }

@@ -232,22 +232,42 @@ test "with a tolerance, the limit counts vertices, however many corners differ" 
 }
 
 test "a welder with a tolerance keeps each triangle that it took, through failures" (seed: u64) {
-  var rng = random.new(seed), taken = List<u32>()
+  var rng = random.new(seed), taken = List<Point>(), indices = List<u32>()
   (limit, tolerance) = (rng.below(40), plain.any_size(edit rng))
   var welder = Welder { ..Welder.within(tolerance, seed), max_vertices: limit }
   corners = plain.crowds(edit rng, 90, tolerance)
-  unlimited = plain.plain_weld_within(corners, tolerance)
+
+  // A corner is refused when none of the vertices that fitted is near it.
+  by_first = plain.weld_to_first_near(corners, tolerance)
+  var vertex_count = 0
   for n, triangle in plain.triangles_of(corners) {
-    if unlimited.indices.chunk(n, 3).all(index => index < limit) {
+    is_taken = by_first.indices.chunk(n, 3).all(index => index < limit)
+    for number, corner in triangle {
+      vertex_count = min(max(vertex_count, by_first.indices[3 * n + number] + 1), limit)
+      if not is_taken { continue }
+      nearest = plain.nearest_to(corner, by_first.vertices[..vertex_count], tolerance)
+      own = if corner == corner { u32(nearest) } else { by_first.indices[3 * n + number] }
+      indices.push(if taken.find(corner) is some(first) { indices[first] } else { own })
+      taken.push(corner)
+    }
+
+    if is_taken {
       welder.add([triangle])
-      taken.extend(unlimited.indices.chunk(n, 3))
     } else {
       expect welder.add([triangle]) fails TooManyVertices {}
     }
   }
 
-  vertices = unlimited.vertices.first_items(limit)
-  expect_same_mesh(welder.finish(), Mesh { vertices, indices: taken })
+  vertices = by_first.vertices.first_items(limit)
+  expect_same_mesh(welder.finish(), Mesh { vertices, indices })
+}
+
+test "a corner of a refused triangle doesn't hold a later one to its vertex" {
+  var welder = Welder { ..Welder.within(1.0), max_vertices: 2 }
+  welder.add([[at(0.0, 0.0); 3]])
+  expect welder.add([[at(1.0, 0.0), at(1.5, 0.0), at(9.0, 0.0)]]) fails TooManyVertices {}
+  welder.add([[at(1.0, 0.0); 3]])
+  expect welder.finish().indices == [0, 0, 0, 1, 1, 1]
 }
 
 test "a welder with a tolerance does what it put off before a batch that might not fit" {
@@ -271,6 +291,16 @@ test "with a tolerance, each vertex that's measured and not taken is waste" {
   expect waste_of([[at(0.5, 0.0), at(100.0, 0.0), at(F32.nan(), 0.0)]], welder) == 3
 }
 
+test "a near vertex that loses to one from another flush is waste" {
+  var welder = Welder.within(1.0)
+  welder.add([[at(-0.75, 0.0); 3]])
+  welder.flush()
+
+  // The first misses the old vertex, and the second takes one of the two.
+  x = each(F32(-0.125), 0.125)
+  expect waste_of([[at(0.75, 0.0), at(x, 0.0), at(x, 0.0)]], welder) == 2
+}
+
 test "a sheet wastes few comparisons if the tolerance is well under its spacing" {
   sheet = plain.sheet(40, each(0..3), each(F32(1), F32.max_value(), F32.infinity()))
   expect waste_of(sheet, Welder.within(each(F32(1e-3), 1e-9, 1e-45))) < 3 * sheet.size / 20
@@ -279,7 +309,7 @@ test "a sheet wastes few comparisons if the tolerance is well under its spacing"
 // As above, the budget is overspent by one more byte for each corner.
 test "a welder with a tolerance allocates nothing for each corner, vertex or cell" {
   set_time_limit(120s)
-  (tolerance, bytes_per_corner) = each((F32(1e-4), 89), (F32(0.009), 85))
+  (tolerance, bytes_per_corner) = each((F32(1e-4), 89), (F32(0.009), 85), (F32(0.015), 76))
   triangles = plain.sheet(100, 0, 1.0)
   var welder = Welder.within(tolerance)
   bytes = sim.bytes_allocated(() => {
