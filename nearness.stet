@@ -29,10 +29,9 @@ pub inline fn distance(a: Point, b: Point) -> F32 {
   larger(gap(a.x, b.x), larger(gap(a.y, b.y), gap(a.z, b.z)))
 }
 
-// Subtracting equal infinities would give a NaN.
-inline fn gap(a: F32, b: F32) -> F32 {
-  if a > b { a - b } else if b > a { b - a } else { 0.0 }
-}
+// Equal infinities subtract to a NaN, which loses to the zero. Testing a sign would be a branch
+// that goes wrong half of the time.
+inline fn gap(a: F32, b: F32) -> F32 { larger(a - b, larger(b - a, 0.0)) }
 
 inline fn larger(a: F32, b: F32) -> F32 {
   if a > b { a } else { b }

@@ -82,19 +82,17 @@ internal fn TolerantWelder.add(edit self, triangles: [Triangle], max_vertices: I
   corners = List.filled_by(3 * triangles.size, at => triangles[at / 3][at % 3])
   var indices = @merge(corners, max_vertices)
   indices.truncate(indices.size - indices.size % 3)
-  @choices.uphold(
-    corners[..indices.size],
-    edit indices,
-    @grid.vertices,
-    @grid.cells.tolerance,
-    may_repeat: true,
-  )
+
+  // Some of these may be equal, so their choices are kept before any is looked up.
+  taken = corners[..indices.size]
+  @choices.remember(taken, indices, @grid.vertices, @grid.cells.tolerance)
+  @choices.recall(taken, edit indices)
   @indices.extend(indices)
   @indexed = proof_only(@indexed + all_corners(triangles))
   indices.size == corners.size
 }
 
-// The last flush needn't keep any choices, since its points all differ.
+// The last flush needn't keep any choices, since no corner comes after it.
 internal fn TolerantWelder.flush(edit self, is_last: Bool = false) {
   proved require @exact.block_count(0) <= max_blocks
   claim @exact.corners().size == 0 and @exact.block_count(0) == 0
@@ -107,13 +105,11 @@ internal fn TolerantWelder.flush(edit self, is_last: Bool = false) {
   spec corners = @exact.corners()
   var welded = @exact.take_mesh()
   var new_indices = @merge(welded.vertices, @grid.vertices.size + welded.vertices.size)
-  @choices.uphold(
-    welded.vertices,
-    edit new_indices,
-    @grid.vertices,
-    @grid.cells.tolerance,
-    may_repeat: not is_last,
-  )
+  @choices.recall(welded.vertices, edit new_indices)
+  if not is_last {
+    @choices.remember(welded.vertices, new_indices, @grid.vertices, @grid.cells.tolerance)
+  }
+
   welded.indices.parallel_each((_, edit index) => index = new_indices[index])
   @indices.append(take welded.indices)
   @indexed = proof_only(@indexed + corners)
