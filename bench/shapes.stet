@@ -88,6 +88,23 @@ pub fn wrapped_sheet() -> List<Triangle> {
   surface((x, y) => Point { x: F32(x % columns), y: F32(y % rings), z: 0.0 })
 }
 
+pub const half_sheet_vertex_count = (columns + 1) * (rings / 2 + 1)
+
+// Half of the sheet, and then that half again, moved by `shift` on both of its axes.
+pub fn doubled_sheet(shift: F32) -> List<Triangle> {
+  var triangles = sheet()
+  half = triangle_count / 2
+  for at in 0..half {
+    triangles[half + at] = triangles[at]
+    for edit corner in triangles[half + at] {
+      corner.x += shift
+      corner.y += shift
+    }
+  }
+
+  triangles
+}
+
 // The sheet, with each corner moved separately by up to 1/64 on each axis.
 pub fn shaken_sheet() -> List<Triangle> {
   var triangles = sheet(), rng = random.new(2)

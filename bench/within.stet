@@ -1,9 +1,9 @@
 // The jobs that weld within a tolerance, and then drop what has collapsed.
 import random
 import weld { Triangle, Welder }
-import ./shapes { ring_vertex_count, sheet_vertex_count, triangle_count }
+import ./shapes { half_sheet_vertex_count, ring_vertex_count, sheet_vertex_count, triangle_count }
 
-pub type Shape = ring | sheet | shaken | lattice
+pub type Shape = ring | sheet | doubled | shaken | lattice
 
 const whole = triangle_count
 
@@ -11,11 +11,13 @@ pub table Job     | shape: Shape | tolerance: F32     | is_shuffled: Bool | batc
   seams           | :ring        | 1e-5               | false             | whole
   tiny            | :sheet       | F32(1).ldexp(-100) | false             | whole
   huge            | :sheet       | 4096.0             | false             | whole
+  doubled         | :doubled     | 0.75               | false             | whole
   shaken          | :shaken      | 0.0625             | false             | whole
   shaken_shuffled | :shaken      | 0.0625             | true              | whole
   shaken_batches  | :shaken      | 0.0625             | false             | 4000
   shaken_singly   | :shaken      | 0.0625             | true              | 1
   shaken_wide     | :shaken      | 0.9                | true              | whole
+  shaken_tight    | :shaken      | 0.03125            | true              | whole
   sparse          | :lattice     | 0.0013             | true              | whole
   packed          | :lattice     | 0.99               | true              | whole
 }
@@ -32,6 +34,7 @@ fn Shape.triangles(self) -> List<Triangle> {
   match self {
     :ring => shapes.cracked_ring()
     :sheet => shapes.sheet()
+    :doubled => shapes.doubled_sheet(-0.25)
     :shaken => shapes.shaken_sheet()
     :lattice => shapes.confetti()
   }
@@ -42,6 +45,7 @@ fn Job.vertex_count(self) -> Int {
   match @shape {
     :ring => ring_vertex_count
     :sheet | :shaken => sheet_vertex_count
+    :doubled => half_sheet_vertex_count
     :lattice => 3 * triangle_count
   }
 }
@@ -52,6 +56,7 @@ fn Job.indices(self) -> List<u32> {
   flawless = match @shape {
     :ring => shapes.wrapped_sheet()
     :sheet | :shaken => shapes.sheet()
+    :doubled => shapes.doubled_sheet(0.0)
     :lattice => shapes.confetti()
   }
 
