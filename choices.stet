@@ -3,11 +3,28 @@
 import ./flat_map { FlatMap }
 import ./geometry { Point, Position, origin, position_of }
 import ./nearness { Tolerance, distance, is_snug }
+import ./proofs/remembering { nearest_after, suits }
+import ./rules { vertices_after }
 
 // The vertices that points have taken. A snug point would choose the same again, and is left out.
 pub type Choices { index_at: FlatMap<Position, u32> }
 
-pub fn Choices.new(seed: u64) -> Choices { Choices { index_at: FlatMap.new(seed) } }
+pub spec fn Choices.choice_for(self, point: Point) -> u32? {
+  @index_at.value_of(try position_of(point))
+}
+
+// Whether it has just what it should, after those points.
+pub spec fn Choices.are_of(self, seen: [Point], tolerance: F32) -> Bool {
+  opaque
+
+  every point: Point { suits(@choice_for(point), point, seen, tolerance) }
+}
+
+pub fn Choices.new(seed: u64) -> Choices {
+  claim every point: Point { result.choice_for(point) is none }
+
+  Choices { index_at: FlatMap.new(seed) }
+}
 
 pub fn Choices.wasted_comparisons(self) -> Int { @index_at.wasted_comparisons }
 
@@ -17,6 +34,7 @@ const group_size = 128
 // Gives each point that has a choice here the index that it chose.
 pub fn Choices.recall(self, points: [Point], edit indices: [u32]) {
   require points.size == indices.size
+  claim every at, index in indices { index == (@choice_for(points[at]) else (old indices)[at]) }
 
   if @index_at.size == 0 { return }
   indices.parallel_chunks(group_size, (at, edit part) => {
@@ -26,9 +44,14 @@ pub fn Choices.recall(self, points: [Point], edit indices: [u32]) {
 
 fn Choices.recall_group(self, points: [Point], edit indices: [u32]) {
   require points.size == indices.size
+  claim every at, index in indices { index == (@choice_for(points[at]) else (old indices)[at]) }
 
   @prefetch(points, will_insert: false)
   for at, point in points {
+    invariant every n, index in indices {
+      index == if n < at { @choice_for(points[n]) else (old indices)[n] } else { (old indices)[n] }
+    }
+
     if position_of(point) is some(key) and @index_at.get(key) is some(index) { indices[at] = index }
   }
 }
@@ -40,15 +63,73 @@ internal fn Choices.remember(
   indices: [u32],
   vertices: [Point],
   tolerance: Tolerance,
+  seen: ProofOnly<List<Point>>,
 ) {
+  spec all = seen + points
+  spec was_right = (old self).are_of(seen, tolerance)
+    and identical(vertices, vertices_after(all, [], tolerance))
+    and indices.size == points.size
+    and every at, index in indices {
+      (old self).choice_for(points[at]) is not none
+        or index == nearest_after(points[at], seen + points[..at], tolerance)
+    }
+
+  claim if was_right { @are_of(all, tolerance) }
+
   for at, point in points {
+    invariant every other: Point {
+      (old self).choice_for(other) is none or @choice_for(other) is not none
+    }
+
+    invariant if was_right { @are_of(seen + points[..at], tolerance) }
+
     if at % group_size == 0 {
       @prefetch_loose(points[at..], indices[at..].first_items(group_size), vertices, tolerance)
     }
 
-    if is_snug(distance(point, vertices[indices[at]]), tolerance) { continue }
-    if position_of(point) is some(key) { _ = @index_at.copy_or_insert(key, indices[at]) }
+    spec before = self
+    @remember_one(point, indices[at], vertices[indices[at]], tolerance)
+    prove identical(all[..seen.size + at], seen + points[..at])
+      and identical(all[..seen.size + at + 1], seen + points[..at + 1])
+      and identical(all[seen.size + at], point)
+    proof if was_right {
+      prove every other: Point {
+        suits(@choice_for(other), other, seen + points[..at + 1], tolerance)
+      } by {
+        geometry.positions_match_exactly_when_coordinates_do(point, other)
+        remembering.remembers_one(
+          before.choice_for(other),
+          @choice_for(other),
+          other,
+          all,
+          seen.size + at,
+          indices[at],
+          tolerance,
+        )
+      }
+    }
   }
+}
+
+inline fn Choices.remember_one(edit self, point: Point, index: u32, vertex: Point, tolerance: F32) {
+  spec is_loose = not is_snug(nearness.distance_between(point, vertex), tolerance)
+
+  claim every other: Point {
+    @choice_for(other)
+      == if is_loose and point == other {
+        (old self).choice_for(other) else some(index)
+      } else {
+        (old self).choice_for(other)
+      }
+  }
+
+  prove every other: Point {
+    (point == other)
+      == (position_of(point) is not none and position_of(point) == position_of(other))
+  }
+
+  if is_snug(distance(point, vertex), tolerance) { return }
+  if position_of(point) is some(key) { _ = @index_at.copy_or_insert(key, index) }
 }
 
 fn Choices.prefetch_loose(

@@ -119,10 +119,16 @@ simd fn Round.weld(
   @sites.clear()
   proof growing.begins(known, tolerance)
   for at, lookup in lookups {
+    invariant growing.are_clear_of(@fresh.vertices, known, tolerance)
+
     spec before = known + @fresh.vertices
 
     // Searching the two grids in turn finds what searching all of their vertices would.
     proof growing.searches_in_turn(points[at], known, @fresh.vertices, tolerance)
+    proof if nearness.is_snug_at(points[at], known, lookup.index, tolerance) {
+      growing.keeps_snug_match(points[at], known, @fresh.vertices, tolerance)
+    }
+
     var index = lookup.index
     merged.wasted_comparisons += lookup.wasted_comparisons
     if not is_snug(lookup.distance, settled.cells.tolerance) {
@@ -141,6 +147,7 @@ simd fn Round.weld(
       }
     }
 
+    prove index == rules.nearest(points[at], before, tolerance)
     merged.indices.push(u32(index))
     proof growing.merges_one(
       points[..at + 1],

@@ -91,6 +91,7 @@ pub proof fn takes_in_equals(a: Point, b: Point, tolerance: Tolerance) {
 pub proof fn treats_equals_alike(a: Point, b: Point, other: Point, tolerance: F32) {
   claim if a == b {
     are_near(a, other, tolerance) == are_near(b, other, tolerance)
+      and distance_between(a, other) == distance_between(b, other)
   }
 
   treats_equal_numbers_alike(a.x, b.x, other.x, tolerance)
@@ -101,6 +102,7 @@ pub proof fn treats_equals_alike(a: Point, b: Point, other: Point, tolerance: F3
 proof fn treats_equal_numbers_alike(a: F32, b: F32, other: F32, tolerance: F32) {
   claim if a == b {
     is_within(a, other, tolerance) == is_within(b, other, tolerance)
+      and gap(a, other) == gap(b, other)
   }
 }
 

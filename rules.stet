@@ -146,8 +146,17 @@ pub spec fn vertices_after(corners: [Point], earlier: [Point], tolerance: F32) -
 pub spec fn vertex_for(corner: Point, before: [Point], tolerance: F32) -> Int {
   opaque
 
-  first = before.find_where(other => other == corner) else before.size
-  nearest(corner, vertices_after(before[..first], [], tolerance), tolerance)
+  nearest(corner, vertices_after(before[..first_equal(corner, before)], [], tolerance), tolerance)
+}
+
+// The position of the first of some points that equals this one, or else their number.
+pub spec fn first_equal(point: Point, points: [Point]) -> Int {
+  opaque
+
+  claim 0 <= result <= points.size and (result == points.size or points[result] == point)
+  claim every lower in 0..result { points[lower] != point }
+
+  points.find_where(other => other == point) else points.size
 }
 
 pub spec fn takes_nearest(

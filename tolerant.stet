@@ -11,6 +11,8 @@ import ./geometry { Mesh, Point, Triangle }
 import ./grid { Grid }
 import ./merging { max_round, merge }
 import ./nearness { Tolerance }
+import ./proofs/choosing
+import ./proofs/remembering { suits }
 import ./rules { all_corners, takes_nearest }
 
 pub type TolerantWelder {
@@ -29,6 +31,10 @@ pub spec fn TolerantWelder.tolerance(self) -> Tolerance { @grid.cells.tolerance 
 
 // That's so until a triangle doesn't fit.
 pub spec fn TolerantWelder.is_on_track(self) -> Bool {
+  @has_right_mesh() and @choices.are_of(@indexed, @tolerance())
+}
+
+pub spec fn TolerantWelder.has_right_mesh(self) -> Bool {
   takes_nearest(@indexed, @indices, @grid.vertices, @tolerance())
 }
 
@@ -53,6 +59,11 @@ pub fn TolerantWelder.new(tolerance: Tolerance, seed: u64) -> TolerantWelder {
   claim before Cells.new(_, given) { given == seed }
   claim before Choices.new(given) { given == seed }
   claim before BulkWelder.new(given, _) { given == seed }
+
+  proof choosing.begins(tolerance)
+  prove every point: Point { suits(none, point, [], tolerance) } by {
+    remembering.begins(point, tolerance)
+  }
 
   TolerantWelder {
     grid: Grid(Cells(tolerance, seed)),
@@ -80,13 +91,27 @@ internal fn TolerantWelder.add(edit self, triangles: [Triangle], max_vertices: I
   // The limit is on merged vertices, so only merging can tell whether these fit.
   @flush()
   corners = List.filled_by(3 * triangles.size, at => triangles[at / 3][at % 3])
+  spec flushed = self
   var indices = @merge(corners, max_vertices)
+  spec nearests = indices
+  spec is_right = flushed.is_on_track() and indices.size == corners.size
+  proof if is_right {
+    prove identical(corners[..indices.size], corners)
+    remembering.merges_after(@indexed, corners, nearests, @vertices(), @tolerance())
+  }
+
   indices.truncate(indices.size - indices.size % 3)
 
   // Some of these may be equal, so their choices are kept before any is looked up.
   taken = corners[..indices.size]
-  @choices.remember(taken, indices, @grid.vertices, @grid.cells.tolerance)
+  @choices.remember(taken, indices, @grid.vertices, @grid.cells.tolerance, @indexed)
   @choices.recall(taken, edit indices)
+  proof if is_right {
+    prove identical(taken, corners) and identical(corners, all_corners(triangles))
+    remembering.recalls_all_late(@choices, @indexed, corners, nearests, indices, @tolerance())
+    choosing.adds_up(@indexed, @indices, corners, indices, @tolerance())
+  }
+
   @indices.extend(indices)
   @indexed = proof_only(@indexed + all_corners(triangles))
   indices.size == corners.size
@@ -100,17 +125,32 @@ internal fn TolerantWelder.flush(edit self, is_last: Bool = false) {
   claim @vertices().size <= (old self).vertices().size + (old @exact).block_count(0) * max_points
   claim identical(@corners(), (old self).corners())
     and identical(@tolerance(), (old self).tolerance())
-  claim if (old self).is_on_track() { @is_on_track() }
+  claim if (old self).is_on_track() { @has_right_mesh() and (is_last or @is_on_track()) }
 
   spec corners = @exact.corners()
   var welded = @exact.take_mesh()
   var new_indices = @merge(welded.vertices, @grid.vertices.size + welded.vertices.size)
+  spec (first, kept, nearests) = (welded.indices, welded.vertices, new_indices)
   @choices.recall(welded.vertices, edit new_indices)
+  proof if (old self).is_on_track() {
+    prove identical(kept[..nearests.size], kept)
+    remembering.merges_after(@indexed, kept, nearests, @vertices(), @tolerance())
+    remembering.recalls_all_early(@choices, @indexed, kept, nearests, new_indices, @tolerance())
+  }
+
   if not is_last {
-    @choices.remember(welded.vertices, new_indices, @grid.vertices, @grid.cells.tolerance)
+    @choices.remember(welded.vertices, new_indices, @grid.vertices, @grid.cells.tolerance, @indexed)
   }
 
   welded.indices.parallel_each((_, edit index) => index = new_indices[index])
+  proof if (old self).is_on_track() {
+    choosing.composes(@indexed, corners, first, kept, new_indices, welded.indices, @tolerance())
+    choosing.adds_up(@indexed, @indices, corners, welded.indices, @tolerance())
+    if not is_last {
+      remembering.skips_repeats(@choices, @indexed, corners, first, kept, @tolerance())
+    }
+  }
+
   @indices.append(take welded.indices)
   @indexed = proof_only(@indexed + corners)
 }

@@ -11,8 +11,8 @@ import ./collapsed
 import ./flat_map { FlatMap }
 import ./geometry { Position, position_of }
 import ./nearness { Tolerance }
+import ./proofs/choosing
 import ./proofs/covering { is_welded }
-import ./proofs/growing
 import ./rules { all_corners, follows_rules, follows_rules_within }
 import ./tolerant { TolerantWelder }
 
@@ -218,7 +218,7 @@ pub fn Welder.finish(take self) -> Mesh {
   claim if @has_all and @tolerance != 0.0 {
     follows_rules_within(@corners, @tolerance, result)
   } by {
-    growing.gives_the_rules(@corners, @tolerance, result)
+    choosing.gives_the_rules(@corners, @tolerance, result)
   }
 
   claim result.vertices.size <= @max_vertices

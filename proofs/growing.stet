@@ -1,10 +1,8 @@
-// Why points can be merged in rounds, and after equal ones are welded, and why that keeps the
-// rules.
+// Why points can be merged in rounds, and how the list of vertices grows.
 
-import ../geometry { Mesh, Point }
-import ../nearness { Tolerance, are_near }
-import ../rules { first_near, merges, vertices_after }
-import ./covering { covers }
+import ../geometry { Point }
+import ../nearness { Tolerance, are_near, distance_between, is_snug_at }
+import ../rules { keeps_vertices_apart, merges, nearest, vertices_after }
 
 pub proof fn begins(vertices: [Point], tolerance: F32) {
   claim merges([], [], vertices, vertices, tolerance)
@@ -22,7 +20,7 @@ pub proof fn merges_one(
 
   require points.size > 0, indices.size == points.size
   require merges(points[..last], indices[..last], earlier, before, tolerance)
-  require indices[last] == first_near(points[last], before, tolerance)
+  require indices[last] == nearest(points[last], before, tolerance)
   require identical(
     after,
     if indices[last] < before.size { before } else { before + [points[last]] },
@@ -47,14 +45,13 @@ pub proof fn adds_up(
   claim merges(points, indices, earlier, vertices, tolerance)
 
   prove every at in middle..points.size {
-    indices[at]
-      == first_near(points[at], vertices_after(points[..at], earlier, tolerance), tolerance)
+    indices[at] == nearest(points[at], vertices_after(points[..at], earlier, tolerance), tolerance)
   } by {
     goes_on(points[..at], middle, earlier, tolerance)
   }
 }
 
-proof fn goes_on(points: [Point], middle: Int, earlier: [Point], tolerance: F32) {
+pub proof fn goes_on(points: [Point], middle: Int, earlier: [Point], tolerance: F32) {
   spec between = vertices_after(points[..middle], earlier, tolerance)
 
   require 0 <= middle <= points.size
@@ -70,167 +67,119 @@ proof fn goes_on(points: [Point], middle: Int, earlier: [Point], tolerance: F32)
   }
 }
 
-// A match among the settled vertices is final.
 pub proof fn searches_in_turn(point: Point, settled: [Point], fresh: [Point], tolerance: F32) {
-  spec first = first_near(point, settled, tolerance)
+  spec known = nearest(point, settled, tolerance)
+  spec recent = nearest(point, fresh, tolerance)
+  spec is_closer = known == settled.size
+    or (recent < fresh.size
+      and distance_between(point, fresh[recent]) < distance_between(point, settled[known]))
 
-  claim first_near(point, settled + fresh, tolerance)
-    == if first < settled.size { first } else { first + first_near(point, fresh, tolerance) }
+  claim nearest(point, settled + fresh, tolerance)
+    == if is_closer { settled.size + recent } else { known }
+
+  all = settled + fresh
+  best = nearest(point, all, tolerance)
+  prove if known < settled.size { identical(all[known], settled[known]) }
+  prove if recent < fresh.size { identical(all[settled.size + recent], fresh[recent]) }
+  prove if best < settled.size { identical(all[best], settled[best]) }
+  prove if settled.size <= best < all.size { identical(all[best], fresh[best - settled.size]) }
 }
 
-// The vertices that there were before the last point.
-spec fn before_last(
-  points: [Point],
-  indices: [u32],
-  earlier: [Point],
-  vertices: [Point],
-  tolerance: F32,
-) -> [Point] {
-  opaque
-
-  spec last = points.size - 1
-
-  require merges(points, indices, earlier, vertices, tolerance), points.size > 0
-
-  claim merges(points[..last], indices[..last], earlier, result, tolerance)
-  claim indices[last] == first_near(points[last], result, tolerance)
-  claim identical(
-    vertices,
-    if indices[last] < result.size { result } else { result + [points[last]] },
-  )
-
-  vertices_after(points[..points.size - 1], earlier, tolerance)
+pub spec fn are_clear_of(fresh: [Point], settled: [Point], tolerance: F32) -> Bool {
+  every vertex in fresh { nearest(vertex, settled, tolerance) == settled.size }
 }
 
-// A point without a NaN would get the same vertex if it came again, however much later.
-proof fn answers_stand(
-  points: [Point],
-  indices: [u32],
-  earlier: [Point],
-  vertices: [Point],
+// A snug match among the settled vertices is final.
+pub proof fn keeps_snug_match(
+  point: Point,
+  settled: [Point],
+  fresh: [Point],
   tolerance: Tolerance,
 ) {
-  require merges(points, indices, earlier, vertices, tolerance)
-  decreases points.size
-  claim every at, index in indices {
-    index < vertices.size
-      and (points[at] != points[at] or index == first_near(points[at], vertices, tolerance))
+  spec known = nearest(point, settled, tolerance)
+
+  require are_clear_of(fresh, settled, tolerance), is_snug_at(point, settled, known, tolerance)
+
+  claim nearest(point, settled + fresh, tolerance) == known
+
+  searches_in_turn(point, settled, fresh, tolerance)
+  recent = nearest(point, fresh, tolerance)
+  if recent < fresh.size
+      and distance_between(point, fresh[recent]) < distance_between(point, settled[known]) {
+    nearness.leaves_no_rival(point, settled[known], fresh[recent], tolerance)
   }
+}
+
+pub proof fn snug_is_nearest(point: Point, vertices: [Point], index: Int, tolerance: Tolerance) {
+  require keeps_vertices_apart(vertices, tolerance), is_snug_at(point, vertices, index, tolerance)
+  claim nearest(point, vertices, tolerance) == index
+
+  nearness.leaves_no_rival(
+    point,
+    vertices[index],
+    vertices[nearest(point, vertices, tolerance)],
+    tolerance,
+  )
+}
+
+pub proof fn treats_equals_alike(a: Point, b: Point, vertices: [Point], tolerance: F32) {
+  require a == b
+  claim nearest(a, vertices, tolerance) == nearest(b, vertices, tolerance)
+
+  (for_a, for_b) = (nearest(a, vertices, tolerance), nearest(b, vertices, tolerance))
+  if for_a < vertices.size {
+    nearness.treats_equals_alike(a, b, vertices[for_a], tolerance)
+  }
+
+  if for_b < vertices.size {
+    nearness.treats_equals_alike(a, b, vertices[for_b], tolerance)
+  }
+}
+
+// The last point becomes a vertex just when it finds none.
+pub proof fn ends_with(points: [Point], tolerance: F32) {
+  spec last = points.size - 1
+  spec before = vertices_after(points[..last], [], tolerance)
+
+  require points.size > 0
+
+  claim identical(
+    vertices_after(points, [], tolerance),
+    if nearest(points[last], before, tolerance) < before.size {
+      before
+    } else {
+      before + [points[last]]
+    },
+  )
+}
+
+// Later points only add vertices at the end.
+pub proof fn only_adds(points: [Point], count: Int, tolerance: F32) {
+  spec before = vertices_after(points[..count], [], tolerance)
+  spec after = vertices_after(points, [], tolerance)
+
+  require 0 <= count <= points.size
+  decreases points.size
+
+  claim before.size <= after.size and identical(after[..before.size], before)
+
+  if count == points.size { return }
+  only_adds(points[..points.size - 1], count, tolerance)
+  ends_with(points, tolerance)
+}
+
+pub proof fn stay_apart(points: [Point], tolerance: F32) {
+  decreases points.size
+  claim keeps_vertices_apart(vertices_after(points, [], tolerance), tolerance)
 
   if points.size == 0 { return }
   last = points.size - 1
-  before = before_last(points, indices, earlier, vertices, tolerance)
-  answers_stand(points[..last], indices[..last], earlier, before, tolerance)
-  nearness.takes_in_equals(points[last], points[last], tolerance)
-}
-
-proof fn treats_equals_alike(a: Point, b: Point, vertices: [Point], tolerance: F32) {
-  require a == b
-  claim first_near(a, vertices, tolerance) == first_near(b, vertices, tolerance)
-
-  prove every vertex in vertices {
-    are_near(a, vertex, tolerance) == are_near(b, vertex, tolerance)
-  } by {
-    nearness.treats_equals_alike(a, b, vertex, tolerance)
-  }
-}
-
-// So only the first of some equal corners needs to be merged.
-pub proof fn composes(
-  corners: [Point],
-  first: [u32],
-  kept: [Point],
-  second: [u32],
-  both: [u32],
-  earlier: [Point],
-  vertices: [Point],
-  tolerance: Tolerance,
-) {
-  require covers(corners, first, kept, 0, second.size),
-    merges(kept[..second.size], second, earlier, vertices, tolerance)
-  require both.size == first.size, every at in 0..first.size { second.get(first[at]) == both[at] }
-  decreases corners.size
-  claim merges(corners, both, earlier, vertices, tolerance)
-
-  if corners.size == 0 { return }
-
-  last = corners.size - 1
-  count = covering.count_before(corners, first, kept, 0, second.size)
-  covering.keeps_positions(corners[..last], first[..last], kept, 0, count)
-  if count == second.size {
-    composes(
-      corners[..last],
-      first[..last],
-      kept,
-      second,
-      both[..last],
-      earlier,
-      vertices,
-      tolerance,
-    )
-    answers_stand(kept[..count], second, earlier, vertices, tolerance)
-    treats_equals_alike(kept[first[last]], corners[last], vertices, tolerance)
-  } else {
-    before = before_last(kept[..second.size], second, earlier, vertices, tolerance)
-    composes(
-      corners[..last],
-      first[..last],
-      kept,
-      second[..count],
-      both[..last],
-      earlier,
-      before,
-      tolerance,
-    )
-  }
-}
-
-pub proof fn gives_the_rules(corners: [Point], tolerance: Tolerance, mesh: Mesh) {
-  require merges(corners, mesh.indices, [], mesh.vertices, tolerance)
-  claim rules.follows_rules_within(corners, tolerance, mesh)
-
-  answers_stand(corners, mesh.indices, [], mesh.vertices, tolerance)
-  stay_apart(corners, mesh.indices, mesh.vertices, tolerance)
-  numbers_in_order(corners, mesh.indices, mesh.vertices, tolerance)
-  prove every a in 0..corners.size {
-    every b in 0..a {
-      if corners[a] == corners[b] { mesh.indices[a] == mesh.indices[b] }
-    }
-  } by {
-    treats_equals_alike(corners[a], corners[b], mesh.vertices, tolerance)
-  }
-}
-
-proof fn stay_apart(corners: [Point], indices: [u32], vertices: [Point], tolerance: F32) {
-  require merges(corners, indices, [], vertices, tolerance)
-  decreases corners.size
-  claim rules.keeps_vertices_apart(vertices, tolerance)
-
-  if corners.size == 0 { return }
-  last = corners.size - 1
-  before = before_last(corners, indices, [], vertices, tolerance)
-  stay_apart(corners[..last], indices[..last], before, tolerance)
-  prove every vertex in before {
-    are_near(vertex, corners[last], tolerance) == are_near(corners[last], vertex, tolerance)
+  stay_apart(points[..last], tolerance)
+  ends_with(points, tolerance)
+  prove every vertex in vertices_after(points[..last], [], tolerance) {
+    are_near(vertex, points[last], tolerance) == are_near(points[last], vertex, tolerance)
   } by {
     // A new vertex was only measured against the earlier ones, and not they against it.
-    nearness.is_mutual(vertex, corners[last], tolerance)
+    nearness.is_mutual(vertex, points[last], tolerance)
   }
-}
-
-proof fn numbers_in_order(
-  corners: [Point],
-  indices: [u32],
-  vertices: [Point],
-  tolerance: Tolerance,
-) {
-  require merges(corners, indices, [], vertices, tolerance)
-  decreases corners.size
-  claim rules.numbers_as_first_met(corners, indices, vertices)
-
-  if corners.size == 0 { return }
-  last = corners.size - 1
-  before = before_last(corners, indices, [], vertices, tolerance)
-  numbers_in_order(corners[..last], indices[..last], before, tolerance)
-  answers_stand(corners[..last], indices[..last], [], before, tolerance)
 }
