@@ -81,6 +81,7 @@ internal fn Choices.remember(
       (old self).choice_for(other) is none or @choice_for(other) is not none
     }
 
+    // Between any two points, it has just the choices that those so far call for.
     invariant if was_right { @are_of(seen + points[..at], tolerance) }
 
     if at % group_size == 0 {
@@ -121,11 +122,6 @@ inline fn Choices.remember_one(edit self, point: Point, index: u32, vertex: Poin
       } else {
         (old self).choice_for(other)
       }
-  }
-
-  prove every other: Point {
-    (point == other)
-      == (position_of(point) is not none and position_of(point) == position_of(other))
   }
 
   if is_snug(distance(point, vertex), tolerance) { return }

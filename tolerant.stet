@@ -12,7 +12,7 @@ import ./grid { Grid }
 import ./merging { max_round, merge }
 import ./nearness { Tolerance }
 import ./proofs/choosing
-import ./proofs/remembering { suits }
+import ./proofs/remembering
 import ./rules { all_corners, takes_nearest }
 
 pub type TolerantWelder {
@@ -60,11 +60,6 @@ pub fn TolerantWelder.new(tolerance: Tolerance, seed: u64) -> TolerantWelder {
   claim before Choices.new(given) { given == seed }
   claim before BulkWelder.new(given, _) { given == seed }
 
-  proof choosing.begins(tolerance)
-  prove every point: Point { suits(none, point, [], tolerance) } by {
-    remembering.begins(point, tolerance)
-  }
-
   TolerantWelder {
     grid: Grid(Cells(tolerance, seed)),
     choices: Choices(seed),
@@ -96,7 +91,6 @@ internal fn TolerantWelder.add(edit self, triangles: [Triangle], max_vertices: I
   spec nearests = indices
   spec is_right = flushed.is_on_track() and indices.size == corners.size
   proof if is_right {
-    prove identical(corners[..indices.size], corners)
     remembering.merges_after(@indexed, corners, nearests, @vertices(), @tolerance())
   }
 
@@ -133,7 +127,6 @@ internal fn TolerantWelder.flush(edit self, is_last: Bool = false) {
   spec (first, kept, nearests) = (welded.indices, welded.vertices, new_indices)
   @choices.recall(welded.vertices, edit new_indices)
   proof if (old self).is_on_track() {
-    prove identical(kept[..nearests.size], kept)
     remembering.merges_after(@indexed, kept, nearests, @vertices(), @tolerance())
     remembering.recalls_all_early(@choices, @indexed, kept, nearests, new_indices, @tolerance())
   }

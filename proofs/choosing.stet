@@ -9,8 +9,6 @@ import ./growing
 
 pub spec fn has_come(point: Point, seen: [Point]) -> Bool { first_equal(point, seen) < seen.size }
 
-pub proof fn begins(tolerance: F32) { claim takes_nearest([], [], [], tolerance) }
-
 // A point's vertex is settled from the first time that it comes.
 pub proof fn stands(point: Point, seen: [Point], count: Int, tolerance: F32) {
   spec first = first_equal(point, seen)
@@ -32,8 +30,6 @@ pub proof fn treats_equals_alike(a: Point, b: Point, seen: [Point], tolerance: F
   require a == b
   claim first_equal(a, seen) == first_equal(b, seen)
   claim vertex_for(a, seen, tolerance) == vertex_for(b, seen, tolerance)
-
-  prove first_equal(a, seen) == first_equal(b, seen)
 
   growing.treats_equals_alike(
     a,
@@ -63,16 +59,9 @@ pub proof fn is_well_placed(point: Point, seen: [Point], tolerance: Tolerance) {
   if index == before.size {
     growing.treats_equals_alike(point, seen[first], before, tolerance)
     growing.ends_with(seen[..first + 1], tolerance)
-    growing.only_adds(seen, first + 1, tolerance)
     prove identical(vertices[index], seen[first])
     nearness.takes_in_equals(point, seen[first], tolerance)
-  } else {
-    prove identical(vertices[index], before[index])
   }
-
-  prove is_near_at(point, vertices, index, tolerance)
-  prove lowest <= index
-  prove if lowest < before.size { identical(vertices[lowest], before[lowest]) }
 }
 
 // The last corner takes a vertex that was there, or else becomes the next, which a repeat never
@@ -92,7 +81,6 @@ proof fn ends_with(corners: [Point], tolerance: Tolerance) {
   )
 
   growing.ends_with(corners, tolerance)
-  stands(corners[last], corners, last, tolerance)
   if has_come(corners[last], corners[..last]) {
     is_well_placed(corners[last], corners[..last], tolerance)
   }
@@ -115,22 +103,12 @@ proof fn adds_one(point: Point, seen: [Point], next: Point, tolerance: F32) {
     } else {
       nearest(point, vertices_after(all, [], tolerance), tolerance)
     }
-
-  prove identical(all[..seen.size], seen)
-    and identical(all[seen.size], next)
-    and identical(all[..all.size], all)
-  stands(point, all, seen.size, tolerance)
-  stands(point, all, all.size, tolerance)
 }
 
 proof fn adds_to_both(point: Point, a: [Point], b: [Point], next: Point, tolerance: F32) {
   require fares_alike(point, a, b, tolerance)
   claim fares_alike(point, a + [next], b + [next], tolerance)
 
-  prove identical((a + [next])[..a.size], a) and identical((b + [next])[..b.size], b)
-
-  growing.ends_with(a + [next], tolerance)
-  growing.ends_with(b + [next], tolerance)
   adds_one(point, a, next, tolerance)
   adds_one(point, b, next, tolerance)
 }
@@ -139,12 +117,7 @@ proof fn adds_a_repeat(point: Point, seen: [Point], next: Point, tolerance: Tole
   require has_come(next, seen)
   claim fares_alike(point, seen + [next], seen, tolerance)
 
-  prove identical((seen + [next])[..seen.size], seen) and identical(seen[..seen.size], seen)
-
   ends_with(seen + [next], tolerance)
-  adds_one(point, seen, next, tolerance)
-  stands(point, seen, seen.size, tolerance)
-  if next == point { treats_equals_alike(next, point, seen, tolerance) }
 }
 
 // Leaving out the repeats among some corners changes nothing for what comes after them.
@@ -161,22 +134,16 @@ pub proof fn skips_repeats(
   decreases corners.size
   claim fares_alike(point, seen + corners, seen + kept[..count], tolerance)
 
-  if corners.size == 0 {
-    prove identical(seen + corners, seen + kept[..count])
-    return
-  }
+  if corners.size == 0 { return }
 
   last = corners.size - 1
   fewer = covering.count_before(corners, first, kept, 0, count)
   (a, b, next) = (seen + corners[..last], seen + kept[..fewer], corners[last])
-  prove identical(seen + corners, a + [next])
   skips_repeats(point, seen, corners[..last], first[..last], kept, fewer, tolerance)
   if fewer == count {
     skips_repeats(next, seen, corners[..last], first[..last], kept, fewer, tolerance)
-    prove b[seen.size + first[last]] == next
     adds_a_repeat(point, a, next, tolerance)
   } else {
-    prove identical(seen + kept[..count], b + [next])
     adds_to_both(point, a, b, next, tolerance)
   }
 }
@@ -220,7 +187,6 @@ proof fn follows_its_first(
     (all, place) = (seen + kept[..count], seen.size + first[at])
     prove identical(all[..place], seen + kept[..first[at]]) and all[place] == kept[first[at]]
     treats_equals_alike(kept[first[at]], corners[at], all, tolerance)
-    stands(kept[first[at]], all, place, tolerance)
   }
 }
 
@@ -241,8 +207,6 @@ pub proof fn composes(
     vertices_after(seen + corners, [], tolerance),
     vertices_after(seen + kept, [], tolerance),
   )
-
-  prove identical(kept[..kept.size], kept)
 
   skips_repeats(geometry.origin, seen, corners, first, kept, kept.size, tolerance)
   prove every at, index in both {
@@ -265,17 +229,6 @@ pub proof fn adds_up(
   require follow_on(seen, corners, indices, tolerance)
 
   claim takes_nearest(all, earlier + indices, vertices_after(all, [], tolerance), tolerance)
-
-  prove every at, index in earlier + indices {
-    index == vertex_for(all[at], all[..at], tolerance)
-  } by {
-    if at < seen.size {
-      prove identical(all[..at], seen[..at])
-    } else {
-      prove identical(all[..at], seen + corners[..at - seen.size])
-      prove index == indices[at - seen.size]
-    }
-  }
 }
 
 pub proof fn gives_the_rules(corners: [Point], tolerance: Tolerance, mesh: Mesh) {
@@ -287,8 +240,6 @@ pub proof fn gives_the_rules(corners: [Point], tolerance: Tolerance, mesh: Mesh)
   prove every at, corner in corners {
     corner != corner
       or (has_come(corner, corners) and mesh.indices[at] == vertex_for(corner, corners, tolerance))
-  } by {
-    stands(corner, corners, at, tolerance)
   }
 
   prove rules.keeps_corners_near(corners, mesh.indices, mesh.vertices, tolerance)
@@ -311,6 +262,7 @@ pub proof fn gives_the_rules(corners: [Point], tolerance: Tolerance, mesh: Mesh)
       if corners[a] == corners[b] { mesh.indices[a] == mesh.indices[b] }
     }
   } by {
+    // No crack opens, because equal corners go by the same first one.
     treats_equals_alike(corners[a], corners[b], corners, tolerance)
   }
 }
@@ -326,8 +278,6 @@ proof fn numbers_in_order(corners: [Point], indices: [u32], tolerance: Tolerance
 
   if corners.size == 0 { return }
   last = corners.size - 1
-  prove every at in 0..last { identical(corners[..last][..at], corners[..at]) }
   numbers_in_order(corners[..last], indices[..last], tolerance)
   ends_with(corners, tolerance)
-  prove indices[last] == vertex_for(corners[last], corners[..last], tolerance)
 }

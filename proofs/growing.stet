@@ -44,6 +44,7 @@ pub proof fn adds_up(
   require merges(points[middle..], indices[middle..], between, vertices, tolerance)
   claim merges(points, indices, earlier, vertices, tolerance)
 
+  // Each later point meets the same vertices, whether they grew from `earlier` or from `between`.
   prove every at in middle..points.size {
     indices[at] == nearest(points[at], vertices_after(points[..at], earlier, tolerance), tolerance)
   } by {
@@ -51,7 +52,7 @@ pub proof fn adds_up(
   }
 }
 
-pub proof fn goes_on(points: [Point], middle: Int, earlier: [Point], tolerance: F32) {
+proof fn goes_on(points: [Point], middle: Int, earlier: [Point], tolerance: F32) {
   spec between = vertices_after(points[..middle], earlier, tolerance)
 
   require 0 <= middle <= points.size
@@ -76,13 +77,6 @@ pub proof fn searches_in_turn(point: Point, settled: [Point], fresh: [Point], to
 
   claim nearest(point, settled + fresh, tolerance)
     == if is_closer { settled.size + recent } else { known }
-
-  all = settled + fresh
-  best = nearest(point, all, tolerance)
-  prove if known < settled.size { identical(all[known], settled[known]) }
-  prove if recent < fresh.size { identical(all[settled.size + recent], fresh[recent]) }
-  prove if best < settled.size { identical(all[best], settled[best]) }
-  prove if settled.size <= best < all.size { identical(all[best], fresh[best - settled.size]) }
 }
 
 pub spec fn are_clear_of(fresh: [Point], settled: [Point], tolerance: F32) -> Bool {
@@ -165,7 +159,6 @@ pub proof fn only_adds(points: [Point], count: Int, tolerance: F32) {
 
   if count == points.size { return }
   only_adds(points[..points.size - 1], count, tolerance)
-  ends_with(points, tolerance)
 }
 
 pub proof fn stay_apart(points: [Point], tolerance: F32) {
@@ -175,7 +168,6 @@ pub proof fn stay_apart(points: [Point], tolerance: F32) {
   if points.size == 0 { return }
   last = points.size - 1
   stay_apart(points[..last], tolerance)
-  ends_with(points, tolerance)
   prove every vertex in vertices_after(points[..last], [], tolerance) {
     are_near(vertex, points[last], tolerance) == are_near(points[last], vertex, tolerance)
   } by {

@@ -20,8 +20,6 @@ pub spec fn suits(choice: u32?, point: Point, seen: [Point], tolerance: F32) -> 
   }
 }
 
-pub proof fn begins(point: Point, tolerance: F32) { claim suits(none, point, [], tolerance) }
-
 pub spec fn nearest_after(point: Point, seen: [Point], tolerance: F32) -> Int {
   nearest(point, vertices_after(seen, [], tolerance), tolerance)
 }
@@ -41,11 +39,6 @@ pub proof fn merges_after(
   }
 
   splits(seen, points, tolerance)
-  prove every at, index in indices {
-    index == nearest_after(points[at], seen + points[..at], tolerance)
-  } by {
-    splits(seen, points[..at], tolerance)
-  }
 }
 
 proof fn splits(seen: [Point], points: [Point], tolerance: F32) {
@@ -53,11 +46,6 @@ proof fn splits(seen: [Point], points: [Point], tolerance: F32) {
     vertices_after(seen + points, [], tolerance),
     vertices_after(points, vertices_after(seen, [], tolerance), tolerance),
   )
-
-  prove identical((seen + points)[..seen.size], seen)
-    and identical((seen + points)[seen.size..], points)
-
-  growing.goes_on(seen + points, seen.size, [], tolerance)
 }
 
 // Only its own first coming can give a point a choice.
@@ -69,12 +57,7 @@ proof fn goes_on(choice: u32?, point: Point, seen: [Point], more: [Point], toler
 
   claim suits(choice, point, all, tolerance)
 
-  prove identical(all[..seen.size], seen)
-  choosing.stands(point, all, seen.size, tolerance)
   growing.only_adds(all, seen.size, tolerance)
-  first = rules.first_equal(point, all)
-  prove if seen.size <= first < all.size { identical(all[first], more[first - seen.size]) }
-  prove has_come(point, all) == has_come(point, seen)
 }
 
 // A point's choice may be looked up before some other points are remembered.
@@ -93,8 +76,6 @@ proof fn recalls_early(
     == (if choice is some(kept) { Int(kept) } else { nearest_after(point, all, tolerance) })
 
   goes_on(choice, point, seen, more, tolerance)
-  prove identical(all[..all.size], all)
-  choosing.stands(point, all, all.size, tolerance)
   if choice is none and has_come(point, all) {
     growing.stay_apart(all, tolerance)
     growing.snug_is_nearest(
@@ -115,12 +96,10 @@ proof fn recalls_late(choice: u32?, all: [Point], at: Int, tolerance: Tolerance)
   claim vertex_for(point, seen, tolerance)
     == (if choice is some(kept) { Int(kept) } else { nearest_after(point, seen, tolerance) })
 
-  choosing.stands(point, all, at, tolerance)
   if choice is none and has_come(point, seen) {
     (vertices, index) = (vertices_after(seen, [], tolerance), vertex_for(point, seen, tolerance))
     choosing.is_well_placed(point, seen, tolerance)
     growing.only_adds(all, at, tolerance)
-    prove identical(vertices_after(all, [], tolerance)[index], vertices[index])
     growing.stay_apart(seen, tolerance)
     growing.snug_is_nearest(point, vertices, index, tolerance)
   }
@@ -151,21 +130,18 @@ pub proof fn remembers_one(
 
   claim suits(after, point, all[..at + 1], tolerance)
 
-  prove identical(all[..at + 1], seen + [next])
   if not is_new {
     goes_on(before, point, seen, [next], tolerance)
     return
   }
 
   so_far = all[..at + 1]
-  prove identical(seen + [], seen) and identical(so_far[..at], seen) and so_far[at] == point
   recalls_early(before, point, seen, [], tolerance)
   growing.treats_equals_alike(next, point, vertices_after(seen, [], tolerance), tolerance)
   choosing.stands(point, so_far, at, tolerance)
   prove has_come(point, so_far) and vertex_for(point, so_far, tolerance) == index
   choosing.is_well_placed(point, so_far, tolerance)
   growing.only_adds(all, at + 1, tolerance)
-  prove identical(vertices_after(so_far, [], tolerance)[index], vertices[index])
   nearness.treats_equals_alike(next, point, vertices[index], tolerance)
 }
 
@@ -222,8 +198,6 @@ pub proof fn recalls_all_late(
   prove every at, index in indices {
     index == vertex_for(points[at], seen + points[..at], tolerance)
   } by {
-    prove identical(all[..seen.size + at], seen + points[..at])
-      and identical(all[seen.size + at], points[at])
     recalls_late(choices.choice_for(points[at]), all, seen.size + at, tolerance)
   }
 }
@@ -240,11 +214,9 @@ pub proof fn skips_repeats(
   require choices.are_of(seen + kept, tolerance), is_welded(corners, first, kept)
   claim choices.are_of(seen + corners, tolerance)
 
-  prove identical(kept[..kept.size], kept)
   prove every point: Point {
     suits(choices.choice_for(point), point, seen + corners, tolerance)
   } by {
-    prove suits(choices.choice_for(point), point, seen + kept, tolerance)
     choosing.skips_repeats(point, seen, corners, first, kept, kept.size, tolerance)
   }
 }
