@@ -262,6 +262,12 @@ test "a welder with a tolerance keeps each triangle that it took, through failur
   expect_same_mesh(welder.finish(), Mesh { vertices, indices })
 }
 
+test "near the limit, equal corners in one batch still share a vertex" {
+  var welder = Welder { ..Welder.within(1.0), max_vertices: 2 }
+  welder.add(plain.triangles_of([F32(0), 1.0, 1.5, 1.0, 1.125, 0.0].map(x => at(x, 0.0))))
+  expect welder.finish().indices == [0, 0, 1, 0, 1, 0]
+}
+
 test "a corner of a refused triangle doesn't hold a later one to its vertex" {
   var welder = Welder { ..Welder.within(1.0), max_vertices: 2 }
   welder.add([[at(0.0, 0.0); 3]])
