@@ -60,8 +60,12 @@ dropped = weld.drop_collapsed(edit mesh)  // The old numbers of the triangles th
 
 - Two points are near when, on each axis, their coordinates are equal or differ by at most the
   tolerance, with no rounding. So an infinity is near only the same infinity, and a NaN nothing.
-- Each corner in turn takes the lowest-numbered vertex that's near it, or else is copied as the next
-  one. Vertices never move, so a row of close corners doesn't chain into one.
+- Each corner in turn takes the nearest of the vertices so far that are near it, or else is copied as
+  the next one. Vertices never move, so a row of close corners doesn't chain into one.
+- The nearest goes by the largest difference on any axis, rounded as `F32` subtraction rounds it. Equal
+  infinities differ by 0, and a tie goes to the lowest number.
+- A corner that equals an earlier one takes that one's vertex, even if a nearer one has appeared since.
+  So a tolerance never opens a crack.
 - A tolerance of 0 or -0 gives `weld`'s mesh. A negative, infinite or NaN one fails with
   `InvalidTolerance`.
 
@@ -69,11 +73,14 @@ Equal corners are welded first, as above, and only the vertices of that mesh are
 (tolerant.stet). Space is divided into cubes four tolerances wide, so a point has to search at most
 eight (cells.stet), which it finds through a `FlatMap` (grid.stet). Every core searches, and one adds
 the new vertices (merging.stet). A `Welder` leaves that to `flush` or `finish`, which so do most of
-the work, and until then it keeps every corner that differs from the others.
+the work, and until then it keeps every corner that differs from the others. After a `flush` it
+still keeps those that are about half a tolerance or more from their vertices, in case they come again
+(choices.stet). That takes 20 to 40 bytes each, and more while their map grows. There are none if the
+tolerance is well over twice the gaps that it closes.
 
 With a tolerance, `wasted_comparisons` also counts each vertex that a point was measured against and
-didn't take, even a near one that lost to a lower number. Equal corners are measured only once
-between flushes, and the grid's lookups of cubes aren't counted. So the count says how crowded the
+didn't take, even a near one that lost to another. Equal corners are measured only once
+between flushes, and looking up a cube or an earlier corner isn't counted. So the count says how crowded the
 cubes are, and a high one doesn't mean a poor hash. It's about 0.1 per corner or less when the
 tolerance is far below the spacing of the vertices, and can pass 100 in a solid block of vertices
 that are only just over a tolerance apart. Unlike the mesh, it can change with the seed and the
@@ -119,23 +126,30 @@ Each wastes at most 0.02 key comparisons per corner. A smaller mesh in no order 
 
 `tmp/bench within` does the jobs that have a tolerance. The ring and the sheet have five million
 vertices, and the shaken sheet has each corner moved by up to 1/64 of a square on each axis. The
-lattice is a solid block of thirty million points, 1 apart. Waste is per corner.
+doubled sheet is half of the sheet, and then that half moved by a quarter of a square. The lattice is
+a solid block of thirty million points, 1 apart. Each job flushes once, at the end. Waste is per corner.
 
 | Job | What it welds | Tolerance | Four cores | One core | Waste | Peak memory |
 |-|-|-:|-:|-:|-:|-:|
-| `seams` | A ring whose seams don't quite meet | 1e-5 | 1.4 s | 1.9 s | 0.02 | 490 MB |
-| `tiny` | The sheet | 2^-100 | 1.1 s | 1.5 s | 0.02 | 490 MB |
-| `huge` | The sheet, into one vertex | 4,096 | 0.4 s | 1.0 s | 0.01 | 190 MB |
-| `shaken` | The shaken sheet | 1/16 | 2.5 s | 3.9 s | 0.03 | 800 MB |
-| `shaken_shuffled` | The same, shuffled | 1/16 | 2.4 s | 4.5 s | 0.03 | 780 MB |
-| `shaken_batches` | In order, 4,000 triangles at a time | 1/16 | 2.9 s | 4.7 s | 0.05 | 840 MB |
-| `shaken_singly` | Shuffled, one triangle at a time | 1/16 | 3.1 s | 5.9 s | 0.05 | 840 MB |
-| `shaken_wide` | Shuffled and whole | 0.9 | 3.6 s | 9.2 s | 25 | 810 MB |
-| `sparse` | The lattice, shuffled | 0.0013 | 8.0 s | 11 s | 0.11 | 2,550 MB |
-| `packed` | The same | 0.99 | 10 s | 21 s | 105 | 1,850 MB |
+| `seams` | A ring whose seams don't quite meet | 1e-5 | 1.6 s | 2.0 s | 0.02 | 490 MB |
+| `tiny` | The sheet | 2^-100 | 1.3 s | 1.5 s | 0.02 | 490 MB |
+| `huge` | The sheet, into one vertex | 4,096 | 0.6 s | 1.0 s | 0.01 | 200 MB |
+| `doubled` | The doubled sheet | 0.75 | 1.2 s | 1.7 s | 3 | 450 MB |
+| `shaken` | The shaken sheet | 1/16 | 2.6 s | 5.3 s | 0.03 | 800 MB |
+| `shaken_shuffled` | The same, shuffled | 1/16 | 3.5 s | 6.9 s | 0.03 | 780 MB |
+| `shaken_batches` | In order, 4,000 triangles at a time | 1/16 | 3.1 s | 5.9 s | 0.05 | 840 MB |
+| `shaken_singly` | Shuffled, one triangle at a time | 1/16 | 3.7 s | 7.5 s | 0.05 | 840 MB |
+| `shaken_wide` | Shuffled and whole | 0.9 | 4.8 s | 11 s | 25 | 810 MB |
+| `shaken_tight` | The same, so that the flush keeps many corners | 1/32 | 4.9 s | 8.6 s | 0.06 | 1,280 MB |
+| `sparse` | The lattice, shuffled | 0.0013 | 8.8 s | 15 s | 0.11 | 2,550 MB |
+| `packed` | The same | 0.99 | 11 s | 24 s | 105 | 1,850 MB |
 
-The last two are the slowest kind that we know, since every corner becomes a vertex. After any of
-them, `drop_collapsed` takes at most 0.35 s, on one core.
+The last two are the slowest kind that we know to weld whole, since every corner becomes a vertex.
+After any of them, `drop_collapsed` takes at most 0.6 s, on one core.
+
+Flushing often costs most when nearly every corner has to be kept. The shuffled lattice with a tolerance
+of 1 takes 5 s and 480 MB whole. With a flush every 4,000 triangles it takes 13 s and 1,190 MB, and with
+one after every triangle, 31 s.
 
 ## What's proved, and what's tested
 Proved, for every input and seed:
@@ -145,11 +159,15 @@ Proved, for every input and seed:
   `weld`, and for a `Welder` through any batches and flushes, as long as no `add` has failed. The
   proof goes through the real code of all three stages, and of the welder that goes a corner at a
   time.
-- **With a tolerance, each corner takes the first vertex that's near it,** or else is copied as the
-  next. So each corner without a NaN is near its vertex, no two vertices are near each other, equal
-  corners share a vertex, and the seed and the batches change nothing. That holds for `weld_within`,
-  and for a `Welder` as long as no `add` has failed. "Near" there is what `is_near` says. That it
-  goes by the true difference is only tested.
+- **With a tolerance, each corner takes the nearest vertex so far that's near it,** and the
+  lowest-numbered in a tie, or else is copied as the next. A corner that equals an earlier one takes
+  that one's vertex instead. So each corner without a NaN is near its vertex, no two vertices are near
+  each other, equal corners share a vertex, and the seed and the batches change nothing.
+- **Taking the nearest changes only indices, and only for the better.** The vertices are those that
+  taking the lowest-numbered near one would give, and a corner passes that one over only for a closer.
+- Those two hold for `weld_within`, and for a `Welder` as long as no `add` has failed. "Near" there is
+  what `is_near` says, and "nearest" and "closer" go by `distance`. That those two functions measure
+  as described above is only tested.
 - A tolerance is refused exactly when it's negative, infinite or NaN, and either zero keeps the rules
   for no tolerance.
 - **Dropping reports just the collapsed triangles,** and leaves the others in order, with their
@@ -185,7 +203,8 @@ types used here.
 
 Only tested:
 - `entries` visits each entry once.
-- `is_near` agrees with whole-number arithmetic, at the edge of tolerances of every size.
+- `is_near` agrees with whole-number arithmetic, at the edge of tolerances of every size, and
+  `distance` agrees with plain subtraction.
 - What's left in a mesh after `add` fails. Those tests lower the limit, and none reaches 2^32.
 - The built welder gives a plain one's mesh, bit for bit, with and without a tolerance, on one to
   four cores (test/cores.sh).

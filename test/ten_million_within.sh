@@ -9,7 +9,7 @@ stet build bench/main.stet -o "$folder/bench"
 "$folder/bench" within > "$folder/report"
 cat "$folder/report"
 
-# Each weld should take ten seconds at most, and each drop under one. The limits leave room for a
+# Each weld should take about ten seconds at most, and each drop under one. The limits leave room for a
 # slow, busy machine. Only the three jobs whose cells are crowded may waste many comparisons.
 awk '
   { most_wasted = $1 == "packed:" ? 125 : $1 == "shaken_wide:" ? 30 : $1 == "doubled:" ? 3.5 : 0.15 }
