@@ -32,7 +32,7 @@ in batches, make a `Welder`, `add` each batch and call `finish`.
 - Corners share a vertex exactly when their coordinates are equal, unless you give a tolerance.
 - 0 and -0 are equal, and a vertex has the signs of the first corner that was there.
 - A NaN is equal to nothing, so each corner that has one gets its own vertex.
-- Welding drops and turns no triangle, even if its corners coincide.
+- Welding drops no triangle, even if its corners coincide, and keeps its corners in their order.
 - Indices are `u32`, so it fails with `TooManyVertices` past 2^32 vertices.
 - A large mesh is welded on every core, and is the same on any number of them. `STET_CORES` limits
   how many are used.
@@ -152,48 +152,46 @@ of 1 takes 5 s and 480 MB whole. With a flush every 4,000 triangles it takes 13 
 one after every triangle, 31 s.
 
 ## What's proved, and what's tested
-Proved, for every input and seed:
-- **Without a tolerance, the mesh follows the rules** (rules.stet). Corners share a vertex exactly
-  when their coordinates are equal. Each triangle keeps its place, positions and corner order.
-  Vertices come in the order first met, and each is a copy of the first corner there. That holds for
-  `weld`, and for a `Welder` through any batches and flushes, as long as no `add` has failed. The
-  proof goes through the real code of all three stages, and of the welder that goes a corner at a
-  time.
+Proved of the welder, for every input and seed, whole or through any batches and flushes:
+- **Without a tolerance, corners share a vertex exactly when their coordinates are equal.** Each
+  triangle keeps its place, positions and corner order. Vertices come in the order first met, and each
+  is a copy of the first corner there.
 - **With a tolerance, each corner takes the nearest vertex so far that's near it,** and the
   lowest-numbered in a tie, or else is copied as the next. A corner that equals an earlier one takes
   that one's vertex instead. So each corner without a NaN is near its vertex, no two vertices are near
   each other, equal corners share a vertex, and the seed and the batches change nothing.
-- **Taking the nearest changes only indices, and only for the better.** The vertices are those that
-  taking the lowest-numbered near one would give, and a corner passes that one over only for a closer.
-- Those two hold for `weld_within`, and for a `Welder` as long as no `add` has failed. "Near" there is
-  what `is_near` says, and "nearest" and "closer" go by `distance`. That those two functions measure
-  as described above is only tested.
-- A tolerance is refused exactly when it's negative, infinite or NaN, and either zero keeps the rules
+- **No corner is farther from its vertex than from the lowest-numbered one that's near it.** Taking that
+  one instead would give the same list of vertices. These rules are about corners, so a tolerance can
+  still collapse a triangle or turn it over.
+- A tolerance is refused exactly when it's negative, infinite or NaN. One of 0 or -0 keeps the rules
   for no tolerance.
-- **Dropping reports just the collapsed triangles,** and leaves the others in order, with their
-  positions and the same corners sharing vertices. Those are numbered as first met, with none unused.
+- **Dropping reports just the collapsed triangles.** The others keep their order and positions, and
+  corners that shared a vertex still do. The vertices are numbered as first met, with none unused.
 - Up to 2^32 corners are never refused. A `Welder` refuses a batch only when it has 2^32 vertices,
-  and never has more. Every point in a join has an id.
-- **The map answers as a list of pairs does,** and has its size, through any series of `get`,
-  `insert`, `get_or_insert`, `remove`, `reserve` and `clear` (proved.stet). `has` agrees with `get`,
-  and changing a value in place changes no other. That's for any key type and however poor a hash,
-  provided that equal keys have equal hashes.
-- **The map's searches end,** as do the loops that place and remove an entry. Its control bytes and
-  overflow counts are always right, and at least one slot in eight is empty.
-- **A map grows only with its size,** to a capacity of at most four times its entries and the room
-  that was reserved. Each rebuild either doubles it or leaves half of it to spare.
-- The map's `wasted_comparisons` counts every comparison that `insert`, `get_or_insert` or `remove`
-  makes, apart from the one that finds the key. That's proved for `Int` keys, provided that the map
-  compares them only through `is_same_key`.
-- Testing a word of control bytes finds just the bytes that testing them one by one would.
-- Equal corners have one 64-bit hash, and changing one coordinate's bits always changes it, apart
-  from a zero's sign or a NaN's bits. Fingerprints keep 32 of those bits, and so can still collide.
-- The arithmetic on control bytes, and the package's own hashing, never panic.
+  and never has more.
+- Equal corners have one hash, and its arithmetic never lets two coordinates hide a change in the
+  third. Different points can still collide.
+
+Proved of the map:
+- **It answers as a list of pairs does,** and has its size, through any series of `get`, `insert`,
+  `get_or_insert`, `remove`, `reserve` and `clear` (proved.stet). `has` agrees with `get`, and changing
+  a value in place changes no other. That's for any key type and however poor a hash, provided that
+  equal keys have equal hashes.
+- **Searching, placing an entry and removing one always end.** At least one slot in eight is empty.
+- **It grows only with its size.** It never grows to more than four times what it needs at that
+  moment, counting room that you reserve. Each rebuild at least doubles it, or leaves half of it to spare.
+- With `Int` keys, its `wasted_comparisons` counts every comparison that `insert`, `get_or_insert` or
+  `remove` makes, apart from the one that finds the key. The proof sees only those made through
+  `is_same_key`, which is how the map compares keys.
+- Testing eight control bytes at once finds just the bytes that testing them one by one would.
 
 Where those proofs stop:
-- Apart from the last, they don't rule out a panic. The map's and the welder's indexes and counts are
-  checked at run time, and so is the limit of eight cubes around a point. That the welder's own loops
-  end is only tested.
+- "Near" is whatever `is_near` says, and "nearest" and "farther" go by `distance`. That those two
+  functions measure as this page describes is only tested.
+- The rules for a mesh cover a `Welder` only as long as no `add` has failed.
+- They don't rule out a panic, except in the arithmetic on control bytes and in the package's own
+  hashing. Other indexes and counts are checked at run time, and so is the limit of eight cubes around
+  a point. That the welder's own loops end is only tested.
 - They take a parallel loop to give a plain loop's result, as Stet promises.
 - They take any NaN as a copy of any other. So do the tests, since Stet gives every NaN the same
   bits.
@@ -212,10 +210,11 @@ Only tested:
   welder keeps to a budget that one more byte for each corner would overspend.
 - The welder's count of wasted comparisons. It leaves out the one that a corner with a NaN can cost,
   and those made once the mesh has all the vertices that it can hold.
-- Another seed parts keys or points that were made to collide. That `weld` and `weld_within` hand
-  their seed on is proved.
+- Your seed reaches the hashes, and so parts keys or points that were made to collide. Only the first
+  step is proved, which is that `weld` and `weld_within` give it to the welder that they start.
 - The time that ten million triangles take to weld and to drop, and that few comparisons are wasted
   on a ball, a lattice and flat sheets. Someone who knows the seed can still choose points that
   collide.
 
-proofs/ has the lemmas. `stet doc FILE --code` prints a file without its claims and proof steps.
+rules.stet states the welder's rules, and proofs/ has the lemmas. `stet doc FILE --code` prints a file
+without its claims and proof steps.

@@ -27,8 +27,8 @@ owner may accept this, but README.md and NOTES.md give no such warning.
    made a flat sheet of 100 by 100 unit squares, moved each shared point by up to 0.24 in x and y, and
    welded it with tolerance 1. Taking the lowest-numbered vertex turns 295 of its 20,000 triangles over,
    and the program turns 84. Shuffled, those are 301 and 230. With tolerance 0.5, none turns. The caller
-   isn't told, `drop_collapsed` keeps them, and README.md says "Welding drops and turns no triangle",
-   which is true only of the corners' order.
+   isn't told, and `drop_collapsed` keeps them. README.md said "Welding drops and turns no triangle",
+   which is true only of the corners' order, so I've reworded it.
 2. **A repeated corner doesn't take the nearest vertex** (NOTES.md's open question). With tolerance 1,
    [0, 1, 1.5] [1, 0, 9] gives 0 0 1 0 0 2, and so the second triangle collapses. The ticket's words give
    0 0 1 1 0 2. I'd keep it as it is: on the sheet above, in order, those words would split 1,300 of the
