@@ -54,3 +54,47 @@ example prints what it says, and a program that imports the package can be relea
   `entries`. I also filled, copied and turned over maps of evenly spaced, text and 3D keys, under three seeds.
 
 I didn't try the limit of 2^32 vertices, or an `add` that fails there, since that needs over 48 GB.
+
+## 2027-01-07, of b741f92
+This review looked where the one above didn't. I found no wrong mesh, wrong answer from the map or panic,
+and no new bug in the code. The bug above is still open, since no code has changed.
+
+### One figure in README.md is too low
+It says that a corner kept after a `flush` "takes 20 to 40 bytes", and more only while their map grows.
+At rest, it takes 25 to 49. With tolerance 1, I added a triangle at the origin, and then different corners
+0.6 to 0.85 from it, with a flush every 10,000 triangles. 7,320,000 of them held 181 MB, and 7,380,000 held
+361 MB, beyond what as many corners 0.1 to 0.35 from it did.
+
+### For the owner to decide
+1. **Emptying a map by taking any entry takes quadratic time.** Fill a `FlatMap<Int, Int>`, and then
+   remove the first key that `entries` gives until none is left, as a caller might to walk a mesh's islands.
+   50,000 keys took 4 s, 100,000 took 17 s and 200,000 took **76 s**. The map has no other way to give
+   just one key. Likewise, once a map had held five million keys, 1,000 rounds of `clear` and ten inserts
+   took 17 s. NOTES.md says that both calls take time for the whole capacity, so I don't count this as a
+   bug, but README.md and the comments on the two calls don't warn of it.
+2. **A tolerance is slow on tiny meshes.** Ten million triangles, each welded by itself with `weld_within`,
+   took 28 s, against 2 s with no tolerance. In meshes of 700 they took 3 to 9 s. The time is linear,
+   but README.md times small meshes only without a tolerance.
+
+### What I tried
+- **`add` failing at the limit on vertices,** in a scratch copy with one added function that lowers the limit.
+  I ran 30,060 welders, with tolerances of 0, 0.25 and 1 and limits up to 327,681, against a model that I wrote
+  from NOTES.md. They went on through 392,000 failed calls, with flushes, and with copies finished on the
+  way. Every refusal and mesh agreed. The real limit of 2^32 is still untried.
+- **Larger meshes,** in batches, with every corner checked. 100 million triangles took 4 s, or 13 s with a
+  tolerance. 720 million, which is over 2^31 indices, took 28 s, and peaked at twice the mesh's memory.
+- **Several callers at once.** 24 welds from a parallel loop, and from tasks, gave the meshes that they give
+  alone. Neither `STET_CORES=64` nor four programs sharing four cores stalled a weld.
+- **Wasm and JavaScript builds** gave plain.stet's meshes on 308 awkward inputs. Wasm welded ten million
+  triangles in under 4 s.
+- **The limit of eight cubes around a point,** which isn't proved. For 54 tolerances, from the least float to
+  the largest, I tried every coordinate from 2^22 to 2^28 tolerances out, where rounding widens the reach.
+  None panicked.
+- **The map, with an importer's own types,** against std's, for a million steps that included copies of it.
+  Those had keys and values that own memory, optional values, and a `hash` that allocates. That program
+  can also be released.
+- **Weak hashes and unlucky seeds.** With a `hash` that returns the key, 3,240 spacings wasted at most 1.9
+  comparisons a key, as README.md says. Seven regular shapes under 306 seeds wasted at most 0.08 a corner,
+  or 0.16 with a tiny tolerance.
+- **README.md's two tables.** All twenty jobs took about the time that it gives, and wasted what it says.
+  The solid lattice in blocks of 8,000 points took 10 to 14 s, even with subnormal or huge coordinates.
