@@ -147,6 +147,18 @@ test "a flat sheet wastes few comparisons at any height" (height: u32) {
   expect waste_of(sheet) < 3 * sheet.size / 50
 }
 
+test "a flush after each batch wastes few comparisons" {
+  sheet = plain.sheet(100, 2, 0.0)
+  var welder = each(Welder(), Welder.within(0.0))
+  for batch in sheet.chunks(40) {
+    welder.add(batch)
+    welder.flush()
+  }
+
+  expect welder.wasted_comparisons() < 3 * sheet.size / 5
+  expect_same_mesh(welder.finish(), weld(sheet))
+}
+
 // The ways that a welder's triangles can go.
 type Route = one_patch | patches | loose | by_corner
 
