@@ -69,6 +69,11 @@ test "a corner that comes again keeps its vertex, though a nearer one has appear
   expect_mesh_of(on_x_axis([0.0, 1.0, 1.5, 1.0, 5.0, 9.0]), 1.0, expected)
 }
 
+test "a corner that comes again keeps its vertex, though its triangle collapses" {
+  expected = Mesh { vertices: on_x_axis([0.0, 1.5, 9.0]), indices: [0, 0, 1, 0, 0, 2] }
+  expect_mesh_of(on_x_axis([0.0, 1.0, 1.5, 1.0, 0.0, 9.0]), 1.0, expected)
+}
+
 test "equal infinities add nothing to a distance" {
   endless = F32.infinity()
   triangles = [

@@ -23,6 +23,24 @@ test "both zeros are one vertex, which keeps the first corner's signs" {
   expect mesh.vertices.map(bits) == [[0x8000_0000, 0, 0x8000_0000]]
 }
 
+test "flushing changes nothing about zeros, NaNs or infinities" {
+  (lost, endless) = (at(F32.nan(), 0.0), at(F32.infinity(), 0.0))
+  var welder = Welder()
+  for triangle in [
+    [at(-0.0, 0.0), at(1.0, 0.0), lost],
+    [at(0.0, -0.0), lost, at(1.0, 0.0)],
+    [endless, endless, at(0.0, 0.0)],
+  ] {
+    welder.add([triangle])
+    welder.flush()
+  }
+
+  expect_same_mesh(welder.finish(), Mesh {
+    vertices: [at(-0.0, 0.0), at(1.0, 0.0), lost, lost, endless],
+    indices: [0, 1, 2, 0, 3, 1, 4, 4, 0],
+  })
+}
+
 test "there's no tolerance, so the next float along is another vertex" {
   expect weld([[at(1.0, 0.0), at(F32(1).nextafter(2.0), 0.0), at(1.0, 0.0)]]).indices == [0, 1, 0]
 }
@@ -157,6 +175,38 @@ test "a flush after each batch wastes few comparisons" {
 
   expect welder.wasted_comparisons() < 3 * sheet.size / 5
   expect_same_mesh(welder.finish(), weld(sheet))
+}
+
+// A test can't time the welder, but going over its vertices again takes memory and comparisons.
+test "however it's batched and flushed, the work is in proportion to the corners" (seed: u64) {
+  set_time_limit(120s)
+  var rng = random.new(seed), triangles = plain.sheet(30 + rng.below(60), 2, 0.0)
+  match rng.below(3) {
+    0 => rng.shuffle(edit triangles)
+    1 => triangles = plain.triangles_of(List.filled_by(3 * triangles.size, n => at(F32(n), 1.0)))
+    else => {}
+  }
+
+  // The batches come in runs of one size, so that large and tiny ones follow each other.
+  var welder = Welder(seed), rest = triangles[..]
+  bytes = sim.bytes_allocated(() => {
+    while not rest.is_empty() {
+      (size, flush_every) = (1 + rng.below(1 << rng.below(14)), 1 + rng.below(3))
+      run = rest.first_items(size * (1 + rng.below(100)))
+      for number, batch in run.chunks(size) {
+        welder.add(batch)
+        if number % flush_every == 0 { welder.flush() }
+      }
+
+      rest = rest[run.size..]
+    }
+
+    welder.flush()
+  })
+
+  expect welder.wasted_comparisons() < 3 * triangles.size / 5
+  expect bytes < 250 * 3 * triangles.size
+  expect_same_mesh(welder.finish(), weld(triangles))
 }
 
 // The ways that a welder's triangles can go.

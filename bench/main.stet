@@ -1,11 +1,13 @@
 // Times a sculpting program's work on ten million triangles, and checks each answer.
 //
-// With no arguments, it does each job that has no tolerance once, and `bench within` does the
-// others. `bench JOB REPEATS` does one, and reports its median.
+// With no arguments, it does each of this file's jobs once. `bench within` does those that have a
+// tolerance, and `bench flushing` those that flush often. `bench JOB REPEATS` does one, and reports
+// its median.
 import random
 import weld { Mesh, Triangle, Welder }
 import weld/flat_map { FlatMap }
 import weld/hashing { Hashable }
+import ./flushing
 import ./shapes { ball_vertex_count, triangle_count }
 import ./within
 
@@ -149,8 +151,15 @@ fn main() -> u8 {
       if within.Job.from_name(name.utf8_lossy()) is some(job)
         and count.to_int() is some(n)
         and n > 0 => within.measure(job, n)
+    [word] if word.utf8_lossy() == "flushing" => {
+      for job in flushing.Job.all { flushing.measure(job, 1) }
+    }
+    [name, count]
+      if flushing.Job.from_name(name.utf8_lossy()) is some(job)
+        and count.to_int() is some(n)
+        and n > 0 => flushing.measure(job, n)
     else => {
-      Log.line("usage: bench [within | JOB REPEATS]")
+      Log.line("usage: bench [within | flushing | JOB REPEATS]")
       return 2
     }
   }

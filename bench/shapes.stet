@@ -56,12 +56,12 @@ pub const ring_vertex_count = columns * rings
 pub const sheet_vertex_count = (columns + 1) * (rings + 1)
 
 // Two triangles for each square of a grid, given where each of its points is.
-fn surface(point_at: fn(Int, Int) -> Point) -> List<Triangle> {
-  var triangles = List<Triangle>(), above = List.filled_by(columns + 1, at => point_at(at, 0))
-  triangles.reserve_exact(triangle_count)
-  for row in 1..=rings {
-    below = List.filled_by(columns + 1, at => point_at(at, row))
-    for at in 0..columns {
+fn surface(width: Size, height: Size, point_at: fn(Int, Int) -> Point) -> List<Triangle> {
+  var triangles = List<Triangle>(), above = List.filled_by(width + 1, at => point_at(at, 0))
+  triangles.reserve_exact(2 * width * height)
+  for row in 1..=height {
+    below = List.filled_by(width + 1, at => point_at(at, row))
+    for at in 0..width {
       triangles.push([above[at], below[at], above[at + 1]])
       triangles.push([above[at + 1], below[at], below[at + 1]])
     }
@@ -74,18 +74,20 @@ fn surface(point_at: fn(Int, Int) -> Point) -> List<Triangle> {
 
 // Its seams are worked out once from angle 0 and once from a full turn, and so don't quite meet.
 pub fn cracked_ring() -> List<Triangle> {
-  surface((column, row) => {
+  surface(columns, rings, (column, row) => {
     (turn, twist) = (tau * F64(column) / F64(columns), tau * F64(row) / F64(rings))
     radius = 3.0 + twist.cos()
     Point { x: F32(radius * turn.cos()), y: F32(radius * turn.sin()), z: F32(twist.sin()) }
   })
 }
 
-pub fn sheet() -> List<Triangle> { surface((x, y) => Point { x: F32(x), y: F32(y), z: 0.0 }) }
+pub fn sheet(width: Size = columns, height: Size = rings) -> List<Triangle> {
+  surface(width, height, (x, y) => Point { x: F32(x), y: F32(y), z: 0.0 })
+}
 
 // Its last row and column are its first again, so it's joined up as the ring should be.
 pub fn wrapped_sheet() -> List<Triangle> {
-  surface((x, y) => Point { x: F32(x % columns), y: F32(y % rings), z: 0.0 })
+  surface(columns, rings, (x, y) => Point { x: F32(x % columns), y: F32(y % rings), z: 0.0 })
 }
 
 pub const half_sheet_vertex_count = (columns + 1) * (rings / 2 + 1)
