@@ -7,9 +7,9 @@ pub module
 
 import ./block { max_points }
 import ./bulk { BulkWelder }
+import ./catalog { Catalog }
 import ./collapsed
-import ./flat_map { FlatMap }
-import ./geometry { Position, position_of }
+import ./geometry
 import ./nearness { Tolerance }
 import ./proofs/choosing
 import ./proofs/covering { is_welded }
@@ -205,7 +205,7 @@ pub fn Welder.flush(edit self) {
 pub fn Welder.wasted_comparisons(self) -> Int {
   match @method {
     :in_bulk(bulk) => bulk.wasted_comparisons
-    :by_corner(welder) => welder.wasted_before + welder.index_at.wasted_comparisons
+    :by_corner(welder) => welder.wasted_before + welder.catalog.wasted_comparisons()
     :tolerant(welder) => welder.wasted_comparisons()
   }
 }
@@ -231,30 +231,16 @@ pub fn Welder.finish(take self) -> Mesh {
 }
 
 // Welds a corner at a time, with one map of every vertex.
-type CornerWelder { mesh: Mesh, index_at: FlatMap<Position, u32>, wasted_before: Int }
-  claim is_index_of(@index_at, @mesh.vertices)
-
-spec fn is_index_of(index_at: FlatMap<Position, u32>, vertices: [Point]) -> Bool {
-  (every vertex in vertices {
-    if position_of(vertex) is some(key) { index_at.value_of(key) is not none }
-  })
-    and every key: Position {
-      if index_at.value_of(key) is some(index) {
-        index < vertices.size and position_of(vertices[index]) == key
-      }
-    }
-}
+type CornerWelder { mesh: Mesh, catalog: Catalog, wasted_before: Int }
+  claim @catalog.lists(@mesh.vertices)
 
 // Goes on from a mesh that's welded already.
 fn CornerWelder.new(take mesh: Mesh, seed: u64, wasted_before: Int = 0) -> CornerWelder {
   claim identical(result.mesh, mesh)
 
-  var index_at = FlatMap<Position, u32>.new(seed)
-  for index, vertex in mesh.vertices {
-    if position_of(vertex) is some(key) { index_at.insert(key, u32(index)) }
-  }
-
-  CornerWelder { mesh, index_at, wasted_before }
+  var catalog = Catalog(seed)
+  catalog.catch_up(mesh.vertices)
+  CornerWelder { mesh, catalog, wasted_before }
 }
 
 // How many triangles ahead the map's memory is asked for.
@@ -281,7 +267,7 @@ fn CornerWelder.add(
 
     invariant if was_welded { is_welded(corners[..done], @mesh.indices, @mesh.vertices) }
 
-    if triangles.get(at + lookahead) is some(upcoming) { @prefetch(upcoming) }
+    if triangles.get(at + lookahead) is some(upcoming) { @catalog.prefetch(upcoming) }
     var indices = [u32(0); 3]
     for number, corner in triangle {
       invariant if was_welded {
@@ -301,12 +287,6 @@ fn CornerWelder.add(
   }
 }
 
-fn CornerWelder.prefetch(self, triangle: Triangle) {
-  for corner in triangle {
-    if position_of(corner) is some(key) { @index_at.prefetch(key) }
-  }
-}
-
 // Returns the index of a corner's vertex, which it adds if there is none yet.
 inline fn CornerWelder.index_for(edit self, corner: Point, max_vertices: Int) -> u32
     fails TooManyVertices {
@@ -319,20 +299,9 @@ inline fn CornerWelder.index_for(edit self, corner: Point, max_vertices: Int) ->
       and every vertex in old @mesh.vertices { vertex != corner })
   claim if fails { identical(@mesh.vertices, old @mesh.vertices) }
 
-  prove every vertex in @mesh.vertices {
-    (vertex == corner)
-      == (position_of(vertex) is not none and position_of(vertex) == position_of(corner))
-  }
-
-  position = position_of(corner)
   if @mesh.vertices.size == max_vertices {
-    if position is some(key) and @index_at.get(key) is some(index) { return index }
-    fail TooManyVertices {}
+    return @catalog.find(corner, @mesh.vertices) else fail TooManyVertices {}
   }
 
-  // NaNs stay out of the map, where each would be compared in vain with all of those before it.
-  next = u32(@mesh.vertices.size)
-  index = if position is some(key) { @index_at.copy_or_insert(key, next) } else { next }
-  if index == next { @mesh.vertices.push(corner) }
-  index
+  @catalog.index_for(corner, edit @mesh.vertices)
 }

@@ -50,7 +50,7 @@ test "each corner with a NaN gets its own vertex, without a search" {
   var welder = Welder { ..Welder(), max_vertices: each(2001, 1 << 32) }
   welder.add(List.filled(1000, [lost, at(1.0, 2.0), lost]))
   welder.flush()
-  if welder.method is :by_corner(inner) { expect inner.index_at.size == 1 }
+  if welder.method is :by_corner(inner) { expect inner.catalog.index_at.size == 1 }
   expect welder.wasted_comparisons() == 0
   mesh = welder.finish()
   expect mesh.vertices.size == 2001 and mesh.indices[..6] == [0, 1, 2, 3, 1, 4]

@@ -1,0 +1,86 @@
+// A map from positions to vertices, for welding a corner at a time.
+
+import ./flat_map { FlatMap }
+import ./geometry { Point, Position, position_of }
+import ./proofs/covering { is_next_index }
+
+// It has been given the first `size` of a mesh's vertices, which its owner keeps.
+pub type Catalog { pub readonly index_at: FlatMap<Position, u32>, pub readonly size: Size = 0 }
+
+// Whether it has just these vertices.
+pub spec fn Catalog.lists(self, vertices: [Point]) -> Bool {
+  @size == vertices.size
+    and (every vertex in vertices {
+      if position_of(vertex) is some(key) { @index_at.value_of(key) is not none }
+    })
+    and every key: Position {
+      if @index_at.value_of(key) is some(index) {
+        index < vertices.size and position_of(vertices[index]) == key
+      }
+    }
+}
+
+pub fn Catalog.new(seed: u64) -> Catalog {
+  claim result.lists([])
+
+  Catalog { index_at: FlatMap.new(seed) }
+}
+
+pub fn Catalog.wasted_comparisons(self) -> Int { @index_at.wasted_comparisons }
+
+// Adds the vertices that it doesn't have yet.
+internal fn Catalog.catch_up(edit self, vertices: [Point]) {
+  proved require @size <= vertices.size, @lists(vertices[..@size])
+  claim @lists(vertices)
+
+  for index in @size..vertices.size {
+    invariant @lists(vertices[..index])
+
+    if position_of(vertices[index]) is some(key) { @index_at.insert(key, u32(index)) }
+    @size += 1
+  }
+}
+
+pub fn Catalog.prefetch(self, points: [Point]) {
+  for point in points {
+    if position_of(point) is some(key) { @index_at.prefetch(key) }
+  }
+}
+
+// Returns the index of the vertex that equals a corner, if there is one.
+internal inline fn Catalog.find(self, corner: Point, vertices: [Point]) -> u32? {
+  proved require @lists(vertices)
+  claim if result is some(index) {
+    index < vertices.size and vertices[index] == corner
+  } else {
+    every vertex in vertices { vertex != corner }
+  }
+
+  proof matches_by_position(corner, vertices)
+  @index_at.get(try position_of(corner))
+}
+
+// Returns the index of a corner's vertex, which it adds if there is none yet.
+internal inline fn Catalog.index_for(edit self, corner: Point, edit vertices: List<Point>) -> u32 {
+  proved require @lists(vertices)
+  claim @lists(vertices) and is_next_index(result, corner, old vertices, vertices)
+
+  proof matches_by_position(corner, vertices)
+
+  // NaNs stay out of the map, where each would be compared in vain with all of those before it.
+  next = u32(vertices.size)
+  index = if position_of(corner) is some(key) { @index_at.copy_or_insert(key, next) } else { next }
+  if index == next {
+    vertices.push(corner)
+    @size += 1
+  }
+
+  index
+}
+
+proof fn matches_by_position(corner: Point, vertices: [Point]) {
+  claim every vertex in vertices {
+    (vertex == corner)
+      == (position_of(vertex) is not none and position_of(vertex) == position_of(corner))
+  }
+}
