@@ -4,6 +4,7 @@ part proofs/stages
 
 import parallel
 import ./block { Block }
+import ./catalog { Catalog }
 import ./geometry { Mesh, Point, Triangle, origin }
 import ./join { Join }
 import ./neighbors
@@ -23,6 +24,12 @@ pub data Sizes {
   shard: Int = 24_000,     // A map of this many fingerprints fits in a core's cache.
 }
 
+// With more, the joins of a small mesh in no order could waste over 0.2 comparisons per corner.
+const rejoins_per_corner = 2
+
+// Fewer than this are looked up without being made into a patch, which would allocate.
+const few_triangles = 64
+
 // The triangles so far are in three stages: the first have been joined, the next are in patches,
 // and the last are waiting.
 pub type BulkWelder {
@@ -32,6 +39,8 @@ pub type BulkWelder {
   indices: Pile<u32> = Pile.new(0),
   unjoined: List<Unjoined> = [],
   waiting: Pile<Triangle> = Pile.new([origin; 3]),
+  catalog: Catalog? = none,  // Only a welder that's flushed often needs it.
+  spent_corners: Int = 0,    // How many have paid for a flush.
   pub readonly wasted_comparisons: Int = 0,
   indexed: ProofOnly<List<Point>> = proof_only([]),  // The corners that aren't waiting.
 }
@@ -123,9 +132,25 @@ internal fn BulkWelder.flush(edit self) {
     return
   }
 
+  if (@waiting.size > 0 or not @unjoined.is_empty()) and not @pay_for_join() {
+    @look_up()
+    return
+  }
+
   @weld_waiting()
   _ = @waiting.take_items()  // This frees its memory before the join needs more.
   @join([])
+}
+
+// A join is the faster way to flush, but it goes over every vertex again. So each corner pays for
+// going over a few, which keeps the time in proportion and is always enough for the first flush.
+// Corners that can't pay are looked up instead, and aren't saved toward a later join.
+fn BulkWelder.pay_for_join(edit self) -> Bool {
+  // Even a join of few vertices takes about as long as a patch.
+  price = (@vertices.size + 3 * @sizes.patch) / rejoins_per_corner
+  unspent = @indices.size + 3 * @waiting.size - @spent_corners
+  @spent_corners += min(price, unspent)
+  price <= unspent
 }
 
 // Leaves the welder empty.
@@ -138,6 +163,8 @@ internal fn BulkWelder.take_mesh(edit self) -> Mesh {
   @flush()
 
   @indexed = proof_only([])
+  @catalog = none
+  @spent_corners = 0
   Mesh { vertices: @vertices.take(), indices: @indices.take_items() }
 }
 
@@ -253,6 +280,31 @@ fn weld_each(
   parallel.map_parts(edit indices, bounds, (number, edit own) => {
     weld_patch(patch_at(triangles, number, size), edit own, seed)
   })
+}
+
+// Welds the patches and the waiting triangles onto the vertices so far, on one core.
+fn BulkWelder.look_up(edit self) {
+  if @waiting.size >= few_triangles { @weld_waiting() }
+  if @catalog is none { @catalog = Catalog(@seed) }
+  edit catalog = @catalog else panic("it has just been made")
+  wasted_before = catalog.wasted_comparisons()
+  catalog.catch_up(@vertices)
+  for number, welded in @unjoined {
+    end = @unjoined.get(number + 1)?.start else @indices.size
+    var renumbered = List.filled(welded.vertices.size, u32(0))
+    catalog.weld(welded.vertices, edit renumbered, edit @vertices)
+    renumber(edit @indices.items()[welded.start..end], renumbered)
+  }
+
+  @unjoined.clear()
+  for triangle in @waiting.items() {
+    var indices = [u32(0); 3]
+    catalog.weld(triangle, edit indices, edit @vertices)
+    @indices.extend(indices)
+  }
+
+  @waiting.clear()
+  @wasted_comparisons += catalog.wasted_comparisons() - wasted_before
 }
 
 // Welds the vertices so far, the patches and then some loose triangles into one mesh.

@@ -14,14 +14,58 @@ test "any sizes and batches give the plain welder's mesh, in order or shuffled" 
   }
 
   var welder = BulkWelder(seed, sizes), rest = corners[..]
+  flush_odds = [1, 3, 20][rng.below(3)]
   while not rest.is_empty() {
     batch = rest.first_items(3 * rng.below(2 << rng.below(8)))
     welder.add(plain.triangles_of(batch))
     rest = rest[batch.size..]
-    if rng.below(20) == 0 { welder.flush() }
+    if rng.below(flush_odds) == 0 { welder.flush() }
   }
 
   expect_same_mesh(welder.take_mesh(), weld_by_std(corners))
+}
+
+test "a welder that flushes only at the end has no catalog, whatever its batches" (seed: u64) {
+  var rng = random.new(seed)
+  sizes = Sizes { patch: 1 + rng.below(40), round: 1 + rng.below(3), backlog: rng.below(300) }
+  var welder = BulkWelder(seed, sizes)
+
+  // A welder with a tolerance takes the mesh at each of its flushes.
+  for _ in 0..2 {
+    var count = 0
+    for _ in 0..rng.below(8) {
+      corners = List.filled_by(3 * rng.below(2 << rng.below(7)), n => plain.at(F32(count + n), 0.0))
+      welder.add(plain.triangles_of(corners))
+      count += corners.size
+    }
+
+    for _ in 0..3 { welder.flush() }
+    expect welder.catalog is none
+    expect welder.take_mesh().vertices.size == count
+  }
+}
+
+test "a large batch between frequent flushes is joined, and the catalog then catches up" {
+  var rng = random.new(4), welder = BulkWelder(0, Sizes { patch: 20, round: 2 })
+  triangles = plain.mixed_triangles(edit rng, 200)
+  for triangle in triangles[..100] {
+    welder.add([triangle])
+    welder.flush()
+  }
+
+  listed = welder.vertices.size
+  expect welder.catalog?.size == listed
+  welder.add(triangles[100..])
+  welder.flush()
+  expect welder.catalog?.size == listed and welder.vertices.size > listed
+
+  for triangle in triangles {
+    welder.add([triangle])
+    welder.flush()
+  }
+
+  expect welder.catalog?.size == welder.vertices.size
+  expect_same_mesh(welder.take_mesh(), weld_by_std(corners_of(triangles + triangles)))
 }
 
 test "a long stream over few places doesn't pile up unjoined vertices" {

@@ -2,7 +2,7 @@
 
 import ./flat_map { FlatMap }
 import ./geometry { Point, Position, position_of }
-import ./proofs/covering { is_next_index }
+import ./proofs/covering { all_differ, covers, is_next_index }
 
 // It has been given the first `size` of a mesh's vertices, which its owner keeps.
 pub type Catalog { pub readonly index_at: FlatMap<Position, u32>, pub readonly size: Size = 0 }
@@ -28,6 +28,9 @@ pub fn Catalog.new(seed: u64) -> Catalog {
 
 pub fn Catalog.wasted_comparisons(self) -> Int { @index_at.wasted_comparisons }
 
+// This many points are asked for together, so that their waits for memory overlap.
+const group_size = 64
+
 // Adds the vertices that it doesn't have yet.
 internal fn Catalog.catch_up(edit self, vertices: [Point]) {
   proved require @size <= vertices.size, @lists(vertices[..@size])
@@ -36,6 +39,7 @@ internal fn Catalog.catch_up(edit self, vertices: [Point]) {
   for index in @size..vertices.size {
     invariant @lists(vertices[..index])
 
+    if index % group_size == 0 { @prefetch_group(vertices[index..]) }
     if position_of(vertices[index]) is some(key) { @index_at.insert(key, u32(index)) }
     @size += 1
   }
@@ -44,6 +48,15 @@ internal fn Catalog.catch_up(edit self, vertices: [Point]) {
 pub fn Catalog.prefetch(self, points: [Point]) {
   for point in points {
     if position_of(point) is some(key) { @index_at.prefetch(key) }
+  }
+}
+
+// The second pass reads what the first asked for.
+inline fn Catalog.prefetch_group(self, upcoming: [Point]) {
+  group = upcoming.first_items(group_size)
+  for point in group { @index_at.prefetch_tags(position_of(point) else continue) }
+  for point in group {
+    @index_at.prefetch_slot(position_of(point) else continue, will_insert: true)
   }
 }
 
@@ -76,6 +89,23 @@ internal inline fn Catalog.index_for(edit self, corner: Point, edit vertices: Li
   }
 
   index
+}
+
+// Sets each point's index in turn, and adds the vertices that are new.
+internal fn Catalog.weld(
+  edit self,
+  points: [Point],
+  edit indices: [u32],
+  edit vertices: List<Point>,
+) {
+  proved require @lists(vertices), all_differ(vertices), indices.size == points.size
+  claim @lists(vertices) and all_differ(vertices)
+  claim covers(points, indices, vertices, old vertices.size, vertices.size)
+
+  for at, point in points {
+    if at % group_size == 0 { @prefetch_group(points[at..]) }
+    indices[at] = @index_for(point, edit vertices)
+  }
 }
 
 proof fn matches_by_position(corner: Point, vertices: [Point]) {

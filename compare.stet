@@ -4,7 +4,7 @@ import random
 import ./weld { Mesh, Point, Welder }
 import ./plain { bits, corners_of }
 
-data Different { name: Text, batch_size: Int }
+data Different { name: Text, batch_size: Int? }
 
 fn is_same(a: Mesh, b: Mesh) -> Bool {
   a.indices == b.indices and a.vertices.map(bits) == b.vertices.map(bits)
@@ -24,6 +24,19 @@ fn compare(name: Str, corners: [Point]) {
     if not is_same(welder.finish(), expected) { fail Different { name, batch_size } }
     Console.print("{name} by {batch_size}: {corners.size} corners, {wasted} wasted comparisons")
   }
+
+  // Some of these batches are large enough to be joined, and the others are looked up.
+  var rng = random.new(2), welder = Welder(), rest = triangles[..]
+  while not rest.is_empty() {
+    batch = rest.first_items(1 + rng.below(1 << rng.below(20)))
+    welder.add(batch)
+    welder.flush()
+    rest = rest[batch.size..]
+  }
+
+  wasted = welder.wasted_comparisons()
+  if not is_same(welder.finish(), expected) { fail Different { name, batch_size: none } }
+  Console.print("{name} flushed often: {corners.size} corners, {wasted} wasted comparisons")
 }
 
 // Returns how many comparisons were wasted. Each size of batch gets another seed.

@@ -190,7 +190,9 @@ pub fn Welder.add(edit self, triangles: [Triangle]) fails TooManyVertices {
 }
 
 // Does the work that `add` has put off. `finish` does that too, so this is only for a caller that
-// wants the full count of wasted comparisons. It may go over every vertex, so call it seldom.
+// wants the full count of wasted comparisons. It never changes the mesh, and however often it's
+// called, the whole weld takes time in proportion to the triangles. Without a tolerance, a welder
+// that's flushed often keeps a map of its vertices, which takes 25 to 49 bytes for each.
 pub fn Welder.flush(edit self) {
   match edit @method {
     :in_bulk(bulk) => bulk.flush()

@@ -121,6 +121,19 @@ test "a welder that nears the limit goes on a corner at a time, with the same me
   expect_welded(triangles, welder.finish())
 }
 
+test "a welder that's flushed often still stops at the limit, with the same mesh" (seed: u64) {
+  var rng = random.new(seed), welder = Welder(seed)
+  triangles = plain.mixed_triangles(edit rng, 40)
+  for batch in triangles.chunks(1 + rng.below(10)) {
+    welder.add(batch)
+    welder.flush()
+  }
+
+  welder.max_vertices = weld(triangles).vertices.size
+  expect welder.add([[at(0.5, 9.0); 3]]) fails TooManyVertices {}
+  expect_welded(triangles, welder.finish())
+}
+
 test "a welder that goes on after failures keeps each triangle that it took" (seed: u64) {
   var rng = random.new(seed), taken = List<Point>()
   limit = rng.below(60)
@@ -247,6 +260,22 @@ test "points that were chosen to collide have each miss counted, and another see
   expect waste_by(route, points, each(u64(1), 1 << 32, 1 << 63)) <= 3
 }
 
+test "each flush counts the misses of all that it welds, and another seed parts them" {
+  var welder = Welder(), seeded = Welder(1)
+  for n, triangle in plain.triangles_of(plain.colliding_points(24)) {
+    welder.add([triangle])
+    welder.flush()
+    seeded.add([triangle])
+    seeded.flush()
+
+    // The first three waste 3 as a patch. Then each point misses all of those before it.
+    count = 3 * (n + 1)
+    expect welder.wasted_comparisons() == if n == 0 { 3 } else { 3 + count * (count - 1) / 2 }
+  }
+
+  expect seeded.wasted_comparisons() <= 3
+}
+
 test "the waste so far is kept when a welder goes on a corner at a time" {
   var welder = Welder()
   welder.add(plain.triangles_of(plain.colliding_points(24)))
@@ -281,6 +310,19 @@ test "the welder allocates nothing for each corner or vertex, beyond its share o
   })
 
   expect bytes <= bytes_per_corner * corners.size
+}
+
+test "a flush after each triangle allocates nothing, beyond its share of the lists and the map" {
+  triangles = plain.sheet(100, 0, 1.0)
+  var welder = Welder()
+  bytes = sim.bytes_allocated(() => {
+    for batch in triangles.chunks(1) {
+      welder.add(batch)
+      welder.flush()
+    }
+  })
+
+  expect bytes <= 32 * 3 * triangles.size
 }
 
 test "with a tolerance, the limit counts vertices, however many corners differ" {

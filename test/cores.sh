@@ -17,6 +17,7 @@ cat "$folder/1"
 # The others have points that were made to collide, and many vertices that are joined several times.
 awk '
   $2 == "within" { tolerant++; next }
+  $2 == "flushed" { flushed += $6 < 0.2 * $4; next }
   $6 < ($1 == "sheet" ? 0.02 : 0.1) * $4 { passed++ }
-  END { exit !(NR == 15 && passed == 12 && tolerant == 3) }
+  END { exit !(NR == 18 && passed == 12 && tolerant == 3 && flushed == 3) }
 ' "$folder/1"
