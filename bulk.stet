@@ -11,7 +11,7 @@ import ./neighbors
 import ./patch { Patch, renumber, weld_patch }
 import ./pile { Pile }
 import ./proofs/cloud as clouds { Cloud, cloud_of }
-import ./proofs/covering { all_differ, covers, is_welded }
+import ./proofs/covering { all_differ, covers, extends, is_welded }
 import ./rules { all_corners }
 
 pub type PatchSize = Int where 1 <= it <= patch.max_triangles
@@ -45,6 +45,7 @@ pub type BulkWelder {
   indexed: ProofOnly<List<Point>> = proof_only([]),  // The corners that aren't waiting.
 }
   claim are_staged(@indexed, @indices.items(), @vertices, @unjoined)
+  claim if @catalog is some(catalog) { catalog.follows(@vertices) }
 
 // Every corner that it has been given.
 pub spec fn BulkWelder.corners(self) -> [Point] { @indexed + all_corners(@waiting.items()) }
@@ -284,27 +285,81 @@ fn weld_each(
 
 // Welds the patches and the waiting triangles onto the vertices so far, on one core.
 fn BulkWelder.look_up(edit self) {
+  claim identical(@indexed, (old self).corners()) and @waiting.size == 0 and @unjoined.is_empty()
+  claim @block_count(0) <= (old self).block_count(0)
+
   if @waiting.size >= few_triangles { @weld_waiting() }
   if @catalog is none { @catalog = Catalog(@seed) }
   edit catalog = @catalog else panic("it has just been made")
   wasted_before = catalog.wasted_comparisons()
   catalog.catch_up(@vertices)
-  for number, welded in @unjoined {
-    end = @unjoined.get(number + 1)?.start else @indices.size
-    var renumbered = List.filled(welded.vertices.size, u32(0))
-    catalog.weld(welded.vertices, edit renumbered, edit @vertices)
-    renumber(edit @indices.items()[welded.start..end], renumbered)
-  }
-
+  look_up_patches(edit catalog, @unjoined, edit @indices.items(), edit @vertices, @indexed)
   @unjoined.clear()
-  for triangle in @waiting.items() {
-    var indices = [u32(0); 3]
-    catalog.weld(triangle, edit indices, edit @vertices)
-    @indices.extend(indices)
-  }
-
+  look_up_triangles(edit catalog, @waiting.items(), edit @indices, edit @vertices, @indexed)
+  proof fits_in_blocks(@waiting.size, @sizes.patch)
+  @indexed = proof_only(@indexed + all_corners(@waiting.items()))
   @waiting.clear()
   @wasted_comparisons += catalog.wasted_comparisons() - wasted_before
+}
+
+fn look_up_patches(
+  edit catalog: Catalog,
+  patches: [Unjoined],
+  edit indices: [u32],
+  edit vertices: List<Point>,
+  corners: ProofOnly<List<Point>>,
+) {
+  proved require catalog.lists(vertices), are_staged(corners, indices, vertices, patches)
+  claim catalog.lists(vertices) and is_welded(corners, indices, vertices)
+  claim vertices.size <= old vertices.size + patches.size * block.max_points
+
+  for number, welded in patches {
+    invariant catalog.lists(vertices) and are_staged(corners, indices, vertices, patches[number..])
+    invariant vertices.size <= old vertices.size + number * block.max_points
+
+    spec (indices_before, vertices_before) = (indices, vertices)
+    end = patches.get(number + 1)?.start else indices.size
+    var renumbered = List.filled(welded.vertices.size, u32(0))
+    catalog.weld(welded.vertices, edit renumbered, edit vertices)
+    renumber(edit indices[welded.start..end], renumbered)
+    proof unstages_one(
+      corners,
+      indices_before,
+      vertices_before,
+      patches[number..],
+      renumbered,
+      indices,
+      vertices,
+    )
+  }
+}
+
+fn look_up_triangles(
+  edit catalog: Catalog,
+  triangles: [Triangle],
+  edit indices: Pile<u32>,
+  edit vertices: List<Point>,
+  earlier: ProofOnly<List<Point>>,
+) {
+  spec corners = earlier + all_corners(triangles)
+
+  proved require catalog.lists(vertices), is_welded(earlier, indices.items(), vertices)
+  claim catalog.lists(vertices) and is_welded(corners, indices.items(), vertices)
+  claim vertices.size <= old vertices.size + 3 * triangles.size
+
+  for at, triangle in triangles {
+    spec done = earlier.size + 3 * at
+
+    invariant catalog.lists(vertices) and is_welded(corners[..done], indices.items(), vertices)
+    invariant vertices.size <= old vertices.size + 3 * at
+
+    spec before = vertices
+    var own = [u32(0); 3]
+    catalog.weld(triangle, edit own, edit vertices)
+    indices.extend(own)
+    prove identical(corners[done..done + 3], triangle[..])
+    proof covering.welds_more(corners[..done + 3], indices.items(), done, before, vertices)
+  }
 }
 
 // Welds the vertices so far, the patches and then some loose triangles into one mesh.

@@ -2,7 +2,7 @@
 
 import ./flat_map { FlatMap }
 import ./geometry { Point, Position, position_of }
-import ./proofs/covering { all_differ, covers, is_next_index }
+import ./proofs/covering { all_differ, covers, extends, is_next_index }
 
 // It has been given the first `size` of a mesh's vertices, which its owner keeps.
 pub type Catalog { pub readonly index_at: FlatMap<Position, u32>, pub readonly size: Size = 0 }
@@ -20,6 +20,11 @@ pub spec fn Catalog.lists(self, vertices: [Point]) -> Bool {
     }
 }
 
+// Whether it has the first of these vertices, and so can catch up with them.
+pub spec fn Catalog.follows(self, vertices: [Point]) -> Bool {
+  @size <= vertices.size and @lists(vertices[..@size])
+}
+
 pub fn Catalog.new(seed: u64) -> Catalog {
   claim result.lists([])
 
@@ -33,7 +38,7 @@ const group_size = 64
 
 // Adds the vertices that it doesn't have yet.
 internal fn Catalog.catch_up(edit self, vertices: [Point]) {
-  proved require @size <= vertices.size, @lists(vertices[..@size])
+  proved require @follows(vertices)
   claim @lists(vertices)
 
   for index in @size..vertices.size {
@@ -99,12 +104,25 @@ internal fn Catalog.weld(
   edit vertices: List<Point>,
 ) {
   proved require @lists(vertices), all_differ(vertices), indices.size == points.size
-  claim @lists(vertices) and all_differ(vertices)
+  claim @lists(vertices) and all_differ(vertices) and extends(vertices, old vertices)
   claim covers(points, indices, vertices, old vertices.size, vertices.size)
 
+  proof covering.begins(vertices, vertices.size)
   for at, point in points {
+    invariant @lists(vertices) and all_differ(vertices) and extends(vertices, old vertices)
+    invariant covers(points[..at], indices[..at], vertices, old vertices.size, vertices.size)
+
+    spec (before, earlier) = (vertices, indices)
     if at % group_size == 0 { @prefetch_group(points[at..]) }
     indices[at] = @index_for(point, edit vertices)
+    proof covering.carries_over(
+      points[..at],
+      earlier[..at],
+      before,
+      vertices,
+      old vertices.size,
+      before.size,
+    )
   }
 }
 

@@ -35,6 +35,10 @@ pub spec fn is_welded(corners: [Point], indices: [u32], vertices: [Point]) -> Bo
   covers(corners, indices, vertices, 0, vertices.size) and all_differ(vertices)
 }
 
+pub spec fn extends(points: [Point], earlier: [Point]) -> Bool {
+  earlier.size <= points.size and identical(points[..earlier.size], earlier)
+}
+
 pub proof fn begins(points: [Point], from: Int) {
   require 0 <= from <= points.size
   claim covers([], [], points, from, from)
@@ -133,6 +137,24 @@ pub proof fn adds_up(
   last = corners.size - 1
   count = count_before(corners[middle..], indices[middle..], points, between, to)
   adds_up(corners[..last], indices[..last], middle, points, from, between, count)
+}
+
+// The corners from `middle` on can be welded onto the mesh of those before them.
+pub proof fn welds_more(
+  corners: [Point],
+  indices: [u32],
+  middle: Int,
+  before: [Point],
+  after: [Point],
+) {
+  require 0 <= middle <= corners.size, indices.size == corners.size
+  require is_welded(corners[..middle], indices[..middle], before), extends(after, before)
+  require covers(corners[middle..], indices[middle..], after, before.size, after.size),
+    all_differ(after)
+  claim is_welded(corners, indices, after)
+
+  carries_over(corners[..middle], indices[..middle], before, after, 0, before.size)
+  adds_up(corners, indices, middle, after, 0, before.size, after.size)
 }
 
 pub proof fn keeps_positions(

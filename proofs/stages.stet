@@ -27,6 +27,11 @@ proof fn counts_a_round(round: Int, rest: Int, size: PatchSize) {
     == patch_count(round * size, size) + patch_count(rest, size)
 }
 
+proof fn fits_in_blocks(triangle_count: Int, size: PatchSize) {
+  require triangle_count >= 0
+  claim 3 * triangle_count <= patch_count(triangle_count, size) * block.max_points
+}
+
 // The triangle that a patch begins with.
 spec fn cut(number: Int, size: PatchSize, triangle_count: Int) -> Int {
   opaque
@@ -104,6 +109,41 @@ proof fn stages_one(
     indices.size == corners.size
   require are_staged(corners[..one.start], indices[..one.start], vertices, patches)
   claim are_staged(corners, indices, vertices, patches + [one])
+}
+
+// The first patch's vertices can be welded onto the mesh, and its indices then renumbered.
+proof fn unstages_one(
+  corners: [Point],
+  indices: [u32],
+  vertices: [Point],
+  patches: [Unjoined],
+  renumbered: [u32],
+  new_indices: [u32],
+  new_vertices: [Point],
+) {
+  spec (start, end) = (start_of(patches, 0, corners.size), start_of(patches, 1, corners.size))
+
+  require patches.size > 0, are_staged(corners, indices, vertices, patches)
+  require extends(new_vertices, vertices), all_differ(new_vertices)
+  require covers(patches[0].vertices, renumbered, new_vertices, vertices.size, new_vertices.size)
+  require new_indices.size == indices.size,
+    every at, index in new_indices {
+      if start <= at < end { renumbered.get(indices[at]) == index } else { index == indices[at] }
+    }
+
+  claim are_staged(corners, new_indices, new_vertices, patches[1..])
+
+  covering.composes(
+    corners[start..end],
+    indices[start..end],
+    patches[0].vertices,
+    renumbered,
+    new_indices[start..end],
+    new_vertices,
+    vertices.size,
+    new_vertices.size,
+  )
+  covering.welds_more(corners[..end], new_indices[..end], start, vertices, new_vertices)
 }
 
 spec fn known_row(known: [Point], number: Int) -> [Point] {
@@ -201,6 +241,7 @@ proof fn keeps_known(joined: Join, known: [Point], corners: [Point], indices: [u
   require begins_with(joined.cloud(), known), is_welded(corners, indices, known)
 
   claim covers(corners, indices, joined.all_vertices(), 0, joined.count_before(known_blocks(known)))
+  claim extends(joined.all_vertices(), known)
 
   are_all_vertices(joined.cloud(), known, known.size)
   joined.cloud().skips(known.size, end)
