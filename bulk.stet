@@ -296,7 +296,6 @@ fn BulkWelder.look_up(edit self) {
   look_up_patches(edit catalog, @unjoined, edit @indices.items(), edit @vertices, @indexed)
   @unjoined.clear()
   look_up_triangles(edit catalog, @waiting.items(), edit @indices, edit @vertices, @indexed)
-  proof fits_in_blocks(@waiting.size, @sizes.patch)
   @indexed = proof_only(@indexed + all_corners(@waiting.items()))
   @waiting.clear()
   @wasted_comparisons += catalog.wasted_comparisons() - wasted_before
@@ -314,6 +313,7 @@ fn look_up_patches(
   claim vertices.size <= old vertices.size + patches.size * block.max_points
 
   for number, welded in patches {
+    // The patches before this one are part of the mesh, and the rest are as they were.
     invariant catalog.lists(vertices) and are_staged(corners, indices, vertices, patches[number..])
     invariant vertices.size <= old vertices.size + number * block.max_points
 

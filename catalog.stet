@@ -107,9 +107,8 @@ internal fn Catalog.weld(
   claim @lists(vertices) and all_differ(vertices) and extends(vertices, old vertices)
   claim covers(points, indices, vertices, old vertices.size, vertices.size)
 
-  proof covering.begins(vertices, vertices.size)
   for at, point in points {
-    invariant @lists(vertices) and all_differ(vertices) and extends(vertices, old vertices)
+    // Each point so far has become a vertex, or has found one that equals it.
     invariant covers(points[..at], indices[..at], vertices, old vertices.size, vertices.size)
 
     spec (before, earlier) = (vertices, indices)

@@ -27,11 +27,6 @@ proof fn counts_a_round(round: Int, rest: Int, size: PatchSize) {
     == patch_count(round * size, size) + patch_count(rest, size)
 }
 
-proof fn fits_in_blocks(triangle_count: Int, size: PatchSize) {
-  require triangle_count >= 0
-  claim 3 * triangle_count <= patch_count(triangle_count, size) * block.max_points
-}
-
 // The triangle that a patch begins with.
 spec fn cut(number: Int, size: PatchSize, triangle_count: Int) -> Int {
   opaque
