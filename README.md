@@ -75,8 +75,9 @@ eight (cells.stet), which it finds through a `FlatMap` (grid.stet). Every core s
 the new vertices (merging.stet). A `Welder` leaves that to `flush` or `finish`, which so do most of
 the work, and until then it keeps every corner that differs from the others. After a `flush` it
 still keeps those that are about half a tolerance or more from their vertices, in case they come again
-(choices.stet). That takes 20 to 40 bytes each, and more while their map grows. There are none if the
-tolerance is well over twice the gaps that it closes.
+(choices.stet). At rest that takes 25 to 49 bytes each, by how full their map is. While the map doubles
+it peaks at 72 bytes each, so size a job by that. There are none if the tolerance is well over twice the
+gaps that it closes.
 
 With a tolerance, `wasted_comparisons` also counts each vertex that a point was measured against and
 didn't take, even a near one that lost to another. Equal corners are measured only once

@@ -1,3 +1,4 @@
+import sim
 import ./plain { at }
 
 const vertices = [at(0.0, 0.0), at(1.25, 0.0), at(F32.nan(), 0.0)]
@@ -34,6 +35,17 @@ test "choices are kept and recalled across several groups" {
   choices.remember(points, chosen, vertices, 1.0, proof_only([]))
   choices.recall(points, edit indices)
   expect indices == chosen
+}
+
+// README.md gives these figures. A catalog's map has the same type, and so the same sizes.
+test "a kept point takes 25 to 49 bytes, however full the map is" {
+  var choices = Choices(0), held = 0
+  for count in 1..=4000 {
+    point = at(0.625, F32(count) / 8192.0)
+    bytes = sim.bytes_allocated(() => choices.remember_one(point, 0, vertices[0], 1.0))
+    if bytes > 0 { held = bytes }
+    if count > 400 { expect 24.5 <= F64(held) / F64(count) < 49.5 }
+  }
 }
 
 test "points that were chosen to collide have each miss counted, and another seed parts them" {
