@@ -39,7 +39,6 @@
   with up to two of that one's vertices, perhaps unused. From then on rule 7's order counts those
   corners too. Rule 10 doesn't, since they aren't in the mesh.
 - The map mixes a caller's hash once, however weak it is.
-- `entries` and `clear` take time for a map's whole capacity, however few entries it has.
-- A map never shrinks, and the order of its entries changes with its seed and as it grows.
+- The order of a map's entries changes with its seed and as it grows.
 - A map that's over half full, counting the room that `reserve` asks for, may double while its keys
   turn over, though its size stays the same.

@@ -106,6 +106,20 @@ the triangles, pass a random `seed` to `FlatMap.new`, `weld` or `Welder.new`.
 Have your own `hash` mix each part into its state, as demo/main.stet does. One that just returns the
 key works, but evenly spaced keys can then waste about two comparisons each, and not 0.06.
 
+**`entries` and `clear` take time for the map's whole capacity,** however few entries it has, and a map
+never shrinks. That makes two uses slow:
+- **Removing the first key of a fresh `entries`, again and again,** takes quadratic time, which is about
+  a minute for 200,000 keys. List the keys once instead, and skip those that have gone. That takes
+  milliseconds:
+
+  ```stet
+  for start in unvisited.entries().map(entry => entry.key) {
+    if unvisited.has(start) { remove_island(edit unvisited, start) }
+  }
+  ```
+- **Clearing a map that was once large** takes as long each time, which is about 20 ms after five million
+  keys. Write `map = FlatMap.new(seed)` instead, which frees the memory and starts small.
+
 ## Speed
 `stet build bench/main.stet -o tmp/bench && tmp/bench` does each of these jobs on ten million
 triangles, and `tmp/bench ordered 20` repeats one. All but `scattered` use a closed, bumpy surface

@@ -78,7 +78,9 @@ pub fn FlatMap.reserve(edit self, more: Size) {
   @rebuild(group_count)
 }
 
-// Removes every entry, and keeps the memory.
+// Removes every entry, and keeps the memory. It takes time for the whole capacity, however few
+// entries there are, and a map never shrinks. So to reuse a map that was once large for a few keys,
+// assign it a new `FlatMap` instead.
 pub fn FlatMap.clear(edit self) {
   claim @size == 0 and every key: K { @value_of(key) is none }
 
@@ -237,6 +239,10 @@ pub inline fn FlatMap.remove(edit self, key: K) -> ignorable V? {
 }
 
 // For `for entry in map.entries()`, which visits each entry once, in no particular order.
+//
+// A listing takes time for the whole capacity, however few entries there are, and a map never
+// shrinks. Even its first entry can take that long, so don't list again for each key that you
+// remove. Copy the keys to a list once, and skip those that have gone when you come to them.
 pub fn FlatMap.entries(self) -> Entries<K, V> { Entries { slots: @slots } }
 
 pub type Entries<K: Owned, V: Owned> { slots: [Entry<K, V>?], visited: Size = 0 }

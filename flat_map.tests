@@ -233,6 +233,21 @@ test "each entry is visited once, in a table of any size" {
   expect visits == List.filled_by(count, n => Int(n % 3 != 0))
 }
 
+fn remove_island(edit unvisited: FlatMap<Int, Int>, start: Int) {
+  for key in start / 10 * 10..start / 10 * 10 + 10 { expect unvisited.remove(key) == key }
+}
+
+// This is README.md's loop.
+test "a map can be emptied from one listing of its keys" {
+  var unvisited = FlatMap<Int, Int>.new()
+  for key in 0..200_000 { unvisited.insert(key, key) }
+  for start in unvisited.entries().map(entry => entry.key) {
+    if unvisited.has(start) { remove_island(edit unvisited, start) }
+  }
+
+  expect unvisited.size == 0
+}
+
 test "copying a map in its own order is about as cheap as filling it was" {
   count = each(5_000, 9_000, 36_000)
   var map = FlatMap<Int, Int>.new(), twin = FlatMap<Int, Int>.new()
