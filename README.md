@@ -139,7 +139,16 @@ faster when it was quiet. Peak memory leaves out the 343 MB of triangles, and in
 
 Each wastes at most 0.02 key comparisons per corner. A smaller mesh in no order can waste 0.06.
 
-`tmp/bench within` does the jobs that have a tolerance. The ring and the sheet have five million
+A tolerance makes small meshes 12 to 16 times slower. These jobs weld the same ten million triangles as
+separate meshes, and were timed together when the server was quiet. A busy one can take much longer.
+
+| Jobs | Triangles in each mesh | No tolerance | Tolerance 1e-6 |
+|-|-:|-:|-:|
+| `patches` and `patches_within` | 500 | 0.12 s | 1.9 s |
+| `pairs` and `pairs_within` | 2 | 0.43 s | 5.3 s |
+| `singles` and `singles_within` | 1 | 0.58 s | 9.0 s |
+
+`tmp/bench within` does the large meshes that have a tolerance. The ring and the sheet have five million
 vertices, and the shaken sheet has each corner moved by up to 1/64 of a square on each axis. The
 doubled sheet is half of the sheet, and then that half moved by a quarter of a square. The lattice is
 a solid block of thirty million points, 1 apart. Each job flushes once, at the end. Waste is per corner.

@@ -1,8 +1,8 @@
 // Times a sculpting program's work on ten million triangles, and checks each answer.
 //
-// With no arguments, it does each of this file's jobs once. `bench within` does those that have a
-// tolerance, and `bench flushing` those that flush often. `bench JOB REPEATS` does one, and reports
-// its median.
+// With no arguments, it does each of this file's jobs once. `bench within` does the large meshes
+// that have a tolerance, and `bench flushing` those that flush often. `bench JOB REPEATS` does one,
+// and reports its median.
 import random
 import weld { Mesh, Triangle, Welder }
 import weld/flat_map { FlatMap }
@@ -11,7 +11,22 @@ import ./flushing
 import ./shapes { ball_vertex_count, triangle_count }
 import ./within
 
-type Job = ordered | shuffled | batches | patches | scattered | edges | singly | pairs
+type Job =
+  | ordered
+  | shuffled
+  | batches
+  | patches
+  | scattered
+  | edges
+  | singly
+  | pairs
+  | singles
+  | patches_within
+  | pairs_within
+  | singles_within
+
+// It's under the ball's smallest spacing, so it changes no mesh.
+const small_tolerance: F32 = 1e-6
 
 // How long a job took, and how many key comparisons it wasted.
 data Run { time: Duration, wasted: Int }
@@ -55,15 +70,19 @@ fn weld_together(triangles: [Triangle], batch_size: Int, vertex_count: Int) -> R
   Run { time, wasted }
 }
 
-fn weld_apart(triangles: [Triangle], patch_size: Int) -> Run {
+fn weld_apart(triangles: [Triangle], patch_size: Int, tolerance: F32 = 0.0) -> Run {
   start = Clock.monotonic()
   var vertex_count = 0, wasted = 0
-  for patch in triangles.chunks(patch_size) { vertex_count += weld.weld(patch).vertices.size }
+  for patch in triangles.chunks(patch_size) {
+    mesh = if tolerance == 0.0 { weld.weld(patch) } else { weld.weld_within(patch, tolerance) }
+    vertex_count += mesh.vertices.size
+  }
+
   time = Clock.monotonic() - start
 
   // Keeping the meshes would add to the time, so they're made again to be checked.
   for patch in triangles.chunks(patch_size) {
-    var welder = Welder()
+    var welder = Welder.within(tolerance)
     welder.add(patch)
     welder.flush()
     wasted += welder.wasted_comparisons()
@@ -120,6 +139,10 @@ fn run(job: Job, triangles: [Triangle]) -> Run {
     :edges => pair_edges(weld.weld(triangles))
     :singly => weld_together(triangles, 1, ball_vertex_count)
     :pairs => weld_apart(triangles, 2)
+    :singles => weld_apart(triangles, 1)
+    :patches_within => weld_apart(triangles, 500, small_tolerance)
+    :pairs_within => weld_apart(triangles, 2, small_tolerance)
+    :singles_within => weld_apart(triangles, 1, small_tolerance)
   }
 }
 

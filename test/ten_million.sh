@@ -8,8 +8,10 @@ stet build bench/main.stet -o "$folder/bench"
 "$folder/bench" > "$folder/report"
 cat "$folder/report"
 
-# Each should take under a second. The limit leaves room for a slow, busy machine.
+# Each should take under a second, or with a tolerance about ten at most. The limits leave room for
+# a slow, busy machine.
 awk '
-  $2 == 10000000 && $4 < 20000 && $6 < 0.1 { passed++ }
-  END { exit !(NR == 8 && passed == 8) }
+  { most_ms = $1 ~ /_within:$/ ? 90000 : 20000 }
+  $2 == 10000000 && $4 < most_ms && $6 < 0.1 { passed++ }
+  END { exit !(NR == 12 && passed == 12) }
 ' "$folder/report"
