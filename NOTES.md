@@ -1,11 +1,7 @@
 # Notes
 
 ## Open questions
-- **Should a repeated corner move to a nearer vertex that has appeared since?** The ticket for the nearest
-  vertex says that every corner takes the nearest so far, but that would break rule 10, which it doesn't
-  name. With tolerance 1, [0, 1, 1.5] [1, 5, 9] would put the first 1 on vertex 0 and the second on vertex
-  1, and so open a crack. So rule 10 wins: a corner that equals an earlier one takes that one's vertex, and
-  the indices are 0 0 1 0 2 3. All of the ticket's cases and both of its "must hold" rules are met.
+None.
 
 ## Rules that must always hold
 1. Whatever I insert and remove, and however the map grows, it answers as a plain list of pairs would.
@@ -14,22 +10,26 @@
 3. Every triangle comes back from a weld in its place, with its corners in their order. Without a
    tolerance, it keeps its positions exactly.
 4. Testing eight control bytes at once finds just the bytes that testing them one by one would.
-5. Ten million triangles weld in seconds, with any tolerance or none, and with no allocation per entry.
-   Without a tolerance, few key comparisons are wasted.
+5. Ten million triangles weld in seconds however I batch and flush, with any tolerance or none, and with
+   no allocation per entry. Without a tolerance, few key comparisons are wasted, and the time grows in
+   proportion to the triangles, and is no worse than about what the same calls take with one.
 6. A map that I keep inserting into and removing from never hangs, and doesn't keep growing.
 7. Vertices are numbered in the order that they're first met, so the mesh doesn't depend on the seed,
-   the number of cores or how the triangles were batched. That holds with a tolerance too.
+   the number of cores or how the triangles were batched and flushed. That holds with a tolerance too.
 8. With a tolerance, each corner in turn takes the nearest of the vertices so far that are near it, and the
    lowest-numbered in a tie, unless rule 10 has settled its vertex. If none is near, it's copied as the
    next vertex. Near means that on each axis the coordinates are equal, or differ by at most the tolerance
    with no rounding. Nearest goes by the largest difference on any axis, rounded to a 32-bit float.
 9. With any tolerance, each corner without a NaN is near its vertex, and no two vertices are near each
    other.
-10. Corners with equal coordinates always share a vertex, so a tolerance never opens a crack.
+10. Corners with equal coordinates always share a vertex, even if a nearer one has appeared between them,
+    so a tolerance never opens a crack.
 11. Dropping collapsed triangles drops just those with one vertex at two or three corners, and tells me
     which. The rest keep their order, corner order and positions, and no vertex is left unused.
 12. Taking the nearest vertex gives the same vertices, bit for bit, as taking the lowest-numbered near one
     would, and leaves no corner farther from its vertex.
+13. After a flush, the count of wasted comparisons covers every triangle added so far.
+14. A weld that's whole, or that flushes only at the end, pays no time or memory for frequent flushes.
 
 ## Other rules
 - Coordinates are 32-bit floats, and indices are 32-bit.

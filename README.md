@@ -48,6 +48,12 @@ A `Welder` collects small batches before it welds them, so some calls of `add` t
 others, and `finish` does about a third of the work. `wasted_comparisons` counts the work done so
 far, so call `flush` first for the full count.
 
+You can flush as often as you like. It never changes the mesh, and the time stays in proportion to the
+triangles. Stage 3 goes over every vertex again, so a flush with too little new work to pay for that
+instead looks its corners up, on one core, in a map of all the vertices (catalog.stet). The welder keeps
+that map until it finishes. It takes 25 to 49 bytes for each vertex, and peaks at 72 while it doubles. A
+weld that's whole, or that flushes only at the end, never makes it.
+
 ## Welding within a tolerance
 Corners that should meet often differ by rounding. To close those cracks, call
 `weld_within(triangles, tolerance)`, or for batches start with `Welder.within(tolerance)`. Both take
@@ -171,7 +177,22 @@ a solid block of thirty million points, 1 apart. Each job flushes once, at the e
 The last two are the slowest kind that we know to weld whole, since every corner becomes a vertex.
 After any of them, `drop_collapsed` takes at most 0.6 s, on one core.
 
-Flushing often costs most when nearly every corner has to be kept. The shuffled lattice with a tolerance
+`tmp/bench flushing` does the jobs that flush after each batch, with no tolerance and then with 1e-5.
+They were timed on four cores when the server was quiet. Waste and memory are for no tolerance.
+
+| Job | What it welds | Triangles in each batch | No tolerance | 1e-5 | Waste | Peak memory |
+|-|-|-|-:|-:|-:|-:|
+| `flushed_seldom` | The sheet | A million | 0.2 s | 0.7 s | 0.02 | 270 MB |
+| `flushed` | The sheet | 4,000 | 0.9 s | 1.1 s | 0.02 | 380 MB |
+| `flushed_singly` | The sheet | One | 2.1 s | 9.4 s | 0.06 | 380 MB |
+| `flushed_midway` | The sheet | Half, then one 1,000 times, then the rest | 0.3 s | 0.7 s | 0.03 | 340 MB |
+| `flushed_shuffled` | The sheet, shuffled | 4,000 | 1.5 s | 2.1 s | 0.04 | 350 MB |
+| `flushed_scattered` | The lattice, in order | 4,000 | 3.7 s | 5.9 s | 0.08 | 2,470 MB |
+
+Two more, whose names end in `_small`, have fewer triangles. Smaller meshes can waste more. Over a
+range of sizes and batches, the most was 0.18 per corner, on 45,000 triangles that shared no corner.
+
+With a tolerance, flushing often costs most when nearly every corner has to be kept. The shuffled lattice with a tolerance
 of 1 takes 5 s and 480 MB whole. With a flush every 4,000 triangles it takes 13 s and 1,190 MB, and with
 one after every triangle, 31 s.
 
@@ -232,6 +253,8 @@ Only tested:
   four cores (test/cores.sh).
 - `insert` and `get_or_insert` allocate only when the table is rebuilt. On each of its routes, the
   welder keeps to a budget that one more byte for each corner would overspend.
+- However a welder without a tolerance is batched and flushed, its waste and the bytes that it allocates
+  stay in proportion to the corners. Its time is tested only for the jobs above.
 - The welder's count of wasted comparisons. It leaves out the one that a corner with a NaN can cost,
   and those made once the mesh has all the vertices that it can hold.
 - Your seed reaches the hashes, and so parts keys or points that were made to collide. Only the first
