@@ -15,6 +15,34 @@ test "a value can be changed in place" {
   expect counts.get("to") == 2 and counts.get("not") == 1 and counts.get("or") == 9
 }
 
+test "a copy of a map goes its own way, and a cleared map keeps its capacity" {
+  var original = FlatMap<Int, Int>.new()
+  for key in 1..=100 { original.insert(key, key) }
+
+  var twin = copy original
+  twin.remove(1)
+  twin.insert(2, -2)
+  original.clear()
+  expect original.size == 0 and original.entries().count() == 0 and original.capacity() == 112
+  expect twin.size == 99 and not twin.has(1) and twin.get(2) == -2 and twin.get(100) == 100
+}
+
+fn expect_different_keys<K: Hashable + Owned + Copy>(keys: [K]) {
+  var map = FlatMap<K, Int>.new()
+  for n, key in keys { map.insert(key, n) }
+  expect map.size == keys.size
+  for n, key in keys { expect map.get(key) == n }
+}
+
+test "the least and greatest numbers are keys like any other" {
+  expect_different_keys<Int>([Int.min_value(), -1, 0, Int.max_value()])
+  expect_different_keys<i32>([i32.min_value(), -1, 0, i32.max_value()])
+}
+
+test "a zero byte at its end makes a text another key" {
+  expect_different_keys<Text>(["", "\0", "abcdefgh", "abcdefgh\0"])
+}
+
 test "the map grows when it's seven eighths full, and not before" {
   var map = FlatMap<Int, Int>.new()
   for n in 0..56 { map.insert(n, n) }

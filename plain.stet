@@ -6,6 +6,8 @@ import ./hashing { hash_of }
 
 pub fn at(x: F32, y: F32, z: F32 = 0.0) -> Point { Point { x, y, z } }
 
+pub fn on_x_axis(xs: [F32]) -> List<Point> { xs.map(x => at(x, 0.0)) }
+
 pub fn is_same_place(a: Point, b: Point) -> Bool { a.x == b.x and a.y == b.y and a.z == b.z }
 
 // Unlike `==`, this tells the zeros apart, and matches a NaN with a NaN.

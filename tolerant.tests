@@ -1,8 +1,6 @@
 import random
-import ./plain { at, bits, corners_of, expect_same_mesh, triangles_of }
+import ./plain { at, bits, corners_of, expect_same_mesh, on_x_axis, triangles_of }
 import ./weld { InvalidTolerance, Welder, drop_collapsed, weld_within }
-
-fn on_x_axis(xs: [F32]) -> List<Point> { xs.map(x => at(x, 0.0)) }
 
 fn two_to(power: Int) -> F32 { F32(1).ldexp(power) }
 
@@ -72,6 +70,24 @@ test "a corner that comes again keeps its vertex, though a nearer one has appear
 test "a corner that comes again keeps its vertex, though its triangle collapses" {
   expected = Mesh { vertices: on_x_axis([0.0, 1.5, 9.0]), indices: [0, 0, 1, 0, 0, 2] }
   expect_mesh_of(on_x_axis([0.0, 1.0, 1.5, 1.0, 0.0, 9.0]), 1.0, expected)
+}
+
+test "a copy of a welder keeps its own choices" {
+  var original = Welder.within(1.0)
+  original.add([[at(0.0, 0.0); 3]])
+  original.flush()
+
+  var twin = copy original
+  original.add(triangles_of(on_x_axis([1.0, 1.5, 9.0])))
+  twin.add(triangles_of(on_x_axis([1.5, 1.0, 9.0])))
+  original.flush()
+  twin.flush()
+  original.add([[at(1.0, 0.0); 3]])
+  twin.add([[at(1.0, 0.0); 3]])
+
+  vertices = on_x_axis([0.0, 1.5, 9.0])
+  expect original.finish() == Mesh { vertices, indices: [0, 0, 0, 0, 1, 2, 0, 0, 0] }
+  expect twin.finish() == Mesh { vertices, indices: [0, 0, 0, 1, 1, 2, 1, 1, 1] }
 }
 
 test "equal infinities add nothing to a distance" {
@@ -144,6 +160,16 @@ test "the slivers that a tolerance collapses can be dropped" {
   expect mesh == Mesh { vertices, indices: [0, 1, 2, 0, 1, 3] }
   expect drop_collapsed(edit mesh) == []
   expect mesh == Mesh { vertices, indices: [0, 1, 2, 0, 1, 3] }
+}
+
+test "what's left after dropping is the mesh that welding it again gives" {
+  var mesh = weld_within(triangles_of(on_x_axis([5.0, 5.5, 0.0, 0.75, 5.25, 9.0])), 1.0)
+  expect mesh == Mesh { vertices: on_x_axis([5.0, 0.0, 9.0]), indices: [0, 0, 1, 1, 0, 2] }
+  expect drop_collapsed(edit mesh) == [0]
+  expect mesh == Mesh { vertices: on_x_axis([0.0, 5.0, 9.0]), indices: [0, 1, 2] }
+
+  left = triangles_of(mesh.indices.map(index => mesh.vertices[index]))
+  expect weld_within(left, 1.0) == mesh
 }
 
 test "a tolerance of either zero gives the mesh that none does" (seed: u64) {

@@ -1,7 +1,9 @@
 import random
 import sim
 import ./patch
-import ./plain { at, bits, corners_of, crowded_triangles, expect_same_mesh, is_same_place }
+import ./plain {
+  at, bits, corners_of, crowded_triangles, expect_same_mesh, is_same_place, on_x_axis,
+}
 
 const square: [Triangle; 2] = [
   [at(0.0, 0.0), at(1.0, 0.0), at(0.0, 1.0)],
@@ -15,6 +17,42 @@ test "two triangles share the ends of their common edge" {
 }
 
 test "no triangles make an empty mesh" { expect weld([]) == Mesh { vertices: [], indices: [] } }
+
+test "flushes and an empty batch waste nothing, and leave the mesh empty" {
+  var welder = each(Welder(), Welder.within(1.0))
+  welder.flush()
+  welder.add([])
+  welder.flush()
+  expect welder.wasted_comparisons() == 0
+  expect welder.finish() == Mesh { vertices: [], indices: [] }
+}
+
+test "a copy of a welder that has been flushed goes its own way" {
+  var original = Welder()
+  original.add(plain.triangles_of(on_x_axis([0.0, 1.0, 2.0])))
+  original.flush()
+  original.add(plain.triangles_of(on_x_axis([2.0, 1.0, 3.0])))
+  original.flush()
+
+  var twin = copy original
+  original.add(plain.triangles_of(on_x_axis([4.0, 3.0, 5.0])))
+  original.flush()
+  twin.add(plain.triangles_of(on_x_axis([5.0, 0.0, 4.0])))
+  expect original.finish() == Mesh {
+    vertices: on_x_axis([0.0, 1.0, 2.0, 3.0, 4.0, 5.0]),
+    indices: [0, 1, 2, 2, 1, 3, 4, 3, 5],
+  }
+
+  expect twin.finish() == Mesh {
+    vertices: on_x_axis([0.0, 1.0, 2.0, 3.0, 5.0, 4.0]),
+    indices: [0, 1, 2, 2, 1, 3, 4, 0, 5],
+  }
+}
+
+test "each failure says what went wrong" {
+  expect "{InvalidTolerance {}}" == "a tolerance can't be negative, infinite or NaN"
+  expect "{TooManyVertices {}}" == "the mesh has more vertices than 32-bit indices can tell apart"
+}
 
 test "both zeros are one vertex, which keeps the first corner's signs" {
   first = at(-0.0, 0.0, -0.0)
