@@ -1,9 +1,10 @@
 import random
-import ./plain { corners_of, expect_same_mesh, weld_by_std }
+import ./testing/plain { expect_same_mesh, weld_by_std }
+import ./testing/samples { at, corners_of, triangles_of }
 
 test "any sizes and batches give the plain welder's mesh, in order or shuffled" (seed: u64) {
   var rng = random.new(seed)
-  var corners = corners_of(plain.mixed_triangles(edit rng, rng.below(200)))
+  var corners = corners_of(samples.mixed_triangles(edit rng, rng.below(200)))
   if rng.below(2) == 0 { rng.shuffle(edit corners) }
 
   sizes = Sizes {
@@ -17,7 +18,7 @@ test "any sizes and batches give the plain welder's mesh, in order or shuffled" 
   flush_odds = [1, 3, 20][rng.below(3)]
   while not rest.is_empty() {
     batch = rest.first_items(3 * rng.below(2 << rng.below(8)))
-    welder.add(plain.triangles_of(batch))
+    welder.add(triangles_of(batch))
     rest = rest[batch.size..]
     if rng.below(flush_odds) == 0 { welder.flush() }
   }
@@ -34,8 +35,8 @@ test "a welder that flushes only at the end has no catalog, whatever its batches
   for _ in 0..2 {
     var count = 0
     for _ in 0..rng.below(8) {
-      corners = List.filled_by(3 * rng.below(2 << rng.below(7)), n => plain.at(F32(count + n), 0.0))
-      welder.add(plain.triangles_of(corners))
+      corners = List.filled_by(3 * rng.below(2 << rng.below(7)), n => at(F32(count + n), 0.0))
+      welder.add(triangles_of(corners))
       count += corners.size
     }
 
@@ -47,7 +48,7 @@ test "a welder that flushes only at the end has no catalog, whatever its batches
 
 test "a large batch between frequent flushes is joined, and the catalog then catches up" {
   var rng = random.new(4), welder = BulkWelder(0, Sizes { patch: 20, round: 2 })
-  triangles = plain.mixed_triangles(edit rng, 200)
+  triangles = samples.mixed_triangles(edit rng, 200)
   for triangle in triangles[..100] {
     welder.add([triangle])
     welder.flush()
@@ -71,7 +72,7 @@ test "a large batch between frequent flushes is joined, and the catalog then cat
 test "a long stream over few places doesn't pile up unjoined vertices" {
   var rng = random.new(1), welder = BulkWelder(0, Sizes { patch: 20, round: 2, backlog: 200 })
   for _ in 0..100 {
-    welder.add(plain.triangles_of(List.filled_by(30, _ => plain.at(F32(rng.below(50)), 1.0))))
+    welder.add(triangles_of(List.filled_by(30, _ => at(F32(rng.below(50)), 1.0))))
     expect welder.unjoined.sum(welded => welded.vertices.size) <= 200
   }
 }
@@ -80,9 +81,9 @@ test "a mesh of several real patches is the plain welder's, in order or shuffled
   set_time_limit(120s)
   is_shuffled = each(false, true)
   var rng = random.new(2), welder = BulkWelder(0)
-  var corners = corners_of(plain.mixed_triangles(edit rng, 100_000))
+  var corners = corners_of(samples.mixed_triangles(edit rng, 100_000))
   if is_shuffled { rng.shuffle(edit corners) }
-  triangles = plain.triangles_of(corners)
+  triangles = triangles_of(corners)
   expect neighbors.is_in_order(triangles) != is_shuffled
 
   // The second join starts from more than a block of vertices.
@@ -94,12 +95,12 @@ test "a mesh of several real patches is the plain welder's, in order or shuffled
 
 test "there's room only if the waiting triangles and the new ones can each end in a short block" {
   var rng = random.new(3), welder = BulkWelder(0, Sizes { patch: 10 })
-  welder.add(plain.mixed_triangles(edit rng, 1))
+  welder.add(samples.mixed_triangles(edit rng, 1))
   expect welder.has_room(11, 3 << 16) and not welder.has_room(11, (3 << 16) - 1)
 
   // They do take three blocks.
   welder.weld_waiting()
-  welder.weld_patches(plain.mixed_triangles(edit rng, 11))
+  welder.weld_patches(samples.mixed_triangles(edit rng, 11))
   expect welder.unjoined.size == 3
 }
 

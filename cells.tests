@@ -1,16 +1,17 @@
 import random
-import ./plain { at }
+import ./testing/plain
+import ./testing/samples { at }
 
 test "a coordinate reaches at most two layers, which have all that's near it" (seed: u64) {
   var rng = random.new(seed)
   for _ in 0..300 {
-    tolerance = plain.any_size(edit rng)
-    (cells, from) = (Cells(tolerance, seed), plain.coordinate_for(edit rng, tolerance))
+    tolerance = samples.any_size(edit rng)
+    (cells, from) = (Cells(tolerance, seed), samples.coordinate_for(edit rng, tolerance))
     layers = cells.layers_around(from)
     expect 1 <= layers.end - layers.start <= 2
 
     site = cells.site_of(at(from, from, from))
-    to = List.filled_by(3, _ => plain.nudged(edit rng, from + tolerance * F32(rng.below(3) - 1)))
+    to = List.filled_by(3, _ => samples.nudged(edit rng, from + tolerance * F32(rng.below(3) - 1)))
     other = cells.site_of(at(to[0], to[1], to[2]))
     if plain.is_truly_near(site.point, other.point, tolerance) {
       expect site.around().has(other.home)
@@ -22,8 +23,8 @@ test "a coordinate reaches at most two layers, which have all that's near it" (s
 test "a layer is about four tolerances thick, however far out it is" (seed: u64) {
   var rng = random.new(seed)
   for _ in 0..300 {
-    tolerance = plain.any_size(edit rng)
-    (cells, from) = (Cells(tolerance, seed), plain.coordinate_for(edit rng, tolerance))
+    tolerance = samples.any_size(edit rng)
+    (cells, from) = (Cells(tolerance, seed), samples.coordinate_for(edit rng, tolerance))
     to = F32(F64(from) + 4.01 * F64(tolerance)).nextafter(F32.infinity())
     if from.is_finite() and to.is_finite() { expect cells.layer(from) < cells.layer(to) }
   }

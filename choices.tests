@@ -1,5 +1,5 @@
 import sim
-import ./plain { at }
+import ./testing/samples { at }
 
 const vertices = [at(0.0, 0.0), at(1.25, 0.0), at(F32.nan(), 0.0)]
 
@@ -49,7 +49,7 @@ test "a kept point takes 25 to 49 bytes, however full the map is" {
 }
 
 test "points that were chosen to collide have each miss counted, and another seed parts them" {
-  (points, seed) = (plain.colliding_points(24), each(u64(0), 1))
+  (points, seed) = (samples.colliding_points(24), each(u64(0), 1))
   var choices = Choices(seed)
   choices.remember(points, List.filled(24, u32(0)), vertices, 1.0, proof_only([]))
   wasted = choices.wasted_comparisons()

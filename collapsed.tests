@@ -1,6 +1,7 @@
 import random
-import ./plain { at, bits, expect_same_mesh }
+import ./testing/plain { bits, expect_same_mesh }
 import ./weld { drop_collapsed }
+import ./testing/samples { at }
 
 test "a triangle goes if any two of its corners have one vertex" {
   (a, b, c) = (at(0.0, 0.0), at(1.0, 0.0), at(0.0, 1.0))
@@ -25,7 +26,7 @@ test "a vertex keeps its zero's sign, though the corner that gave it goes" {
 
 test "dropping leaves the other triangles on their vertices, numbered as first met" (seed: u64) {
   var rng = random.new(seed)
-  welded = weld.weld(plain.mixed_triangles(edit rng, rng.below(60)))
+  welded = weld.weld(samples.mixed_triangles(edit rng, rng.below(60)))
   var gone = List<Int>(), used = List<u32>(), indices = List<u32>()
   for number, triangle in welded.indices.chunks(3) {
     if Set.of(triangle).size < 3 {

@@ -1,12 +1,13 @@
 import random
-import ./plain { at }
+import ./testing/plain
+import ./testing/samples { at }
 
 test "a search finds the nearest vertex, also after a clear" (seed: u64) {
   var rng = random.new(seed)
-  cells = Cells(plain.any_size(edit rng), seed)
+  cells = Cells(samples.any_size(edit rng), seed)
   var grid = Grid(cells)
   for _ in 0..2 {
-    points = plain.crowds(edit rng, 60, cells.tolerance)
+    points = samples.clusters(edit rng, 60, cells.tolerance)
     vertices = points[..rng.below(61)]
     grid.clear()
     grid.add_all(vertices.map(vertex => cells.site_of(vertex)))

@@ -1,7 +1,8 @@
 import random
 import ./geometry { Triangle }
-import ./plain { at, corners_of, lookalike, triangles_of }
+import ./testing/plain
 import ./weld { Mesh }
+import ./testing/samples { at, corners_of, triangles_of }
 
 // Joins the triangles in blocks of both kinds, and returns how many comparisons were wasted.
 fn expect_joined(
@@ -36,14 +37,14 @@ fn expect_joined(
 
 test "blocks are joined as the plain welder does it, in any number of shards" (seed: u64) {
   var rng = random.new(seed)
-  triangles = plain.mixed_triangles(edit rng, rng.below(300))
+  triangles = samples.mixed_triangles(edit rng, rng.below(300))
   expect_joined(triangles, 40 + rng.below(200), seed, 1 + rng.below(30))
 }
 
 test "no blocks have no vertices" { expect expect_joined([], 1, 0, 1) == 0 }
 
 test "points with one fingerprint are told apart across blocks, and counted as waste" {
-  triangles = triangles_of(List.filled_by(90, n => lookalike(n % 20)))
+  triangles = triangles_of(List.filled_by(90, n => samples.lookalike(n % 20)))
   expect expect_joined(triangles, 4, 0, 10) >= 85
 }
 

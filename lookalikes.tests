@@ -1,8 +1,8 @@
-import ./plain
+import ./testing/samples
 
 fn waste_with(seed: u64) -> Int {
   var lookalikes = Lookalikes(seed)
-  for n, point in plain.colliding_points(24) { expect lookalikes.number_for(point, u32(n)) == n }
+  for n, point in samples.colliding_points(24) { expect lookalikes.number_for(point, u32(n)) == n }
 
   lookalikes.wasted_comparisons()
 }

@@ -1,12 +1,13 @@
 import random
 import ./cells { Cells }
 import ./geometry { Mesh }
-import ./plain { expect_same_mesh }
+import ./testing/plain { expect_same_mesh }
+import ./testing/samples
 
 test "rounds of any size give each point the nearest vertex so far, up to the limit" (seed: u64) {
   var rng = random.new(seed)
-  tolerance = plain.any_size(edit rng)
-  points = plain.crowds(edit rng, rng.below(150), tolerance)
+  tolerance = samples.any_size(edit rng)
+  points = samples.clusters(edit rng, rng.below(150), tolerance)
   limit = [1 << 32, rng.below(40)][rng.below(2)]
 
   var expected = Mesh { vertices: [], indices: [] }

@@ -1,11 +1,6 @@
 import random
-import ./plain { at }
-
-fn along(axis: Int, coordinate: F32) -> Point {
-  var place = [F32(2); 3]
-  place[axis] = coordinate
-  at(place[0], place[1], place[2])
-}
+import ./testing/plain
+import ./testing/samples { along, at }
 
 test "a difference that rounds to the tolerance is still too much" {
   (axis, tiny) = (each(0..3), F32(1).ldexp(each(-25, -100, -149)))
@@ -25,9 +20,9 @@ test "an infinity is near only itself, and a NaN is near nothing" {
 test "at the edge of any tolerance, nearness goes by the true difference" (seed: u64) {
   var rng = random.new(seed)
   for n in 0..300 {
-    tolerance = plain.any_size(edit rng)
-    from = plain.coordinate_for(edit rng, tolerance)
-    to = plain.nudged(edit rng, if n % 2 == 0 { from + tolerance } else { from - tolerance })
+    tolerance = samples.any_size(edit rng)
+    from = samples.coordinate_for(edit rng, tolerance)
+    to = samples.nudged(edit rng, if n % 2 == 0 { from + tolerance } else { from - tolerance })
     (a, b) = (along(n % 3, from), along(n % 3, to))
     expect is_near(a, b, tolerance) == plain.is_truly_near(a, b, tolerance)
     expect is_near(b, a, tolerance) == is_near(a, b, tolerance)
@@ -55,11 +50,12 @@ test "a vertex is snug at no distance, or at clearly under half of the tolerance
 test "a point that's as close as a snug vertex is truly near that vertex" (seed: u64) {
   var rng = random.new(seed)
   for n in 0..300 {
-    tolerance = plain.any_size(edit rng)
-    (from, step) = (plain.coordinate_for(edit rng, tolerance), tolerance * [F32(0.498), 0.5][n % 2])
+    tolerance = samples.any_size(edit rng)
+    (from, step) =
+      (samples.coordinate_for(edit rng, tolerance), tolerance * [F32(0.498), 0.5][n % 2])
     point = along(n % 3, from)
-    vertex = along(n % 3, plain.nudged(edit rng, from + step))
-    rival = along(n % 3, plain.nudged(edit rng, from - step))
+    vertex = along(n % 3, samples.nudged(edit rng, from + step))
+    rival = along(n % 3, samples.nudged(edit rng, from - step))
     if point != point { continue }
 
     length = distance(point, vertex)

@@ -1,9 +1,10 @@
 import random
-import ./plain { at, bits, corners_of, is_same_place, triangles_of }
+import ./testing/plain { bits, is_same_place }
+import ./testing/samples { at, corners_of, triangles_of }
 
 test "each corner's index leads to itself or its equal, in the order they're met" (seed: u64) {
   var rng = random.new(seed)
-  triangles = plain.mixed_triangles(edit rng, rng.below(3 * step))
+  triangles = samples.mixed_triangles(edit rng, rng.below(3 * step))
   var indices = List.filled(3 * triangles.size, u32(0)), met = 0
   kept = weld_neighbors(triangles, edit indices)
   for n, corner in corners_of(triangles) {

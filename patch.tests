@@ -1,6 +1,7 @@
 import random
-import ./plain { corners_of, expect_same_mesh, lookalike }
+import ./testing/plain { expect_same_mesh }
 import ./weld { Mesh }
+import ./testing/samples { corners_of, triangles_of }
 
 // Returns how many comparisons were wasted.
 fn expect_welded(triangles: [Triangle], seed: u64) -> ignorable Int {
@@ -12,11 +13,11 @@ fn expect_welded(triangles: [Triangle], seed: u64) -> ignorable Int {
 
 test "a patch is welded as the plain welder does it" (seed: u64) {
   var rng = random.new(seed)
-  expect_welded(plain.mixed_triangles(edit rng, rng.below(200)), seed)
-  expect_welded(plain.crowded_triangles(edit rng, rng.below(200)), seed)
+  expect_welded(samples.mixed_triangles(edit rng, rng.below(200)), seed)
+  expect_welded(samples.crowded_triangles(edit rng, rng.below(200)), seed)
 }
 
 test "points with one fingerprint are told apart, and counted as waste" {
-  triangles = plain.triangles_of(List.filled_by(90, n => lookalike(n % 20)))
+  triangles = triangles_of(List.filled_by(90, n => samples.lookalike(n % 20)))
   expect expect_welded(triangles, 0) >= 85
 }

@@ -1,6 +1,7 @@
 import random
-import ./plain { at, bits, corners_of, expect_same_mesh, on_x_axis, triangles_of }
+import ./testing/plain { bits, expect_same_mesh }
 import ./weld { InvalidTolerance, Welder, drop_collapsed, weld_within }
+import ./testing/samples { at, corners_of, on_x_axis, triangles_of }
 
 fn two_to(power: Int) -> F32 { F32(1).ldexp(power) }
 
@@ -174,7 +175,7 @@ test "what's left after dropping is the mesh that welding it again gives" {
 
 test "a tolerance of either zero gives the mesh that none does" (seed: u64) {
   var rng = random.new(seed)
-  (triangles, zero) = (plain.mixed_triangles(edit rng, rng.below(20)), each(F32(0), -0.0))
+  (triangles, zero) = (samples.mixed_triangles(edit rng, rng.below(20)), each(F32(0), -0.0))
   var welder = Welder.within(zero, seed)
   welder.add(triangles)
   expect_same_mesh(welder.finish(), weld.weld(triangles))
@@ -208,14 +209,14 @@ pub fn expect_welded_within(triangles: [Triangle], tolerance: F32, mesh: Mesh) {
 
 test "any triangles are welded within any tolerance" (triangles: List<Triangle>, seed: u64) {
   var rng = random.new(seed)
-  tolerance = plain.any_size(edit rng)
+  tolerance = samples.any_size(edit rng)
   expect_welded_within(triangles, tolerance, weld_within(triangles, tolerance, seed))
 }
 
 test "crowded triangles get one mesh, however they're batched and flushed" (seed: u64) {
   var rng = random.new(seed)
-  tolerance = plain.any_size(edit rng)
-  triangles = triangles_of(plain.crowds(edit rng, 3 * rng.below(40), tolerance))
+  tolerance = samples.any_size(edit rng)
+  triangles = triangles_of(samples.clusters(edit rng, 3 * rng.below(40), tolerance))
   mesh = weld_within(triangles, tolerance)
   expect_welded_within(triangles, tolerance, mesh)
 

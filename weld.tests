@@ -1,9 +1,8 @@
 import random
 import sim
 import ./patch
-import ./plain {
-  at, bits, corners_of, crowded_triangles, expect_same_mesh, is_same_place, on_x_axis,
-}
+import ./testing/plain { bits, expect_same_mesh, is_same_place }
+import ./testing/samples { at, corners_of, on_x_axis, triangles_of }
 
 const square: [Triangle; 2] = [
   [at(0.0, 0.0), at(1.0, 0.0), at(0.0, 1.0)],
@@ -29,15 +28,15 @@ test "flushes and an empty batch waste nothing, and leave the mesh empty" {
 
 test "a copy of a welder that has been flushed goes its own way" {
   var original = Welder()
-  original.add(plain.triangles_of(on_x_axis([0.0, 1.0, 2.0])))
+  original.add(triangles_of(on_x_axis([0.0, 1.0, 2.0])))
   original.flush()
-  original.add(plain.triangles_of(on_x_axis([2.0, 1.0, 3.0])))
+  original.add(triangles_of(on_x_axis([2.0, 1.0, 3.0])))
   original.flush()
 
   var twin = copy original
-  original.add(plain.triangles_of(on_x_axis([4.0, 3.0, 5.0])))
+  original.add(triangles_of(on_x_axis([4.0, 3.0, 5.0])))
   original.flush()
-  twin.add(plain.triangles_of(on_x_axis([5.0, 0.0, 4.0])))
+  twin.add(triangles_of(on_x_axis([5.0, 0.0, 4.0])))
   expect original.finish() == Mesh {
     vertices: on_x_axis([0.0, 1.0, 2.0, 3.0, 4.0, 5.0]),
     indices: [0, 1, 2, 2, 1, 3, 4, 3, 5],
@@ -139,7 +138,7 @@ test "any triangles are welded by the rules" (triangles: List<Triangle>, seed: u
 
 test "crowded triangles are welded by the rules, in batches of any size" (seed: u64) {
   var rng = random.new(seed), welder = Welder(seed)
-  triangles = crowded_triangles(edit rng, 100)
+  triangles = samples.crowded_triangles(edit rng, 100)
   for batch in triangles.chunks(1 + rng.below(100)) { welder.add(batch) }
   expect_welded(triangles, welder.finish())
 }
@@ -151,7 +150,7 @@ test "a welder that nears the limit goes on a corner at a time, with the same me
     max_vertices: 6 << 16,
   }
 
-  triangles = plain.mixed_triangles(edit rng, 70)
+  triangles = samples.mixed_triangles(edit rng, 70)
   for batch in triangles[..35].chunks(7) { welder.add(batch) }
   expect welder.method is :in_bulk(_)
   welder.add(triangles[35..])
@@ -161,7 +160,7 @@ test "a welder that nears the limit goes on a corner at a time, with the same me
 
 test "a welder that's flushed often still stops at the limit, with the same mesh" (seed: u64) {
   var rng = random.new(seed), welder = Welder(seed)
-  triangles = plain.mixed_triangles(edit rng, 40)
+  triangles = samples.mixed_triangles(edit rng, 40)
   for batch in triangles.chunks(1 + rng.below(10)) {
     welder.add(batch)
     welder.flush()
@@ -176,7 +175,7 @@ test "a welder that goes on after failures keeps each triangle that it took" (se
   var rng = random.new(seed), taken = List<Point>()
   limit = rng.below(60)
   var welder = Welder { ..Welder(seed), max_vertices: limit }
-  triangles = plain.mixed_triangles(edit rng, 40)
+  triangles = samples.mixed_triangles(edit rng, 40)
   unlimited = plain.plain_weld(corners_of(triangles + triangles))
   for n, triangle in triangles + triangles {
     if unlimited.indices.chunk(n, 3).all(index => index < limit) {
@@ -196,7 +195,7 @@ test "a welder that goes on after failures keeps each triangle that it took" (se
 
 test "mixed triangles are welded whole by the rules" (seed: u64) {
   var rng = random.new(seed)
-  triangles = plain.mixed_triangles(edit rng, rng.below(80))
+  triangles = samples.mixed_triangles(edit rng, rng.below(80))
   expect_welded(triangles, weld(triangles, seed))
 }
 
@@ -207,17 +206,17 @@ fn waste_of(triangles: [Triangle], take welder: Welder = Welder()) -> Int {
 }
 
 test "a flat sheet wastes few comparisons, whichever way it faces" {
-  sheet = plain.sheet(40, each(0..3), each(plain.blind_height, 0.0, 1.0, F32.infinity()))
+  sheet = samples.sheet(40, each(0..3), each(samples.blind_height, 0.0, 1.0, F32.infinity()))
   expect waste_of(sheet) < 3 * sheet.size / 50
 }
 
 test "a flat sheet wastes few comparisons at any height" (height: u32) {
-  sheet = plain.sheet(24, each(0..3), F32.from_bits(height))
+  sheet = samples.sheet(24, each(0..3), F32.from_bits(height))
   expect waste_of(sheet) < 3 * sheet.size / 50
 }
 
 test "a flush after each batch wastes few comparisons" {
-  sheet = plain.sheet(100, 2, 0.0)
+  sheet = samples.sheet(100, 2, 0.0)
   var welder = each(Welder(), Welder.within(0.0))
   for batch in sheet.chunks(40) {
     welder.add(batch)
@@ -231,10 +230,10 @@ test "a flush after each batch wastes few comparisons" {
 // A test can't time the welder, but going over its vertices again takes memory and comparisons.
 test "however it's batched and flushed, the work is in proportion to the corners" (seed: u64) {
   set_time_limit(120s)
-  var rng = random.new(seed), triangles = plain.sheet(30 + rng.below(60), 2, 0.0)
+  var rng = random.new(seed), triangles = samples.sheet(30 + rng.below(60), 2, 0.0)
   match rng.below(3) {
     0 => rng.shuffle(edit triangles)
-    1 => triangles = plain.triangles_of(List.filled_by(3 * triangles.size, n => at(F32(n), 1.0)))
+    1 => triangles = triangles_of(List.filled_by(3 * triangles.size, n => at(F32(n), 1.0)))
     else => {}
   }
 
@@ -273,17 +272,13 @@ fn welder_for(route: Route, seed: u64, patch: Int) -> Welder {
 
 fn waste_by(route: Route, points: [Point], seed: u64) -> Int {
   // Repeats make the triangles look as if they're in order.
-  triangles = if route is :patches {
-    points.map(one => [one; 3])
-  } else {
-    plain.triangles_of(points)
-  }
+  triangles = if route is :patches { points.map(one => [one; 3]) } else { triangles_of(points) }
 
   waste_of(triangles, welder_for(route, seed, 4))
 }
 
 test "points that were chosen to collide have each miss counted, and another seed parts them" {
-  points = plain.colliding_points(24)
+  points = samples.colliding_points(24)
 
   // All but the first miss by their fingerprint, and then miss each other by their full keys.
   together = 23 + 23 * 22 / 2
@@ -300,7 +295,7 @@ test "points that were chosen to collide have each miss counted, and another see
 
 test "each flush counts the misses of all that it welds, and another seed parts them" {
   var welder = Welder(), seeded = Welder(1)
-  for n, triangle in plain.triangles_of(plain.colliding_points(24)) {
+  for n, triangle in triangles_of(samples.colliding_points(24)) {
     welder.add([triangle])
     welder.flush()
     seeded.add([triangle])
@@ -316,7 +311,7 @@ test "each flush counts the misses of all that it welds, and another seed parts 
 
 test "the waste so far is kept when a welder goes on a corner at a time" {
   var welder = Welder()
-  welder.add(plain.triangles_of(plain.colliding_points(24)))
+  welder.add(triangles_of(samples.colliding_points(24)))
   welder.flush()
   expect welder.wasted_comparisons() == 276
 
@@ -338,9 +333,9 @@ test "the welder allocates nothing for each corner or vertex, beyond its share o
   (route, bytes_per_corner) =
     each((Route.one_patch, 39), (Route.patches, 43), (Route.loose, 38), (Route.by_corner, 20))
 
-  var corners = corners_of(plain.sheet(100, 0, 1.0)), rng = random.new(1)
+  var corners = corners_of(samples.sheet(100, 0, 1.0)), rng = random.new(1)
   if route is :loose { rng.shuffle(edit corners) }
-  triangles = plain.triangles_of(corners)
+  triangles = triangles_of(corners)
   var welder = welder_for(route, 0, 5000)
   bytes = sim.bytes_allocated(() => {
     welder.add(triangles)
@@ -351,7 +346,7 @@ test "the welder allocates nothing for each corner or vertex, beyond its share o
 }
 
 test "a flush after each triangle allocates nothing, beyond its share of the lists and the map" {
-  triangles = plain.sheet(100, 0, 1.0)
+  triangles = samples.sheet(100, 0, 1.0)
   var welder = Welder()
   bytes = sim.bytes_allocated(() => {
     for batch in triangles.chunks(1) {
@@ -375,14 +370,14 @@ test "with a tolerance, the limit counts vertices, however many corners differ" 
 
 test "a welder with a tolerance keeps each triangle that it took, through failures" (seed: u64) {
   var rng = random.new(seed), taken = List<Point>(), indices = List<u32>()
-  (limit, tolerance) = (rng.below(40), plain.any_size(edit rng))
+  (limit, tolerance) = (rng.below(40), samples.any_size(edit rng))
   var welder = Welder { ..Welder.within(tolerance, seed), max_vertices: limit }
-  corners = plain.crowds(edit rng, 90, tolerance)
+  corners = samples.clusters(edit rng, 90, tolerance)
 
   // A corner is refused when none of the vertices that fitted is near it.
   by_first = plain.weld_to_first_near(corners, tolerance)
   var vertex_count = 0
-  for n, triangle in plain.triangles_of(corners) {
+  for n, triangle in triangles_of(corners) {
     is_taken = by_first.indices.chunk(n, 3).all(index => index < limit)
     for number, corner in triangle {
       vertex_count = min(max(vertex_count, by_first.indices[3 * n + number] + 1), limit)
@@ -406,7 +401,7 @@ test "a welder with a tolerance keeps each triangle that it took, through failur
 
 test "near the limit, equal corners in one batch still share a vertex" {
   var welder = Welder { ..Welder.within(1.0), max_vertices: 2 }
-  welder.add(plain.triangles_of([F32(0), 1.0, 1.5, 1.0, 1.125, 0.0].map(x => at(x, 0.0))))
+  welder.add(triangles_of([F32(0), 1.0, 1.5, 1.0, 1.125, 0.0].map(x => at(x, 0.0))))
   expect welder.finish().indices == [0, 0, 1, 0, 1, 0]
 }
 
@@ -420,7 +415,7 @@ test "a corner of a refused triangle doesn't hold a later one to its vertex" {
 
 test "a welder with a tolerance does what it put off before a batch that might not fit" {
   var rng = random.new(1), welder = Welder { ..Welder.within(1.0), max_vertices: 2 * max_points }
-  few = plain.triangles_of(plain.crowds(edit rng, 60, 1.0))
+  few = triangles_of(samples.clusters(edit rng, 60, 1.0))
   many = List.filled(patch.max_triangles, [at(50.0, 0.0), at(50.5, 0.0), at(52.0, 0.0)])
   welder.add([many[0]] + few)
   welder.add(many)
@@ -450,7 +445,7 @@ test "a near vertex that loses to one from another flush is waste" {
 }
 
 test "a sheet wastes few comparisons if the tolerance is well under its spacing" {
-  sheet = plain.sheet(40, each(0..3), each(F32(1), F32.max_value(), F32.infinity()))
+  sheet = samples.sheet(40, each(0..3), each(F32(1), F32.max_value(), F32.infinity()))
   expect waste_of(sheet, Welder.within(each(F32(1e-3), 1e-9, 1e-45))) < 3 * sheet.size / 20
 }
 
@@ -458,7 +453,7 @@ test "a sheet wastes few comparisons if the tolerance is well under its spacing"
 test "a welder with a tolerance allocates nothing for each corner, vertex or cell" {
   set_time_limit(120s)
   (tolerance, bytes_per_corner) = each((F32(1e-4), 89), (F32(0.009), 85), (F32(0.015), 76))
-  triangles = plain.sheet(100, 0, 1.0)
+  triangles = samples.sheet(100, 0, 1.0)
   var welder = Welder.within(tolerance)
   bytes = sim.bytes_allocated(() => {
     welder.add(triangles)

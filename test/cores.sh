@@ -4,7 +4,7 @@ set -eu
 
 folder=$(mktemp -d)
 trap 'rm -r "$folder"' EXIT
-stet build compare.stet -o "$folder/compare"
+stet build testing/compare.stet -o "$folder/compare"
 
 # Even the count of wasted comparisons is the same on any number.
 for cores in 1 2 3 4; do

@@ -1,8 +1,9 @@
 // Compares the built welder with a plain one, bit for bit. Unlike a test, this runs on every core,
 // with the processor's own vector instructions.
 import random
-import ./weld { Mesh, Point, Welder }
-import ./plain { bits, corners_of }
+import ../weld { Mesh, Point, Welder }
+import ./plain { bits }
+import ./samples { corners_of, triangles_of }
 
 data Different { name: Text, batch_size: Int? }
 
@@ -11,7 +12,7 @@ fn is_same(a: Mesh, b: Mesh) -> Bool {
 }
 
 fn compare(name: Str, corners: [Point]) {
-  (triangles, expected) = (plain.triangles_of(corners), plain.weld_by_std(corners))
+  (triangles, expected) = (triangles_of(corners), plain.weld_by_std(corners))
   if not is_same(weld.weld(triangles, seed: 7), expected) {
     fail Different { name, batch_size: triangles.size }
   }
@@ -42,7 +43,7 @@ fn compare(name: Str, corners: [Point]) {
 // Returns how many comparisons were wasted. Each size of batch gets another seed.
 fn compare_within(name: Str, corners: [Point], tolerance: F32, expected: Mesh) -> Int {
   var wasted = 0
-  triangles = plain.triangles_of(corners)
+  triangles = triangles_of(corners)
   if not is_same(weld.weld_within(triangles, tolerance), expected) {
     fail Different { name, batch_size: triangles.size }
   }
@@ -64,26 +65,27 @@ fn compare_within(name: Str, corners: [Point], tolerance: F32, expected: Mesh) -
 
 fn compare_with_tolerances(edit rng: random.Rng) {
   for side in [30, 100, 1000] {
-    corners = plain.dust(edit rng, 300_000, side)
+    corners = samples.dust(edit rng, 300_000, side)
     wasted = compare_within("dust", corners, 1.0, plain.weld_within_one_by_std(corners))
     Console.print("dust within 1: a side of {side}, {wasted} wasted comparisons")
   }
 
   // These try the vector instructions on tolerances and coordinates of every size.
   for _ in 0..1000 {
-    tolerance = plain.any_size(edit rng)
-    corners = plain.crowds(edit rng, 300, tolerance)
-    _ = compare_within("crowds", corners, tolerance, plain.plain_weld_within(corners, tolerance))
+    tolerance = samples.any_size(edit rng)
+    corners = samples.clusters(edit rng, 300, tolerance)
+    _ = compare_within("clusters", corners, tolerance, plain.plain_weld_within(corners, tolerance))
   }
 }
 
 fn main() {
   // Besides its NaNs and zeros, every block gets points that have one fingerprint.
-  var rng = random.new(1), corners = corners_of(plain.mixed_triangles(edit rng, 1_000_000))
-  for at in 0..corners.size by 1000 { corners[at] = plain.lookalike(rng.below(1000)) }
+  var rng = random.new(1)
+  var corners = corners_of(samples.mixed_triangles(edit rng, 1_000_000))
+  for at in 0..corners.size by 1000 { corners[at] = samples.lookalike(rng.below(1000)) }
   compare("mixed", corners)
   rng.shuffle(edit corners)
   compare("shuffled", corners)
-  compare("sheet", corners_of(plain.sheet(1000, 1, plain.blind_height)))
+  compare("sheet", corners_of(samples.sheet(1000, 1, samples.blind_height)))
   compare_with_tolerances(edit rng)
 }
