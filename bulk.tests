@@ -1,6 +1,8 @@
 import random
+import ./testing/feeding { Batch, add_and_flush_batches, feed }
 import ./testing/plain { expect_same_mesh, weld_by_std }
 import ./testing/samples { at, corners_of, triangles_of }
+import ./weld { bulk_of, welder_with }
 
 test "any sizes and batches give the plain welder's mesh, in order or shuffled" (seed: u64) {
   var rng = random.new(seed)
@@ -14,16 +16,13 @@ test "any sizes and batches give the plain welder's mesh, in order or shuffled" 
     shard: 1 + rng.below(40),
   }
 
-  var welder = BulkWelder(seed, sizes), rest = corners[..]
+  var welder = welder_with(seed, sizes)
   flush_odds = [1, 3, 20][rng.below(3)]
-  while not rest.is_empty() {
-    batch = rest.first_items(3 * rng.below(2 << rng.below(8)))
-    welder.add(triangles_of(batch))
-    rest = rest[batch.size..]
-    if rng.below(flush_odds) == 0 { welder.flush() }
-  }
+  feed(edit welder, triangles_of(corners), _ => {
+    Batch { size: rng.below(2 << rng.below(8)), is_flushed: rng.below(flush_odds) == 0 }
+  })
 
-  expect_same_mesh(welder.take_mesh(), weld_by_std(corners))
+  expect_same_mesh(welder.finish(), weld_by_std(corners))
 }
 
 test "a welder that flushes only at the end has no catalog, whatever its batches" (seed: u64) {
@@ -47,26 +46,18 @@ test "a welder that flushes only at the end has no catalog, whatever its batches
 }
 
 test "a large batch between frequent flushes is joined, and the catalog then catches up" {
-  var rng = random.new(4), welder = BulkWelder(0, Sizes { patch: 20, round: 2 })
+  var rng = random.new(4), welder = welder_with(0, Sizes { patch: 20, round: 2 })
   triangles = samples.mixed_triangles(edit rng, 200)
-  for triangle in triangles[..100] {
-    welder.add([triangle])
-    welder.flush()
-  }
-
-  listed = welder.vertices.size
-  expect welder.catalog?.size == listed
+  add_and_flush_batches(edit welder, triangles[..100], 1)
+  listed = bulk_of(welder).vertices.size
+  expect bulk_of(welder).catalog?.size == listed
   welder.add(triangles[100..])
   welder.flush()
-  expect welder.catalog?.size == listed and welder.vertices.size > listed
+  expect bulk_of(welder).catalog?.size == listed and bulk_of(welder).vertices.size > listed
 
-  for triangle in triangles {
-    welder.add([triangle])
-    welder.flush()
-  }
-
-  expect welder.catalog?.size == welder.vertices.size
-  expect_same_mesh(welder.take_mesh(), weld_by_std(corners_of(triangles + triangles)))
+  add_and_flush_batches(edit welder, triangles, 1)
+  expect bulk_of(welder).catalog?.size == bulk_of(welder).vertices.size
+  expect_same_mesh(welder.finish(), weld_by_std(corners_of(triangles + triangles)))
 }
 
 test "a long stream over few places doesn't pile up unjoined vertices" {

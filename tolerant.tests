@@ -1,4 +1,5 @@
 import random
+import ./testing/feeding { Batch, feed }
 import ./testing/plain { bits, expect_same_mesh }
 import ./weld { InvalidTolerance, Welder, drop_collapsed, weld_within }
 import ./testing/samples { at, corners_of, on_x_axis, triangles_of }
@@ -23,10 +24,11 @@ fn expect_mesh_of(corners: [Point], tolerance: F32, expected: Mesh) {
   expect weld_within(triangles, tolerance) == expected
   for is_flushed in [false, true] {
     var welder = Welder.within(tolerance)
-    for n, triangle in triangles {
-      if n > 0 and is_flushed { welder.flush() }
-      welder.add([triangle])
-    }
+
+    // The last triangle is left to `finish`, which keeps no choices.
+    feed(edit welder, triangles, n => {
+      Batch { size: 1, is_flushed: is_flushed and n + 1 < triangles.size }
+    })
 
     expect welder.finish() == expected
   }
@@ -221,10 +223,7 @@ test "crowded triangles get one mesh, however they're batched and flushed" (seed
   expect_welded_within(triangles, tolerance, mesh)
 
   var welder = Welder.within(tolerance, seed)
-  for batch in triangles.chunks(1 + rng.below(20)) {
-    welder.add(batch)
-    if rng.below(2) == 0 { welder.flush() }
-  }
-
+  size = 1 + rng.below(20)
+  feed(edit welder, triangles, _ => Batch { size, is_flushed: rng.below(2) == 0 })
   expect_same_mesh(welder.finish(), mesh)
 }

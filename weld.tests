@@ -1,8 +1,20 @@
 import random
 import sim
 import ./patch
+import ./testing/feeding { Batch, add_and_flush_batches, add_batches, feed }
 import ./testing/plain { bits, expect_same_mesh, is_same_place }
 import ./testing/samples { at, corners_of, on_x_axis, triangles_of }
+
+// Other files' tests reach a welder's private parts through these.
+
+pub fn welder_with(seed: u64, sizes: bulk.Sizes) -> Welder {
+  Welder { method: :in_bulk(BulkWelder(seed, sizes)) }
+}
+
+pub fn bulk_of(welder: Welder) -> read BulkWelder {
+  :in_bulk(inner) = welder.method else panic("it doesn't weld in bulk")
+  inner
+}
 
 const square: [Triangle; 2] = [
   [at(0.0, 0.0), at(1.0, 0.0), at(0.0, 1.0)],
@@ -28,10 +40,7 @@ test "flushes and an empty batch waste nothing, and leave the mesh empty" {
 
 test "a copy of a welder that has been flushed goes its own way" {
   var original = Welder()
-  original.add(triangles_of(on_x_axis([0.0, 1.0, 2.0])))
-  original.flush()
-  original.add(triangles_of(on_x_axis([2.0, 1.0, 3.0])))
-  original.flush()
+  add_and_flush_batches(edit original, triangles_of(on_x_axis([0.0, 1.0, 2.0, 2.0, 1.0, 3.0])), 1)
 
   var twin = copy original
   original.add(triangles_of(on_x_axis([4.0, 3.0, 5.0])))
@@ -62,16 +71,14 @@ test "both zeros are one vertex, which keeps the first corner's signs" {
 
 test "flushing changes nothing about zeros, NaNs or infinities" {
   (lost, endless) = (at(F32.nan(), 0.0), at(F32.infinity(), 0.0))
-  var welder = Welder()
-  for triangle in [
+  triangles = [
     [at(-0.0, 0.0), at(1.0, 0.0), lost],
     [at(0.0, -0.0), lost, at(1.0, 0.0)],
     [endless, endless, at(0.0, 0.0)],
-  ] {
-    welder.add([triangle])
-    welder.flush()
-  }
+  ]
 
+  var welder = Welder()
+  add_and_flush_batches(edit welder, triangles, 1)
   expect_same_mesh(welder.finish(), Mesh {
     vertices: [at(-0.0, 0.0), at(1.0, 0.0), lost, lost, endless],
     indices: [0, 1, 2, 0, 3, 1, 4, 4, 0],
@@ -139,7 +146,7 @@ test "any triangles are welded by the rules" (triangles: List<Triangle>, seed: u
 test "crowded triangles are welded by the rules, in batches of any size" (seed: u64) {
   var rng = random.new(seed), welder = Welder(seed)
   triangles = samples.crowded_triangles(edit rng, 100)
-  for batch in triangles.chunks(1 + rng.below(100)) { welder.add(batch) }
+  add_batches(edit welder, triangles, 1 + rng.below(100))
   expect_welded(triangles, welder.finish())
 }
 
@@ -151,7 +158,7 @@ test "a welder that nears the limit goes on a corner at a time, with the same me
   }
 
   triangles = samples.mixed_triangles(edit rng, 70)
-  for batch in triangles[..35].chunks(7) { welder.add(batch) }
+  add_batches(edit welder, triangles[..35], 7)
   expect welder.method is :in_bulk(_)
   welder.add(triangles[35..])
   expect welder.method is :by_corner(_)
@@ -161,11 +168,7 @@ test "a welder that nears the limit goes on a corner at a time, with the same me
 test "a welder that's flushed often still stops at the limit, with the same mesh" (seed: u64) {
   var rng = random.new(seed), welder = Welder(seed)
   triangles = samples.mixed_triangles(edit rng, 40)
-  for batch in triangles.chunks(1 + rng.below(10)) {
-    welder.add(batch)
-    welder.flush()
-  }
-
+  add_and_flush_batches(edit welder, triangles, 1 + rng.below(10))
   welder.max_vertices = weld(triangles).vertices.size
   expect welder.add([[at(0.5, 9.0); 3]]) fails TooManyVertices {}
   expect_welded(triangles, welder.finish())
@@ -218,11 +221,7 @@ test "a flat sheet wastes few comparisons at any height" (height: u32) {
 test "a flush after each batch wastes few comparisons" {
   sheet = samples.sheet(100, 2, 0.0)
   var welder = each(Welder(), Welder.within(0.0))
-  for batch in sheet.chunks(40) {
-    welder.add(batch)
-    welder.flush()
-  }
-
+  add_and_flush_batches(edit welder, sheet, 40)
   expect welder.wasted_comparisons() < 3 * sheet.size / 5
   expect_same_mesh(welder.finish(), weld(sheet))
 }
@@ -243,11 +242,7 @@ test "however it's batched and flushed, the work is in proportion to the corners
     while not rest.is_empty() {
       (size, flush_every) = (1 + rng.below(1 << rng.below(14)), 1 + rng.below(3))
       run = rest.first_items(size * (1 + rng.below(100)))
-      for number, batch in run.chunks(size) {
-        welder.add(batch)
-        if number % flush_every == 0 { welder.flush() }
-      }
-
+      feed(edit welder, run, number => Batch { size, is_flushed: number % flush_every == 0 })
       rest = rest[run.size..]
     }
 
@@ -265,7 +260,7 @@ type Route = one_patch | patches | loose | by_corner
 fn welder_for(route: Route, seed: u64, patch: Int) -> Welder {
   match route {
     :one_patch => Welder(seed)
-    :patches | :loose => Welder { method: :in_bulk(BulkWelder(seed, bulk.Sizes { patch })) }
+    :patches | :loose => welder_with(seed, bulk.Sizes { patch })
     :by_corner => Welder { ..Welder(seed), max_vertices: 60_000 }
   }
 }
@@ -348,13 +343,7 @@ test "the welder allocates nothing for each corner or vertex, beyond its share o
 test "a flush after each triangle allocates nothing, beyond its share of the lists and the map" {
   triangles = samples.sheet(100, 0, 1.0)
   var welder = Welder()
-  bytes = sim.bytes_allocated(() => {
-    for batch in triangles.chunks(1) {
-      welder.add(batch)
-      welder.flush()
-    }
-  })
-
+  bytes = sim.bytes_allocated(() => add_and_flush_batches(edit welder, triangles, 1))
   expect bytes <= 32 * 3 * triangles.size
 }
 

@@ -2,6 +2,7 @@
 // with the processor's own vector instructions.
 import random
 import ../weld { Mesh, Point, Welder }
+import ./feeding { Batch, add_batches, feed }
 import ./plain { bits }
 import ./samples { corners_of, triangles_of }
 
@@ -19,7 +20,7 @@ fn compare(name: Str, corners: [Point]) {
 
   for batch_size in [triangles.size, 100_000, 4000, 1] {
     var welder = Welder()
-    for batch in triangles.chunks(batch_size) { welder.add(batch) }
+    add_batches(edit welder, triangles, batch_size)
     welder.flush()
     wasted = welder.wasted_comparisons()
     if not is_same(welder.finish(), expected) { fail Different { name, batch_size } }
@@ -27,13 +28,10 @@ fn compare(name: Str, corners: [Point]) {
   }
 
   // Some of these batches are large enough to be joined, and the others are looked up.
-  var rng = random.new(2), welder = Welder(), rest = triangles[..]
-  while not rest.is_empty() {
-    batch = rest.first_items(1 + rng.below(1 << rng.below(20)))
-    welder.add(batch)
-    welder.flush()
-    rest = rest[batch.size..]
-  }
+  var rng = random.new(2), welder = Welder()
+  feed(edit welder, triangles, _ => {
+    Batch { size: 1 + rng.below(1 << rng.below(20)), is_flushed: true }
+  })
 
   wasted = welder.wasted_comparisons()
   if not is_same(welder.finish(), expected) { fail Different { name, batch_size: none } }
@@ -50,11 +48,7 @@ fn compare_within(name: Str, corners: [Point], tolerance: F32, expected: Mesh) -
 
   for batch_size in [25_000, 4000, 1] {
     var welder = Welder.within(tolerance, seed: u64(batch_size))
-    for number, batch in triangles.chunks(batch_size) {
-      welder.add(batch)
-      if number % 20_000 == 2 { welder.flush() }
-    }
-
+    feed(edit welder, triangles, n => Batch { size: batch_size, is_flushed: n % 20_000 == 2 })
     welder.flush()
     wasted += welder.wasted_comparisons()
     if not is_same(welder.finish(), expected) { fail Different { name, batch_size } }
