@@ -185,7 +185,7 @@ test "a tolerance of either zero gives the mesh that none does" (seed: u64) {
 }
 
 // Checks the rules that must hold on the mesh itself, and then that it's the plain welder's.
-pub fn expect_welded_within(triangles: [Triangle], tolerance: F32, mesh: Mesh) {
+fn expect_welded_within(triangles: [Triangle], tolerance: F32, mesh: Mesh) {
   corners = corners_of(triangles)
   expect mesh.indices.size == corners.size
   for n, corner in corners {

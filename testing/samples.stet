@@ -22,6 +22,11 @@ pub fn triangles_of(corners: [Point]) -> List<Triangle> {
   corners.chunks(3).map(three => [three[0], three[1], three[2]])
 }
 
+pub const square: [Triangle; 2] = [
+  [at(0.0, 0.0), at(1.0, 0.0), at(0.0, 1.0)],
+  [at(1.0, 0.0), at(1.0, 1.0), at(0.0, 1.0)],
+]
+
 // With so few coordinates, many corners coincide, and many more differ on only one axis.
 const coordinates: [F32; 7] = [0.0, -0.0, 1.0, -1.0, F32.from_bits(1), F32.infinity(), F32.nan()]
 
@@ -113,11 +118,11 @@ pub fn dust(edit rng: random.Rng, count: Size, side: Size) -> List<Point> {
 // A flat sheet of `side` by `side` squares, 0.01 apart, at `height` along one axis.
 pub fn sheet(side: Size, axis: Size, height: F32) -> List<Triangle> {
   var corners = List<Point>()
-  for square in 0..side * side {
+  for number in 0..side * side {
     for (right, up) in [(0, 0), (1, 0), (0, 1), (1, 0), (1, 1), (0, 1)] {
       var place = [height; 3]
-      place[(axis + 1) % 3] = F32(square % side + right) * 0.01
-      place[(axis + 2) % 3] = F32(square / side + up) * 0.01
+      place[(axis + 1) % 3] = F32(number % side + right) * 0.01
+      place[(axis + 2) % 3] = F32(number / side + up) * 0.01
       corners.push(at(place[0], place[1], place[2]))
     }
   }
