@@ -39,13 +39,13 @@ pub type BulkWelder {
   indices: Pile<u32> = Pile.new(0),
   unjoined: List<Unjoined> = [],
   waiting: Pile<Triangle> = Pile.new([origin; 3]),
-  catalog: Catalog? = none,  // Only a welder that's flushed often needs it.
-  spent_corners: Int = 0,    // How many have paid for a flush.
+  catalog: Catalog,        // It stays empty unless the welder is flushed often.
+  spent_corners: Int = 0,  // How many have paid for a flush.
   pub readonly wasted_comparisons: Int = 0,
   indexed: ProofOnly<List<Point>> = proof_only([]),  // The corners that aren't waiting.
 }
   claim are_staged(@indexed, @indices.items(), @vertices, @unjoined)
-  claim if @catalog is some(catalog) { catalog.follows(@vertices) }
+  claim @catalog.follows(@vertices)
 
 // Every corner that it has been given.
 pub spec fn BulkWelder.corners(self) -> [Point] { @indexed + all_corners(@waiting.items()) }
@@ -63,7 +63,7 @@ data Unjoined { vertices: List<Point>, start: Int }
 pub fn BulkWelder.new(seed: u64, sizes: Sizes = Sizes {}) -> BulkWelder {
   claim result.corners().size == 0 and result.block_count(0) == 0
 
-  BulkWelder { seed, sizes }
+  BulkWelder { seed, sizes, catalog: Catalog(seed) }
 }
 
 // Whether that many more triangles are sure to fit. It counts each block as full, so that under the
@@ -164,7 +164,7 @@ internal fn BulkWelder.take_mesh(edit self) -> Mesh {
   @flush()
 
   @indexed = proof_only([])
-  @catalog = none
+  @catalog = Catalog(@seed)
   @spent_corners = 0
   Mesh { vertices: @vertices.take(), indices: @indices.take_items() }
 }
@@ -289,16 +289,14 @@ fn BulkWelder.look_up(edit self) {
   claim @block_count(0) <= (old self).block_count(0)
 
   if @waiting.size >= few_triangles { @weld_waiting() }
-  if @catalog is none { @catalog = Catalog(@seed) }
-  edit catalog = @catalog else panic("it has just been made")
-  wasted_before = catalog.wasted_comparisons()
-  catalog.catch_up(@vertices)
-  look_up_patches(edit catalog, @unjoined, edit @indices.items(), edit @vertices, @indexed)
+  wasted_before = @catalog.wasted_comparisons()
+  @catalog.catch_up(@vertices)
+  look_up_patches(edit @catalog, @unjoined, edit @indices.items(), edit @vertices, @indexed)
   @unjoined.clear()
-  look_up_triangles(edit catalog, @waiting.items(), edit @indices, edit @vertices, @indexed)
+  look_up_triangles(edit @catalog, @waiting.items(), edit @indices, edit @vertices, @indexed)
   @indexed = proof_only(@indexed + all_corners(@waiting.items()))
   @waiting.clear()
-  @wasted_comparisons += catalog.wasted_comparisons() - wasted_before
+  @wasted_comparisons += @catalog.wasted_comparisons() - wasted_before
 }
 
 fn look_up_patches(

@@ -25,7 +25,9 @@ test "any sizes and batches give the plain welder's mesh, in order or shuffled" 
   expect_same_mesh(welder.finish(), weld_by_std(corners))
 }
 
-test "a welder that flushes only at the end has no catalog, whatever its batches" (seed: u64) {
+test "a welder that flushes only at the end has an empty catalog, whatever its batches" (
+  seed: u64,
+) {
   var rng = random.new(seed)
   sizes = Sizes { patch: 1 + rng.below(40), round: 1 + rng.below(3), backlog: rng.below(300) }
   var welder = BulkWelder(seed, sizes)
@@ -40,7 +42,7 @@ test "a welder that flushes only at the end has no catalog, whatever its batches
     }
 
     for _ in 0..3 { welder.flush() }
-    expect welder.catalog is none
+    expect welder.catalog.size == 0 and welder.catalog.map.is_empty()
     expect welder.take_mesh().vertices.size == count
   }
 }
@@ -50,13 +52,13 @@ test "a large batch between frequent flushes is joined, and the catalog then cat
   triangles = samples.mixed_triangles(edit rng, 200)
   add_and_flush_batches(edit welder, triangles[..100], 1)
   listed = bulk_of(welder).vertices.size
-  expect bulk_of(welder).catalog?.size == listed
+  expect bulk_of(welder).catalog.size == listed
   welder.add(triangles[100..])
   welder.flush()
-  expect bulk_of(welder).catalog?.size == listed and bulk_of(welder).vertices.size > listed
+  expect bulk_of(welder).catalog.size == listed and bulk_of(welder).vertices.size > listed
 
   add_and_flush_batches(edit welder, triangles, 1)
-  expect bulk_of(welder).catalog?.size == bulk_of(welder).vertices.size
+  expect bulk_of(welder).catalog.size == bulk_of(welder).vertices.size
   expect_same_mesh(welder.finish(), weld_by_std(corners_of(triangles + triangles)))
 }
 

@@ -1,22 +1,18 @@
 // A map from positions to vertices, for welding a corner at a time.
 
-import ./flat_map { FlatMap }
-import ./geometry { Point, Position, position_of }
+import ./geometry { Point }
+import ./point_map { PointMap }
 import ./proofs/covering { all_differ, covers, extends, is_next_index }
 
 // It has been given the first `size` of a mesh's vertices, which its owner keeps.
-pub type Catalog { pub readonly index_at: FlatMap<Position, u32>, pub readonly size: Size = 0 }
+pub type Catalog { pub readonly map: PointMap, pub readonly size: Size = 0 }
 
 // Whether it has just these vertices.
 pub spec fn Catalog.lists(self, vertices: [Point]) -> Bool {
   @size == vertices.size
-    and (every vertex in vertices {
-      if position_of(vertex) is some(key) { @index_at.value_of(key) is not none }
-    })
-    and every key: Position {
-      if @index_at.value_of(key) is some(index) {
-        index < vertices.size and position_of(vertices[index]) == key
-      }
+    and (every vertex in vertices { vertex != vertex or @map.index_of(vertex) is not none })
+    and every point: Point {
+      if @map.index_of(point) is some(index) { index < vertices.size and vertices[index] == point }
     }
 }
 
@@ -28,10 +24,10 @@ pub spec fn Catalog.follows(self, vertices: [Point]) -> Bool {
 pub fn Catalog.new(seed: u64) -> Catalog {
   claim result.lists([])
 
-  Catalog { index_at: FlatMap.new(seed) }
+  Catalog { map: PointMap(seed) }
 }
 
-pub fn Catalog.wasted_comparisons(self) -> Int { @index_at.wasted_comparisons }
+pub fn Catalog.wasted_comparisons(self) -> Int { @map.wasted_comparisons() }
 
 // This many points are asked for together, so that their waits for memory overlap.
 const group_size = 64
@@ -45,24 +41,13 @@ internal fn Catalog.catch_up(edit self, vertices: [Point]) {
     invariant @lists(vertices[..index])
 
     if index % group_size == 0 { @prefetch_group(vertices[index..]) }
-    if position_of(vertices[index]) is some(key) { @index_at.insert(key, u32(index)) }
+    _ = @map.get_or_insert(vertices[index], u32(index))
     @size += 1
   }
 }
 
-pub fn Catalog.prefetch(self, points: [Point]) {
-  for point in points {
-    if position_of(point) is some(key) { @index_at.prefetch(key) }
-  }
-}
-
-// The second pass reads what the first asked for.
 inline fn Catalog.prefetch_group(self, upcoming: [Point]) {
-  group = upcoming.first_items(group_size)
-  for point in group { @index_at.prefetch_tags(position_of(point) else continue) }
-  for point in group {
-    @index_at.prefetch_slot(position_of(point) else continue, will_insert: true)
-  }
+  @map.prefetch_group(upcoming.first_items(group_size), will_insert: true)
 }
 
 // Returns the index of the vertex that equals a corner, if there is one.
@@ -74,8 +59,8 @@ internal inline fn Catalog.find(self, corner: Point, vertices: [Point]) -> u32? 
     every vertex in vertices { vertex != corner }
   }
 
-  proof matches_by_position(corner, vertices)
-  @index_at.get(try position_of(corner))
+  proof finds_equals_alike(@map, corner, vertices)
+  @map.get(corner)
 }
 
 // Returns the index of a corner's vertex, which it adds if there is none yet.
@@ -83,11 +68,9 @@ internal inline fn Catalog.index_for(edit self, corner: Point, edit vertices: Li
   proved require @lists(vertices)
   claim @lists(vertices) and is_next_index(result, corner, old vertices, vertices)
 
-  proof matches_by_position(corner, vertices)
-
-  // NaNs stay out of the map, where each would be compared in vain with all of those before it.
+  proof finds_equals_alike(@map, corner, vertices)
   next = u32(vertices.size)
-  index = if position_of(corner) is some(key) { @index_at.copy_or_insert(key, next) } else { next }
+  index = @map.get_or_insert(corner, next)
   if index == next {
     vertices.push(corner)
     @size += 1
@@ -125,9 +108,10 @@ internal fn Catalog.weld(
   }
 }
 
-proof fn matches_by_position(corner: Point, vertices: [Point]) {
+proof fn finds_equals_alike(map: PointMap, corner: Point, vertices: [Point]) {
   claim every vertex in vertices {
-    (vertex == corner)
-      == (position_of(vertex) is not none and position_of(vertex) == position_of(corner))
+    if vertex == corner { map.index_of(vertex) == map.index_of(corner) }
+  } by {
+    map.treats_equals_alike(vertex, corner)
   }
 }

@@ -1,17 +1,15 @@
 // Keeps equal points on one vertex, even if a nearer one has appeared between them.
 
-import ./flat_map { FlatMap }
-import ./geometry { Point, Position, origin, position_of }
+import ./geometry { Point, origin }
 import ./nearness { Tolerance, distance, is_snug }
+import ./point_map { PointMap }
 import ./proofs/remembering { nearest_after, suits }
 import ./rules { vertices_after }
 
 // The vertices that points have taken. A snug point would choose the same again, and is left out.
-pub type Choices { index_at: FlatMap<Position, u32> }
+pub type Choices { chosen: PointMap }
 
-pub spec fn Choices.choice_for(self, point: Point) -> u32? {
-  @index_at.value_of(try position_of(point))
-}
+pub spec fn Choices.choice_for(self, point: Point) -> u32? { @chosen.index_of(point) }
 
 // Whether it has just what it should, after those points.
 pub spec fn Choices.are_of(self, seen: [Point], tolerance: F32) -> Bool {
@@ -23,10 +21,10 @@ pub spec fn Choices.are_of(self, seen: [Point], tolerance: F32) -> Bool {
 pub fn Choices.new(seed: u64) -> Choices {
   claim every point: Point { result.choice_for(point) is none }
 
-  Choices { index_at: FlatMap.new(seed) }
+  Choices { chosen: PointMap(seed) }
 }
 
-pub fn Choices.wasted_comparisons(self) -> Int { @index_at.wasted_comparisons }
+pub fn Choices.wasted_comparisons(self) -> Int { @chosen.wasted_comparisons() }
 
 // This many points are looked up together, so that their waits for memory overlap.
 const group_size = 128
@@ -36,7 +34,7 @@ pub fn Choices.recall(self, points: [Point], edit indices: [u32]) {
   require points.size == indices.size
   claim every at, index in indices { index == (@choice_for(points[at]) else (old indices)[at]) }
 
-  if @index_at.size == 0 { return }
+  if @chosen.is_empty() { return }
   indices.parallel_chunks(group_size, (at, edit part) => {
     @recall_group(points[at..at + part.size], edit part)
   })
@@ -46,13 +44,13 @@ fn Choices.recall_group(self, points: [Point], edit indices: [u32]) {
   require points.size == indices.size
   claim every at, index in indices { index == (@choice_for(points[at]) else (old indices)[at]) }
 
-  @prefetch(points, will_insert: false)
+  @chosen.prefetch_group(points, will_insert: false)
   for at, point in points {
     invariant every n, index in indices {
       index == if n < at { @choice_for(points[n]) else (old indices)[n] } else { (old indices)[n] }
     }
 
-    if position_of(point) is some(key) and @index_at.get(key) is some(index) { indices[at] = index }
+    if @chosen.get(point) is some(index) { indices[at] = index }
   }
 }
 
@@ -97,7 +95,7 @@ internal fn Choices.remember(
       prove every other: Point {
         suits(@choice_for(other), other, seen + points[..at + 1], tolerance)
       } by {
-        geometry.positions_match_exactly_when_coordinates_do(point, other)
+        before.chosen.treats_equals_alike(point, other)
         remembering.remembers_one(
           before.choice_for(other),
           @choice_for(other),
@@ -125,7 +123,7 @@ inline fn Choices.remember_one(edit self, point: Point, index: u32, vertex: Poin
   }
 
   if is_snug(distance(point, vertex), tolerance) { return }
-  if position_of(point) is some(key) { _ = @index_at.copy_or_insert(key, index) }
+  _ = @chosen.get_or_insert(point, index)
 }
 
 fn Choices.prefetch_loose(
@@ -143,13 +141,5 @@ fn Choices.prefetch_loose(
     count += Int(not is_snug(distance(points[at], vertices[index]), tolerance))
   }
 
-  @prefetch(loose[..count], will_insert: true)
-}
-
-// The second pass reads what the first asked for.
-inline fn Choices.prefetch(self, points: [Point], will_insert: Bool) {
-  for point in points { @index_at.prefetch_tags(position_of(point) else continue) }
-  for point in points {
-    @index_at.prefetch_slot(position_of(point) else continue, will_insert)
-  }
+  @chosen.prefetch_group(loose[..count], will_insert: true)
 }

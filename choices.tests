@@ -1,4 +1,5 @@
 import sim
+import ./point_map { size_of }
 import ./testing/samples { at }
 
 const vertices = [at(0.0, 0.0), at(1.25, 0.0), at(F32.nan(), 0.0)]
@@ -23,9 +24,9 @@ test "nothing is kept for a snug point or a NaN" {
     1.0,
     proof_only([]),
   )
-  expect choices.index_at.size == 0
+  expect size_of(choices.chosen) == 0
   choices.remember([at(0.5, 0.0)], [0], vertices, 1.0, proof_only([]))
-  expect choices.index_at.size == 1
+  expect size_of(choices.chosen) == 1
 }
 
 test "choices are kept and recalled across several groups" {

@@ -269,7 +269,7 @@ fn CornerWelder.add(
 
     invariant if was_welded { is_welded(corners[..done], @mesh.indices, @mesh.vertices) }
 
-    if triangles.get(at + lookahead) is some(upcoming) { @catalog.prefetch(upcoming) }
+    if triangles.get(at + lookahead) is some(upcoming) { @catalog.map.prefetch_ahead(upcoming) }
     var indices = [u32(0); 3]
     for number, corner in triangle {
       invariant if was_welded {

@@ -1,6 +1,7 @@
 // The mesh that a welder gives without a tolerance. tolerant.tests has the mesh with one, and
 // limit.tests, waste.tests and allocation.tests cover both kinds of welder.
 import random
+import ./point_map { size_of }
 import ./testing/feeding { add_and_flush_batches, add_batches }
 import ./testing/plain { bits, expect_same_mesh, expect_welded }
 import ./testing/samples { at, on_x_axis, square, triangles_of }
@@ -78,7 +79,7 @@ test "each corner with a NaN gets its own vertex, without a search" {
   var welder = limited(Welder(), each(2001, 1 << 32))
   welder.add(List.filled(1000, [lost, at(1.0, 2.0), lost]))
   welder.flush()
-  if welder.method is :by_corner(inner) { expect inner.catalog.index_at.size == 1 }
+  if welder.method is :by_corner(inner) { expect size_of(inner.catalog.map) == 1 }
   expect welder.wasted_comparisons() == 0
   mesh = welder.finish()
   expect mesh.vertices.size == 2001 and mesh.indices[..6] == [0, 1, 2, 3, 1, 4]

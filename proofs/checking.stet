@@ -116,5 +116,5 @@ proof fn Checker.knows_the_leader(self, game: Game, at: Int) {
     return
   }
 
-  @lookalikes.treats_equals_alike(game.cloud.point(game.cloud.leader(id)), point)
+  @lookalikes.numbers.treats_equals_alike(game.cloud.point(game.cloud.leader(id)), point)
 }
