@@ -169,6 +169,12 @@ internal fn BulkWelder.take_mesh(edit self) -> Mesh {
   Mesh { vertices: @vertices.take(), indices: @indices.take_items() }
 }
 
+internal inline fn BulkWelder.into_mesh(take self) -> Mesh {
+  proved require @block_count(0) <= block.max_blocks
+
+  @take_mesh()
+}
+
 // Like `add`, but puts no work off, and doesn't copy the triangles.
 internal fn BulkWelder.add_at_once(edit self, triangles: [Triangle]) {
   proved require @block_count(triangles.size) <= block.max_blocks
@@ -293,8 +299,19 @@ fn BulkWelder.look_up(edit self) {
   @catalog.catch_up(@vertices)
   look_up_patches(edit @catalog, @unjoined, edit @indices.items(), edit @vertices, @indexed)
   @unjoined.clear()
-  look_up_triangles(edit @catalog, @waiting.items(), edit @indices, edit @vertices, @indexed)
+
+  // `has_room` has seen to it that these fit.
+  spec before = @vertices
+  (start, most_vertices) = (@indices.size, @vertices.size + 3 * @waiting.size)
+  @indices.grow_by(3 * @waiting.size)
+  _ = @catalog.weld_triangles(
+    @waiting.items(),
+    edit @indices.items()[start..],
+    edit @vertices,
+    most_vertices,
+  )
   @indexed = proof_only(@indexed + all_corners(@waiting.items()))
+  proof covering.welds_more(@indexed, @indices.items(), start, before, @vertices)
   @waiting.clear()
   @wasted_comparisons += @catalog.wasted_comparisons() - wasted_before
 }
@@ -318,7 +335,7 @@ fn look_up_patches(
     spec (indices_before, vertices_before) = (indices, vertices)
     end = patches.get(number + 1)?.start else indices.size
     var renumbered = List.filled(welded.vertices.size, u32(0))
-    catalog.weld(welded.vertices, edit renumbered, edit vertices)
+    catalog.weld_points(welded.vertices, edit renumbered, edit vertices)
     renumber(edit indices[welded.start..end], renumbered)
     proof unstages_one(
       corners,
@@ -329,34 +346,6 @@ fn look_up_patches(
       indices,
       vertices,
     )
-  }
-}
-
-fn look_up_triangles(
-  edit catalog: Catalog,
-  triangles: [Triangle],
-  edit indices: Pile<u32>,
-  edit vertices: List<Point>,
-  earlier: ProofOnly<List<Point>>,
-) {
-  spec corners = earlier + all_corners(triangles)
-
-  proved require catalog.lists(vertices), is_welded(earlier, indices.items(), vertices)
-  claim catalog.lists(vertices) and is_welded(corners, indices.items(), vertices)
-  claim vertices.size <= old vertices.size + 3 * triangles.size
-
-  for at, triangle in triangles {
-    spec done = earlier.size + 3 * at
-
-    invariant catalog.lists(vertices) and is_welded(corners[..done], indices.items(), vertices)
-    invariant vertices.size <= old vertices.size + 3 * at
-
-    spec before = vertices
-    var own = [u32(0); 3]
-    catalog.weld(triangle, edit own, edit vertices)
-    indices.extend(own)
-    prove identical(corners[done..done + 3], triangle[..])
-    proof covering.welds_more(corners[..done + 3], indices.items(), done, before, vertices)
   }
 }
 

@@ -1,8 +1,9 @@
 // A map from positions to vertices, for welding a corner at a time.
 
-import ./geometry { Point }
+import ./geometry { Point, Triangle }
 import ./point_map { PointMap }
 import ./proofs/covering { all_differ, covers, extends, is_next_index }
+import ./rules { all_corners }
 
 // It has been given the first `size` of a mesh's vertices, which its owner keeps.
 pub type Catalog { pub readonly map: PointMap, pub readonly size: Size = 0 }
@@ -51,7 +52,7 @@ inline fn Catalog.prefetch_group(self, upcoming: [Point]) {
 }
 
 // Returns the index of the vertex that equals a corner, if there is one.
-internal inline fn Catalog.find(self, corner: Point, vertices: [Point]) -> u32? {
+inline fn Catalog.find(self, corner: Point, vertices: [Point]) -> u32? {
   proved require @lists(vertices)
   claim if result is some(index) {
     index < vertices.size and vertices[index] == corner
@@ -64,7 +65,7 @@ internal inline fn Catalog.find(self, corner: Point, vertices: [Point]) -> u32? 
 }
 
 // Returns the index of a corner's vertex, which it adds if there is none yet.
-internal inline fn Catalog.index_for(edit self, corner: Point, edit vertices: List<Point>) -> u32 {
+inline fn Catalog.index_for(edit self, corner: Point, edit vertices: List<Point>) -> u32 {
   proved require @lists(vertices)
   claim @lists(vertices) and is_next_index(result, corner, old vertices, vertices)
 
@@ -80,7 +81,7 @@ internal inline fn Catalog.index_for(edit self, corner: Point, edit vertices: Li
 }
 
 // Sets each point's index in turn, and adds the vertices that are new.
-internal fn Catalog.weld(
+internal fn Catalog.weld_points(
   edit self,
   points: [Point],
   edit indices: [u32],
@@ -106,6 +107,62 @@ internal fn Catalog.weld(
       before.size,
     )
   }
+}
+
+// How many triangles ahead the map's memory is asked for.
+const lookahead = 4
+
+// Does the same for triangles' corners, and stops at one that would be a vertex too many. Returns
+// how many of the triangles fitted.
+internal inline fn Catalog.weld_triangles(
+  edit self,
+  triangles: [Triangle],
+  edit indices: [u32],
+  edit vertices: List<Point>,
+  max_vertices: Int,
+) -> Size {
+  spec corners = all_corners(triangles)
+  spec known = old vertices.size
+
+  proved require @lists(vertices), all_differ(vertices), indices.size == 3 * triangles.size
+  claim @lists(vertices) and all_differ(vertices) and extends(vertices, old vertices)
+  claim if result == triangles.size {
+    covers(corners, indices, vertices, known, vertices.size)
+  } else {
+    result < triangles.size and vertices.size == max_vertices < known + corners.size
+  }
+
+  claim if known <= max_vertices { vertices.size <= max_vertices }
+
+  for triangle in triangles.first_items(lookahead) { @prefetch_group(triangle) }
+  for number, triangle in triangles {
+    invariant covers(corners[..3 * number], indices[..3 * number], vertices, known, vertices.size)
+
+    if triangles.get(number + lookahead) is some(upcoming) { @map.prefetch_ahead(upcoming) }
+    for place, corner in triangle {
+      spec at = 3 * number + place
+
+      invariant covers(corners[..at], indices[..at], vertices, known, vertices.size)
+
+      spec (before, earlier) = (vertices, indices)
+      indices[3 * number + place] = if vertices.size == max_vertices {
+        @find(corner, vertices) else return number
+      } else {
+        @index_for(corner, edit vertices)
+      }
+
+      proof covering.carries_over(
+        corners[..at],
+        earlier[..at],
+        before,
+        vertices,
+        known,
+        before.size,
+      )
+    }
+  }
+
+  triangles.size
 }
 
 proof fn finds_equals_alike(map: PointMap, corner: Point, vertices: [Point]) {

@@ -161,8 +161,7 @@ pub fn TolerantWelder.wasted_comparisons(self) -> Int {
     + @choices.wasted_comparisons()
 }
 
-// Leaves the welder empty.
-internal fn TolerantWelder.take_mesh(edit self) -> Mesh {
+internal fn TolerantWelder.into_mesh(take self) -> Mesh {
   proved require @exact.block_count(0) <= max_blocks
   claim result.vertices.size
     <= (old self).vertices().size + (old @exact).block_count(0) * max_points
@@ -171,6 +170,5 @@ internal fn TolerantWelder.take_mesh(edit self) -> Mesh {
   }
 
   @flush(is_last: true)
-  vertices = replace(edit @grid, Grid(@grid.cells)).into_vertices()
-  Mesh { vertices, indices: @indices.take() }
+  Mesh { vertices: (take @grid).into_vertices(), indices: take @indices }
 }

@@ -7,8 +7,8 @@ pub module
 
 import ./block { max_points }
 import ./bulk { BulkWelder }
-import ./catalog { Catalog }
 import ./collapsed
+import ./corner_welder { CornerWelder }
 import ./geometry
 import ./nearness { Tolerance }
 import ./proofs/choosing
@@ -63,8 +63,8 @@ pub fn weld(triangles: [Triangle], seed: u64 = 0) -> Mesh fails TooManyVertices 
   }
 
   var welder = CornerWelder(Mesh { vertices: [], indices: [] }, seed)
-  welder.add(triangles, vertex_limit, proof_only([]))
-  welder.mesh
+  if not welder.add(triangles, vertex_limit, proof_only([])) { fail TooManyVertices {} }
+  welder.into_mesh()
 }
 
 // Like `weld`, but each corner in turn takes the nearest of the vertices that are near it, or else
@@ -180,12 +180,16 @@ pub fn Welder.add(edit self, triangles: [Triangle]) fails TooManyVertices {
     @method = :by_corner(CornerWelder(mesh, bulk.seed, bulk.wasted_comparisons))
   }
 
-  match edit @method {
-    :in_bulk(bulk) => bulk.add(triangles)
+  has_fitted = match edit @method {
+    :in_bulk(bulk) => {
+      bulk.add(triangles)
+      true
+    }
     :by_corner(welder) => welder.add(triangles, @max_vertices, earlier)
-    :tolerant(welder) => if not welder.add(triangles, @max_vertices) { fail TooManyVertices {} }
+    :tolerant(welder) => welder.add(triangles, @max_vertices)
   }
 
+  if not has_fitted { fail TooManyVertices {} }
   @has_all = had_all
 }
 
@@ -207,7 +211,7 @@ pub fn Welder.flush(edit self) {
 pub fn Welder.wasted_comparisons(self) -> Int {
   match @method {
     :in_bulk(bulk) => bulk.wasted_comparisons
-    :by_corner(welder) => welder.wasted_before + welder.catalog.wasted_comparisons()
+    :by_corner(welder) => welder.wasted_comparisons()
     :tolerant(welder) => welder.wasted_comparisons()
   }
 }
@@ -225,85 +229,9 @@ pub fn Welder.finish(take self) -> Mesh {
 
   claim result.vertices.size <= @max_vertices
 
-  match edit @method {
-    :in_bulk(bulk) => bulk.take_mesh()
-    :by_corner(welder) => replace(edit welder.mesh, Mesh { vertices: [], indices: [] })
-    :tolerant(welder) => welder.take_mesh()
+  match take @method {
+    :in_bulk(bulk) => bulk.into_mesh()
+    :by_corner(welder) => welder.into_mesh()
+    :tolerant(welder) => welder.into_mesh()
   }
-}
-
-// Welds a corner at a time, with one map of every vertex.
-type CornerWelder { mesh: Mesh, catalog: Catalog, wasted_before: Int }
-  claim @catalog.lists(@mesh.vertices)
-
-// Goes on from a mesh that's welded already.
-fn CornerWelder.new(take mesh: Mesh, seed: u64, wasted_before: Int = 0) -> CornerWelder {
-  claim identical(result.mesh, mesh)
-
-  var catalog = Catalog(seed)
-  catalog.catch_up(mesh.vertices)
-  CornerWelder { mesh, catalog, wasted_before }
-}
-
-// How many triangles ahead the map's memory is asked for.
-const lookahead = 4
-
-// `earlier` is the corners that it has welded so far.
-fn CornerWelder.add(
-  edit self,
-  triangles: [Triangle],
-  max_vertices: Int,
-  earlier: ProofOnly<List<Point>>,
-) fails TooManyVertices {
-  spec was_welded = is_welded(earlier, old @mesh.indices, old @mesh.vertices)
-  spec corners = earlier + all_corners(triangles)
-
-  claim if succeeds and was_welded { is_welded(corners, @mesh.indices, @mesh.vertices) }
-  claim if fails { @mesh.vertices.size == max_vertices }
-  claim if old @mesh.vertices.size + 3 * triangles.size <= max_vertices { succeeds }
-  claim if old @mesh.vertices.size <= max_vertices { @mesh.vertices.size <= max_vertices }
-
-  @mesh.indices.reserve(3 * triangles.size)
-  for at, triangle in triangles {
-    spec done = earlier.size + 3 * at
-
-    invariant if was_welded { is_welded(corners[..done], @mesh.indices, @mesh.vertices) }
-
-    if triangles.get(at + lookahead) is some(upcoming) { @catalog.map.prefetch_ahead(upcoming) }
-    var indices = [u32(0); 3]
-    for number, corner in triangle {
-      invariant if was_welded {
-        is_welded(corners[..done + number], @mesh.indices + indices[..number], @mesh.vertices)
-      }
-
-      invariant @mesh.vertices.size <= old @mesh.vertices.size + 3 * at + number
-
-      spec before = @mesh.vertices
-      indices[number] = @index_for(corner, max_vertices)
-      proof if was_welded {
-        covering.welds_one(corners, @mesh.indices + indices, done + number, before, @mesh.vertices)
-      }
-    }
-
-    @mesh.indices.extend(indices)
-  }
-}
-
-// Returns the index of a corner's vertex, which it adds if there is none yet.
-inline fn CornerWelder.index_for(edit self, corner: Point, max_vertices: Int) -> u32
-    fails TooManyVertices {
-  claim if succeeds {
-    covering.is_next_index(result, corner, old @mesh.vertices, @mesh.vertices)
-  }
-
-  claim fails
-    == (old @mesh.vertices.size == max_vertices
-      and every vertex in old @mesh.vertices { vertex != corner })
-  claim if fails { identical(@mesh.vertices, old @mesh.vertices) }
-
-  if @mesh.vertices.size == max_vertices {
-    return @catalog.find(corner, @mesh.vertices) else fail TooManyVertices {}
-  }
-
-  @catalog.index_for(corner, edit @mesh.vertices)
 }
