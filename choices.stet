@@ -1,10 +1,13 @@
 // Keeps equal points on one vertex, even if a nearer one has appeared between them.
 
 import ./geometry { Point, origin }
+import ./grid { Grid }
 import ./nearness { Tolerance, distance, is_snug }
 import ./point_map { PointMap }
+import ./proofs/choosing { follow_on }
+import ./proofs/covering { all_differ }
 import ./proofs/remembering { nearest_after, suits }
-import ./rules { vertices_after }
+import ./rules { merges, vertices_after }
 
 // The vertices that points have taken. A snug point would choose the same again, and is left out.
 pub type Choices { chosen: PointMap }
@@ -26,11 +29,65 @@ pub fn Choices.new(seed: u64) -> Choices {
 
 pub fn Choices.wasted_comparisons(self) -> Int { @chosen.wasted_comparisons() }
 
+// What's known of some points that have just been merged.
+pub type Arrival =
+  | all_different  // No two of them are equal.
+  | last           // The same, and no point will come later, so nothing need be kept.
+  | with_repeats   // Some of them may be equal.
+
+// Takes the indices that merging gave some points. It moves each point that has come before back to
+// the vertex that it took then, and keeps the others' choices. `seen` is the points before these.
+pub fn Choices.settle(
+  edit self,
+  points: [Point],
+  edit indices: [u32],
+  arrival: Arrival,
+  grid: Grid,
+  seen: ProofOnly<List<Point>>,
+) {
+  spec tolerance = grid.cells.tolerance
+  spec was_right = (old self).are_of(seen, tolerance)
+    and merges(points, old indices, vertices_after(seen, [], tolerance), grid.vertices, tolerance)
+    and (arrival is :with_repeats or all_differ(points))
+
+  claim if was_right {
+    identical(grid.vertices, vertices_after(seen + points, [], tolerance))
+      and follow_on(seen, points, indices, tolerance)
+      and (arrival is :last or @are_of(seen + points, tolerance))
+  }
+
+  spec nearests = indices
+  proof if was_right {
+    remembering.merges_after(seen, points, nearests, grid.vertices, tolerance)
+  }
+
+  // Only remembering first lets a point find the choice of an equal one among these.
+  if arrival is :with_repeats {
+    @remember(points, indices, grid.vertices, grid.cells.tolerance, seen)
+    @recall(points, edit indices)
+    proof if was_right {
+      remembering.recalls_all_late(self, seen, points, nearests, indices, tolerance)
+    }
+
+    return
+  }
+
+  // Recalling first is faster, since it has nothing to do until an earlier flush has kept a choice.
+  @recall(points, edit indices)
+  proof if was_right {
+    remembering.recalls_all_early(self, seen, points, nearests, indices, tolerance)
+  }
+
+  if arrival is not :last {
+    @remember(points, indices, grid.vertices, grid.cells.tolerance, seen)
+  }
+}
+
 // This many points are looked up together, so that their waits for memory overlap.
 const group_size = 128
 
 // Gives each point that has a choice here the index that it chose.
-pub fn Choices.recall(self, points: [Point], edit indices: [u32]) {
+fn Choices.recall(self, points: [Point], edit indices: [u32]) {
   require points.size == indices.size
   claim every at, index in indices { index == (@choice_for(points[at]) else (old indices)[at]) }
 
@@ -55,7 +112,7 @@ fn Choices.recall_group(self, points: [Point], edit indices: [u32]) {
 }
 
 // Keeps the index of each point that isn't snug, unless it has a choice here already.
-internal fn Choices.remember(
+fn Choices.remember(
   edit self,
   points: [Point],
   indices: [u32],

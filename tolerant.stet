@@ -6,7 +6,7 @@
 import ./block { max_blocks, max_points }
 import ./bulk { BulkWelder }
 import ./cells { Cells }
-import ./choices { Choices }
+import ./choices { Arrival, Choices }
 import ./geometry { Mesh, Point, Triangle }
 import ./grid { Grid }
 import ./merging { max_round, merge }
@@ -20,7 +20,7 @@ pub type TolerantWelder {
   choices: Choices,
   indices: List<u32> = [],
   exact: BulkWelder,  // It has the triangles that come after those with indices.
-  wasted_before: Int = 0,
+  wasted_in_merging: Int = 0,
   indexed: ProofOnly<List<Point>> = proof_only([]),  // The corners that `exact` doesn't have.
 }
 
@@ -78,37 +78,12 @@ internal fn TolerantWelder.add(edit self, triangles: [Triangle], max_vertices: I
   claim identical(@tolerance(), (old self).tolerance())
   claim if result and (old self).is_on_track() { @is_on_track() }
 
-  if @exact.has_room(triangles.size, max_vertices - @grid.vertices.size) {
-    @exact.add(triangles)
-    return true
+  if not @exact.has_room(triangles.size, max_vertices - @grid.vertices.size) {
+    return @add_near_limit(triangles, max_vertices)
   }
 
-  // The limit is on merged vertices, so only merging can tell whether these fit.
-  @flush()
-  corners = List.filled_by(3 * triangles.size, at => triangles[at / 3][at % 3])
-  spec flushed = self
-  var indices = @merge(corners, max_vertices)
-  spec nearests = indices
-  spec is_right = flushed.is_on_track() and indices.size == corners.size
-  proof if is_right {
-    remembering.merges_after(@indexed, corners, nearests, @vertices(), @tolerance())
-  }
-
-  indices.truncate(indices.size - indices.size % 3)
-
-  // Some of these may be equal, so their choices are kept before any is looked up.
-  taken = corners[..indices.size]
-  @choices.remember(taken, indices, @grid.vertices, @grid.cells.tolerance, @indexed)
-  @choices.recall(taken, edit indices)
-  proof if is_right {
-    prove identical(taken, corners) and identical(corners, all_corners(triangles))
-    remembering.recalls_all_late(@choices, @indexed, corners, nearests, indices, @tolerance())
-    choosing.adds_up(@indexed, @indices, corners, indices, @tolerance())
-  }
-
-  @indices.extend(indices)
-  @indexed = proof_only(@indexed + all_corners(triangles))
-  indices.size == corners.size
+  @exact.add(triangles)
+  true
 }
 
 // The last flush needn't keep any choices, since no corner comes after it.
@@ -124,17 +99,9 @@ internal fn TolerantWelder.flush(edit self, is_last: Bool = false) {
   spec corners = @exact.corners()
   var welded = @exact.take_mesh()
   var new_indices = @merge(welded.vertices, @grid.vertices.size + welded.vertices.size)
-  spec (first, kept, nearests) = (welded.indices, welded.vertices, new_indices)
-  @choices.recall(welded.vertices, edit new_indices)
-  proof if (old self).is_on_track() {
-    remembering.merges_after(@indexed, kept, nearests, @vertices(), @tolerance())
-    remembering.recalls_all_early(@choices, @indexed, kept, nearests, new_indices, @tolerance())
-  }
-
-  if not is_last {
-    @choices.remember(welded.vertices, new_indices, @grid.vertices, @grid.cells.tolerance, @indexed)
-  }
-
+  spec (first, kept) = (welded.indices, welded.vertices)
+  arrival: Arrival = if is_last { :last } else { :all_different }
+  @choices.settle(welded.vertices, edit new_indices, arrival, @grid, @indexed)
   welded.indices.parallel_each((_, edit index) => index = new_indices[index])
   proof if (old self).is_on_track() {
     choosing.composes(@indexed, corners, first, kept, new_indices, welded.indices, @tolerance())
@@ -148,14 +115,43 @@ internal fn TolerantWelder.flush(edit self, is_last: Bool = false) {
   @indexed = proof_only(@indexed + corners)
 }
 
+// The limit is on merged vertices, so only merging can tell whether these triangles fit. They skip
+// the exact welder, which may have no room for them.
+fn TolerantWelder.add_near_limit(edit self, triangles: [Triangle], max_vertices: Int) -> Bool {
+  spec most = (old self).most_vertices() + 3 * triangles.size
+
+  proved require @has_room_in(max_vertices)
+  claim @has_room_in(max_vertices) and @most_vertices() <= most
+  claim result or @vertices().size == max_vertices < most
+  claim identical(@corners(), (old self).corners() + all_corners(triangles))
+  claim identical(@tolerance(), (old self).tolerance())
+  claim if result and (old self).is_on_track() { @is_on_track() }
+
+  @flush()
+  corners = List.filled_by(3 * triangles.size, at => triangles[at / 3][at % 3])
+  var indices = @merge(corners, max_vertices)
+  has_fitted = indices.size == corners.size
+  indices.truncate(indices.size - indices.size % 3)
+  @choices.settle(corners[..indices.size], edit indices, :with_repeats, @grid, @indexed)
+  proof if has_fitted and (old self).is_on_track() {
+    prove identical(corners[..indices.size], corners) and identical(corners, all_corners(triangles))
+    choosing.adds_up(@indexed, @indices, corners, indices, @tolerance())
+  }
+
+  @indices.extend(indices)
+  @indexed = proof_only(@indexed + all_corners(triangles))
+  has_fitted
+}
+
+// Gives each point the nearest vertex so far, or the next. It stops at one that doesn't fit.
 fn TolerantWelder.merge(edit self, points: [Point], max_vertices: Int) -> List<u32> {
   merged = merge(edit @grid, points, max_vertices, max_round)
-  @wasted_before += merged.wasted_comparisons
+  @wasted_in_merging += merged.wasted_comparisons
   merged.indices
 }
 
 pub fn TolerantWelder.wasted_comparisons(self) -> Int {
-  @wasted_before
+  @wasted_in_merging
     + @exact.wasted_comparisons
     + @grid.wasted_comparisons()
     + @choices.wasted_comparisons()
