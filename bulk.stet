@@ -1,6 +1,6 @@
 // The fast welder. It welds patches by themselves, on every core, and then joins them.
 
-part proofs/stages
+part bulk/patching, bulk/joining, bulk/cataloging, proofs/stages
 
 import parallel
 import ./block { Block }
@@ -56,9 +56,6 @@ pub spec fn BulkWelder.block_count(self, more: Int) -> Int {
 }
 
 spec fn BulkWelder.settled_blocks(self) -> Int { known_blocks(@vertices) + @unjoined.size }
-
-// A welded patch. Its indices begin at `start`, and are into its own vertices until it's joined.
-data Unjoined { vertices: List<Point>, start: Int }
 
 pub fn BulkWelder.new(seed: u64, sizes: Sizes = Sizes {}) -> BulkWelder {
   claim result.corners().size == 0 and result.block_count(0) == 0
@@ -198,287 +195,5 @@ internal fn BulkWelder.add_at_once(edit self, triangles: [Triangle]) {
     @join([])
   } else {
     @join(triangles)
-  }
-}
-
-fn BulkWelder.weld_waiting(edit self) {
-  claim identical(@indexed, (old self).corners()) and @waiting.size == 0
-  claim @block_count(0) == (old self).block_count(0)
-
-  if @waiting.size == 0 { return }
-  waiting = replace(edit @waiting, Pile.new([origin; 3]))
-  @weld_patches(waiting.items())
-  @waiting = waiting
-  @waiting.clear()
-}
-
-// Where each patch's indices begin, and the last one's end.
-fn patch_bounds(start: Size, triangle_count: Size, size: PatchSize) -> List<Int> {
-  claim result.size == patch_count(triangle_count, size) + 1
-  claim every number, bound in result { bound == start + 3 * cut(number, size, triangle_count) }
-
-  List.filled_by(
-    triangle_count.ceil_div(size) + 1,
-    number => start + 3 * min(number * size, triangle_count),
-  )
-}
-
-inline fn patch_at(triangles: [Triangle], number: Int, size: PatchSize) -> [Triangle] {
-  spec start = cut(number, size, triangles.size)
-  spec end = cut(number + 1, size, triangles.size)
-
-  claim 0 <= start <= end <= min(triangles.size, start + size)
-  claim identical(all_corners(result), all_corners(triangles)[3 * start..3 * end])
-
-  triangles.chunk_up_to(number, size)
-}
-
-fn BulkWelder.weld_patches(edit self, triangles: [Triangle]) {
-  claim identical(@indexed, old @indexed + all_corners(triangles))
-  claim @unjoined.size == old @unjoined.size + patch_count(triangles.size, @sizes.patch)
-
-  (seed, size) = (@seed, @sizes.patch)
-  bounds = patch_bounds(@indices.size, triangles.size, size)
-  @indices.grow_by(3 * triangles.size)
-  @indexed = proof_only(@indexed + all_corners(triangles))
-  proof cuts_all(size, triangles.size)
-  patches = weld_each(triangles, size, bounds, edit @indices.items(), seed, @indexed)
-  for number, welded in take patches {
-    invariant are_staged(
-      @indexed[..bounds[number]],
-      @indices.items()[..bounds[number]],
-      @vertices,
-      @unjoined,
-    )
-
-    proof stages_one(
-      @indexed[..bounds[number + 1]],
-      @indices.items()[..bounds[number + 1]],
-      @vertices,
-      @unjoined,
-      Unjoined { vertices: welded.vertices, start: bounds[number] },
-    )
-    @wasted_comparisons += welded.wasted_comparisons
-    @unjoined.push(Unjoined { vertices: take welded.vertices, start: bounds[number] })
-  }
-}
-
-fn weld_each(
-  triangles: [Triangle],
-  size: PatchSize,
-  bounds: [Int],
-  edit indices: [u32],
-  seed: u64,
-  corners: ProofOnly<List<Point>>,
-) -> List<Patch> {
-  spec start = corners.size - 3 * triangles.size
-
-  proved require indices.size == corners.size,
-    start >= 0,
-    identical(corners[start..], all_corners(triangles))
-  proved require bounds.size > 0,
-    bounds[0] == start,
-    every number, bound in bounds { bound == start + 3 * cut(number, size, triangles.size) }
-  claim result.size == bounds.size - 1 and indices[..start] == (old indices)[..start]
-  claim every number, welded in result {
-    is_patch(corners, indices, bounds[number], bounds[number + 1], welded.vertices)
-  }
-
-  parallel.map_parts(edit indices, bounds, (number, edit own) => {
-    weld_patch(patch_at(triangles, number, size), edit own, seed)
-  })
-}
-
-// Welds the patches and the waiting triangles onto the vertices so far, on one core.
-fn BulkWelder.look_up(edit self) {
-  claim identical(@indexed, (old self).corners()) and @waiting.size == 0 and @unjoined.is_empty()
-  claim @block_count(0) <= (old self).block_count(0)
-
-  if @waiting.size >= few_triangles { @weld_waiting() }
-  wasted_before = @catalog.wasted_comparisons()
-  @catalog.catch_up(@vertices)
-  look_up_patches(edit @catalog, @unjoined, edit @indices.items(), edit @vertices, @indexed)
-  @unjoined.clear()
-
-  // `has_room` has seen to it that these fit.
-  spec before = @vertices
-  (start, most_vertices) = (@indices.size, @vertices.size + 3 * @waiting.size)
-  @indices.grow_by(3 * @waiting.size)
-  _ = @catalog.weld_triangles(
-    @waiting.items(),
-    edit @indices.items()[start..],
-    edit @vertices,
-    most_vertices,
-  )
-  @indexed = proof_only(@indexed + all_corners(@waiting.items()))
-  proof covering.welds_more(@indexed, @indices.items(), start, before, @vertices)
-  @waiting.clear()
-  @wasted_comparisons += @catalog.wasted_comparisons() - wasted_before
-}
-
-fn look_up_patches(
-  edit catalog: Catalog,
-  patches: [Unjoined],
-  edit indices: [u32],
-  edit vertices: List<Point>,
-  corners: ProofOnly<List<Point>>,
-) {
-  proved require catalog.lists(vertices), are_staged(corners, indices, vertices, patches)
-  claim catalog.lists(vertices) and is_welded(corners, indices, vertices)
-  claim vertices.size <= old vertices.size + patches.size * block.max_points
-
-  for number, welded in patches {
-    // The patches before this one are part of the mesh, and the rest are as they were.
-    invariant catalog.lists(vertices) and are_staged(corners, indices, vertices, patches[number..])
-    invariant vertices.size <= old vertices.size + number * block.max_points
-
-    spec (indices_before, vertices_before) = (indices, vertices)
-    end = patches.get(number + 1)?.start else indices.size
-    var renumbered = List.filled(welded.vertices.size, u32(0))
-    catalog.weld_points(welded.vertices, edit renumbered, edit vertices)
-    renumber(edit indices[welded.start..end], renumbered)
-    proof unstages_one(
-      corners,
-      indices_before,
-      vertices_before,
-      patches[number..],
-      renumbered,
-      indices,
-      vertices,
-    )
-  }
-}
-
-// Welds the vertices so far, the patches and then some loose triangles into one mesh.
-fn BulkWelder.join(edit self, loose: [Triangle]) {
-  spec block_count = (old self).settled_blocks() + patch_count(loose.size, old @sizes.patch)
-
-  proved require block_count <= block.max_blocks
-  claim identical(@indexed, old @indexed + all_corners(loose)) and @unjoined.is_empty()
-  claim @settled_blocks() <= block_count
-
-  if loose.is_empty() and @unjoined.is_empty() { return }
-
-  (known, patches) = (@vertices.take(), @unjoined.take())
-  blocks = blocks_of(known, patches, loose, @sizes.patch)
-  joined = Join(blocks, @seed, @sizes.shard)
-  @wasted_comparisons += joined.wasted_comparisons()
-  @vertices = joined.vertices(blocks)
-
-  bounds =
-    patches.map(welded => welded.start) + patch_bounds(@indices.size, loose.size, @sizes.patch)
-  @indices.grow_by(3 * loose.size)
-  @indexed = proof_only(@indexed + all_corners(loose))
-  proof lines_up(@indexed, @indices.items(), known, patches, loose, @sizes.patch, blocks, bounds)
-
-  // The known vertices all differ, so they keep their indices.
-  proof keeps_known(joined, known, @indexed[..bounds[0]], @indices.items()[..bounds[0]])
-  write_new_indices(joined, blocks, bounds, edit @indices.items(), @indexed)
-}
-
-fn blocks_of(
-  known: [Point],
-  patches: [Unjoined],
-  loose: [Triangle],
-  size: PatchSize,
-) -> List<Block> {
-  claim are_blocks_of(result, known, patches, loose, size)
-  claim result.size == known_blocks(known) + patches.size + patch_count(loose.size, size)
-
-  var blocks = List<Block>()
-  for points in known.chunks(block.max_points) { blocks.push(:vertices(points)) }
-  for welded in patches { blocks.push(:vertices(welded.vertices)) }
-  for number in 0..loose.size.ceil_div(size) {
-    blocks.push(:corners(patch_at(loose, number, size)))
-  }
-
-  blocks
-}
-
-// Gives the last blocks' corners their joined indices. `bounds` says where each one's are.
-fn write_new_indices(
-  joined: Join,
-  blocks: [Block],
-  bounds: [Int],
-  edit indices: [u32],
-  corners: ProofOnly<List<Point>>,
-) {
-  spec vertices = joined.all_vertices()
-  spec skipped = blocks.size + 1 - bounds.size
-
-  proved require identical(joined.cloud(), cloud_of(blocks)),
-    are_lined_up(corners, indices, blocks, bounds)
-  proved require covers(
-    corners[..bounds[0]],
-    indices[..bounds[0]],
-    vertices,
-    0,
-    joined.count_before(skipped),
-  )
-  claim covers(corners, indices, vertices, 0, vertices.size)
-
-  first_new = blocks.size + 1 - bounds.size
-  parallel.parts(edit indices, bounds, (part, edit own) => {
-    invariant every at in 0..indices.size {
-      bounds[0] <= at < bounds[part] or indices[at] == (old indices)[at]
-    }
-
-    invariant every earlier in 0..part {
-      is_joined(joined, skipped + earlier, corners, indices, bounds[earlier], bounds[earlier + 1])
-    }
-
-    write_block(
-      joined,
-      first_new + part,
-      blocks[first_new + part],
-      edit own,
-      corners_between(corners, bounds[part], bounds[part + 1]),
-    )
-  })
-
-  proof joins_up(joined, skipped, corners, indices, bounds, bounds.size - 1)
-}
-
-inline fn write_block(
-  joined: Join,
-  number: Size,
-  own: Block,
-  edit indices: [u32],
-  corners: ProofOnly<List<Point>>,
-) {
-  spec rows = joined.cloud().rows
-  spec is_ready = number < rows.size
-    and identical(rows[number], own.points())
-    and stands_for(own, corners, old indices)
-
-  claim if is_ready {
-    covers(
-      corners,
-      indices,
-      joined.all_vertices(),
-      joined.count_before(number),
-      joined.count_before(number + 1),
-    )
-  }
-
-  match own {
-    :corners(_) => joined.write_indices(number, edit indices)
-    :vertices(points) => {
-      var renumbered = List.filled(points.size, u32(0))
-      joined.write_indices(number, edit renumbered)
-      renumber(edit indices, renumbered)
-      proof if is_ready {
-        covering.composes(
-          corners,
-          old indices,
-          points,
-          renumbered,
-          indices,
-          joined.all_vertices(),
-          joined.count_before(number),
-          joined.count_before(number + 1),
-        )
-      }
-    }
   }
 }
