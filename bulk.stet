@@ -1,6 +1,9 @@
 // The fast welder. It welds patches by themselves, on every core, and then joins them.
+//
+// This file takes the batches and flushes. bulk/routes.stet chooses which way the triangles go, and
+// the other parts each do one stage of the work.
 
-part bulk/patching, bulk/joining, bulk/cataloging, proofs/stages
+part bulk/routes, bulk/patching, bulk/joining, bulk/cataloging, proofs/stages
 
 import parallel
 import ./block { Block }
@@ -23,12 +26,6 @@ pub data Sizes {
   backlog: Int = 1 << 23,  // Patches aren't joined early unless they have this many vertices.
   shard: Int = 24_000,     // A map of this many fingerprints fits in a core's cache.
 }
-
-// With more, the joins of a small mesh in no order could waste over 0.2 comparisons per corner.
-const rejoins_per_corner = 2
-
-// Fewer than this are looked up without being made into a patch, which would allocate.
-const few_triangles = 64
 
 // The triangles so far are in three stages: the first have been joined, the next are in patches,
 // and the last are waiting.
@@ -85,8 +82,7 @@ internal inline fn BulkWelder.add(edit self, triangles: [Triangle]) {
   claim identical(@corners(), (old self).corners() + all_corners(triangles))
   claim @block_count(0) <= (old self).block_count(triangles.size)
 
-  // A join goes over every vertex again, so one batch only gets its own if it outweighs the rest.
-  if triangles.size > max(@sizes.patch, 2 * (@indices.size / 3 + @waiting.size)) {
+  if @is_large_batch(triangles.size) {
     @add_at_once(triangles)
     return
   }
@@ -114,9 +110,26 @@ internal inline fn BulkWelder.add(edit self, triangles: [Triangle]) {
     if @waiting.size == round_size {
       proof counts_a_round(@sizes.round, rest.size, @sizes.patch)
       @weld_waiting()
-      backlog = @unjoined.sum(welded => welded.vertices.size)
-      if backlog > max(@sizes.backlog, 2 * @vertices.size) { @join([]) }
+      if @has_long_backlog() { @join([]) }
     }
+  }
+}
+
+// Like `add`, but puts no work off, and doesn't copy the triangles.
+internal fn BulkWelder.add_at_once(edit self, triangles: [Triangle]) {
+  proved require @block_count(triangles.size) <= block.max_blocks
+  claim identical(@indexed, (old self).corners() + all_corners(triangles))
+  claim @waiting.size == 0 and @unjoined.is_empty()
+  claim @block_count(0) <= (old self).block_count(triangles.size)
+
+  @weld_waiting()
+  match @route_for(triangles) {
+    :one_patch => @weld_only_patch(triangles)
+    :patches => {
+      @weld_patches(triangles)
+      @join([])
+    }
+    :loose => @join(triangles)
   }
 }
 
@@ -125,30 +138,29 @@ internal fn BulkWelder.flush(edit self) {
   claim identical(@indexed, (old self).corners()) and @waiting.size == 0 and @unjoined.is_empty()
   claim @block_count(0) <= (old self).block_count(0)
 
-  if @indices.size == 0 and @waiting.size > 0 {
-    @add_at_once(@waiting.take_items())
-    return
+  match @next_flush() {
+    :no_work => @free_waiting()
+    :at_once => @add_at_once(@waiting.take_items())
+    :by_join => {
+      @spent_corners += @join_price()
+      @weld_waiting()
+      @free_waiting()  // The join is about to need more memory.
+      @join([])
+    }
+    :by_catalog => {
+      // Corners that couldn't pay for this join aren't saved toward a later one.
+      @spent_corners += @unspent_corners()
+      if @is_worth_a_patch() { @weld_waiting() }
+      @weld_by_catalog()
+    }
   }
-
-  if (@waiting.size > 0 or not @unjoined.is_empty()) and not @pay_for_join() {
-    @look_up()
-    return
-  }
-
-  @weld_waiting()
-  _ = @waiting.take_items()  // This frees its memory before the join needs more.
-  @join([])
 }
 
-// A join is the faster way to flush, but it goes over every vertex again. So each corner pays for
-// going over a few, which keeps the time in proportion and is always enough for the first flush.
-// Corners that can't pay are looked up instead, and aren't saved toward a later join.
-fn BulkWelder.pay_for_join(edit self) -> Bool {
-  // Even a join of few vertices takes about as long as a patch.
-  price = (@vertices.size + 3 * @sizes.patch) / rejoins_per_corner
-  unspent = @indices.size + 3 * @waiting.size - @spent_corners
-  @spent_corners += min(price, unspent)
-  price <= unspent
+// An empty pile still has the memory that its triangles took.
+inline fn BulkWelder.free_waiting(edit self) {
+  proved require @waiting.size == 0
+
+  _ = @waiting.take_items()
 }
 
 // Leaves the welder empty.
@@ -170,30 +182,4 @@ internal inline fn BulkWelder.into_mesh(take self) -> Mesh {
   proved require @block_count(0) <= block.max_blocks
 
   @take_mesh()
-}
-
-// Like `add`, but puts no work off, and doesn't copy the triangles.
-internal fn BulkWelder.add_at_once(edit self, triangles: [Triangle]) {
-  proved require @block_count(triangles.size) <= block.max_blocks
-  claim identical(@indexed, (old self).corners() + all_corners(triangles))
-  claim @waiting.size == 0 and @unjoined.is_empty()
-  claim @block_count(0) <= (old self).block_count(triangles.size)
-
-  @weld_waiting()
-  if @indices.size == 0 and triangles.size <= @sizes.patch {
-    @indices.grow_by(3 * triangles.size)
-    welded = weld_patch(triangles, edit @indices.items(), @seed)
-    @wasted_comparisons += welded.wasted_comparisons
-    @vertices = take welded.vertices
-    @indexed = proof_only(all_corners(triangles))
-    return
-  }
-
-  // In no order, a patch would have nearly as many vertices as corners, and only be a copy of them.
-  if neighbors.is_in_order(triangles) {
-    @weld_patches(triangles)
-    @join([])
-  } else {
-    @join(triangles)
-  }
 }

@@ -302,7 +302,7 @@ inline fn Deck.search_part(
       @game.passes_over(shard, id_reached(number, cards, at), id, first_with, checker.ids)
     }
 
-    first = look_up(edit first_with, card.fingerprint, id, @game, checker.ids)
+    first = first_id_with(edit first_with, card.fingerprint, id, @game, checker.ids)
     if first != id {
       own.prefetch(card.place)
       checker.add(blocks, id, first, @game)
@@ -322,7 +322,7 @@ inline fn Deck.search_part(
 }
 
 // Returns the first id in the shard with this fingerprint. `repeats` are those that weren't first.
-inline fn look_up(
+inline fn first_id_with(
   edit first_with: FlatMap<Fingerprint, u32>,
   fingerprint: Fingerprint,
   id: u32,

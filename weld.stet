@@ -37,8 +37,8 @@ InvalidTolerance is Shown {
   fn text(self) -> Text { "a tolerance can't be negative, infinite or NaN" }
 }
 
-// Fewer than this are welded soonest a corner at a time.
-const few_triangles = 6
+// Fewer triangles than this are welded soonest a corner at a time.
+const min_bulk_triangles = 6
 
 const vertex_limit = 1 << 32
 
@@ -52,7 +52,7 @@ pub fn weld(triangles: [Triangle], seed: u64 = 0) -> Mesh fails TooManyVertices 
   claim before BulkWelder.new(given, _) { given == seed }
   claim before CornerWelder.new(_, given, _) { given == seed }
 
-  if triangles.size >= few_triangles {
+  if triangles.size >= min_bulk_triangles {
     var bulk = BulkWelder(seed)
     if bulk.has_room(triangles.size, vertex_limit) {
       bulk.add_at_once(triangles)

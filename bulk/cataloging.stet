@@ -2,17 +2,16 @@
 part of bulk
 
 // Welds the patches and the waiting triangles onto the vertices so far, on one core.
-fn BulkWelder.look_up(edit self) {
+fn BulkWelder.weld_by_catalog(edit self) {
   claim identical(@indexed, (old self).corners()) and @waiting.size == 0 and @unjoined.is_empty()
   claim @block_count(0) <= (old self).block_count(0)
 
-  if @waiting.size >= few_triangles { @weld_waiting() }
-  wasted_before = @catalog.wasted_comparisons()
+  wasted_earlier = @catalog.wasted_comparisons()
   @catalog.catch_up(@vertices)
-  look_up_patches(edit @catalog, @unjoined, edit @indices.items(), edit @vertices, @indexed)
+  catalog_patches(edit @catalog, @unjoined, edit @indices.items(), edit @vertices, @indexed)
   @unjoined.clear()
 
-  // `has_room` has seen to it that these fit.
+  // `has_room` has seen to it that these fit, so this limit can't be passed.
   spec before = @vertices
   (start, most_vertices) = (@indices.size, @vertices.size + 3 * @waiting.size)
   @indices.grow_by(3 * @waiting.size)
@@ -25,10 +24,10 @@ fn BulkWelder.look_up(edit self) {
   @indexed = proof_only(@indexed + all_corners(@waiting.items()))
   proof covering.welds_more(@indexed, @indices.items(), start, before, @vertices)
   @waiting.clear()
-  @wasted_comparisons += @catalog.wasted_comparisons() - wasted_before
+  @wasted_comparisons += @catalog.wasted_comparisons() - wasted_earlier
 }
 
-fn look_up_patches(
+fn catalog_patches(
   edit catalog: Catalog,
   patches: [Unjoined],
   edit indices: [u32],

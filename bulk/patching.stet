@@ -4,6 +4,17 @@ part of bulk
 // A welded patch. Its indices begin at `start`, and are into its own vertices until it's joined.
 data Unjoined { vertices: List<Point>, start: Int }
 
+// A first patch's vertices are the mesh's as they are.
+inline fn BulkWelder.weld_only_patch(edit self, triangles: [Triangle]) {
+  proved require @indices.size == 0, triangles.size <= @sizes.patch
+
+  @indices.grow_by(3 * triangles.size)
+  welded = weld_patch(triangles, edit @indices.items(), @seed)
+  @wasted_comparisons += welded.wasted_comparisons
+  @vertices = take welded.vertices
+  @indexed = proof_only(all_corners(triangles))
+}
+
 fn BulkWelder.weld_waiting(edit self) {
   claim identical(@indexed, (old self).corners()) and @waiting.size == 0
   claim @block_count(0) == (old self).block_count(0)

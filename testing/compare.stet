@@ -27,7 +27,7 @@ fn compare(name: Str, corners: [Point]) {
     Console.print("{name} by {batch_size}: {corners.size} corners, {wasted} wasted comparisons")
   }
 
-  // Some of these batches are large enough to be joined, and the others are looked up.
+  // Some of these batches are large enough to be joined, and the others go through the catalog.
   var rng = random.new(2), welder = Welder()
   feed(edit welder, triangles, _ => {
     Batch { size: 1 + rng.below(1 << rng.below(20)), is_flushed: true }
