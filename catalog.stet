@@ -112,8 +112,13 @@ internal fn Catalog.weld_points(
 // How many triangles ahead the map's memory is asked for.
 const lookahead = 4
 
-// Does the same for triangles' corners, and stops at one that would be a vertex too many. Returns
-// how many of the triangles fitted.
+// Asks for the triangles that `weld_triangles` comes to too soon to ask for itself.
+pub inline fn Catalog.prefetch_first(self, triangles: [Triangle]) {
+  for triangle in triangles.first_items(lookahead) { @prefetch_group(triangle) }
+}
+
+// Like `weld_points`, for triangles' corners, but stops at one that would be a vertex too many.
+// Returns how many of the triangles fitted.
 internal inline fn Catalog.weld_triangles(
   edit self,
   triangles: [Triangle],
@@ -134,7 +139,6 @@ internal inline fn Catalog.weld_triangles(
 
   claim if known <= max_vertices { vertices.size <= max_vertices }
 
-  for triangle in triangles.first_items(lookahead) { @prefetch_group(triangle) }
   for number, triangle in triangles {
     invariant covers(corners[..3 * number], indices[..3 * number], vertices, known, vertices.size)
 
