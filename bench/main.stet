@@ -1,188 +1,71 @@
-// Times a sculpting program's work on ten million triangles, and checks each answer.
+// Times a sculpting program's work on ten million triangles, and fails on a wrong answer.
 //
-// With no arguments, it does each of this file's jobs once. `bench within` does the large meshes
-// that have a tolerance, and `bench flushing` those that flush often. `bench JOB REPEATS` does one,
-// and reports its median.
-import random
-import weld { Mesh, Triangle, Welder }
-import weld/flat_map { FlatMap }
-import weld/hashing { Hashable }
-import ./flushing
-import ./shapes { ball_vertex_count, triangle_count }
-import ./within
+//     bench                     does the basic jobs once
+//     bench within | flushing   does that group's jobs once
+//     bench JOB REPEATS         does one job, and reports its median
+//     bench check SHARE COUNT   does one of COUNT shares of all the jobs, and fails if one of them
+//                               is too slow or wastes too much
+import ./jobs { Group, Job }
+import ./runs { Failure, Run, Trial }
 
-type Job =
-  | ordered
-  | shuffled
-  | batches
-  | patches
-  | scattered
-  | edges
-  | singly
-  | pairs
-  | singles
-  | patches_within
-  | pairs_within
-  | singles_within
+data Measurement { tolerance: F32, median: Run, waste_per_corner: F64 }
 
-// It's under the ball's smallest spacing, so it changes no mesh.
-const small_tolerance: F32 = 1e-6
+// Prints a line for each of the job's tolerances.
+fn measure(job: Job, repeats: Int) -> ignorable List<Measurement> {
+  trial = Trial(job)
+  job.tolerances().map(tolerance => {
+    median =
+      List.filled_by(repeats, _ => trial.run(tolerance)).sorted_by(run => run.time)[repeats / 2]
+    waste_per_corner = F64(median.wasted) / F64(3 * trial.triangles.size)
+    dropping = if median.time_to_drop is some(time) { ", {time.ms()} ms to drop" } else { "" }
+    Console.print(
+      "{job.name}: {trial.triangles.size} triangles, tolerance {tolerance}, {median.time.ms()} ms, {waste_per_corner.to_fixed(3)} wasted comparisons per corner{dropping}"
+    )
+    Measurement { tolerance, median, waste_per_corner }
+  })
+}
 
-// How long a job took, and how many key comparisons it wasted.
-data Run { time: Duration, wasted: Int }
-
-data WrongAnswer { reason: Text }
-
-fn check_corners(triangles: [Triangle], mesh: Mesh) {
-  if mesh.indices.size != 3 * triangles.size {
-    fail WrongAnswer { reason: "{mesh.indices.size} indices" }
-  }
-
-  var met_count = 0
-  for at, index in mesh.indices {
-    if index > met_count {
-      fail WrongAnswer { reason: "vertex {index} is out of order" }
+fn check_limits(job: Job, measurements: [Measurement]) {
+  for Measurement { tolerance, median, waste_per_corner } in measurements {
+    if median.time >= job.time_limit(tolerance) {
+      fail Failure { reason: "{job.name} is too slow" }
     }
 
-    met_count += Int(index == met_count)
-    if mesh.vertices[index] != triangles[at / 3][at % 3] {
-      fail WrongAnswer { reason: "corner {at} has moved" }
+    if median.time_to_drop is some(time) and time >= jobs.time_limit_to_drop {
+      fail Failure { reason: "{job.name} is too slow to drop" }
     }
-  }
-}
 
-fn weld_together(triangles: [Triangle], batch_size: Int, vertex_count: Int) -> Run {
-  start = Clock.monotonic()
-  var welder = Welder()
-  for batch in triangles.chunks(batch_size) { welder.add(batch) }
-  welder.flush()
-  wasted = welder.wasted_comparisons()
-  mesh = welder.finish()
-  time = Clock.monotonic() - start
-
-  // If each corner's vertex is in the right place, and there are only as many vertices as places,
-  // then corners share a vertex exactly when they should.
-  check_corners(triangles, mesh)
-  if mesh.vertices.size != vertex_count {
-    fail WrongAnswer { reason: "{mesh.vertices.size} vertices" }
-  }
-
-  Run { time, wasted }
-}
-
-fn weld_apart(triangles: [Triangle], patch_size: Int, tolerance: F32 = 0.0) -> Run {
-  start = Clock.monotonic()
-  var vertex_count = 0, wasted = 0
-  for patch in triangles.chunks(patch_size) {
-    mesh = if tolerance == 0.0 { weld.weld(patch) } else { weld.weld_within(patch, tolerance) }
-    vertex_count += mesh.vertices.size
-  }
-
-  time = Clock.monotonic() - start
-
-  // Keeping the meshes would add to the time, so they're made again to be checked.
-  for patch in triangles.chunks(patch_size) {
-    var welder = Welder.within(tolerance)
-    welder.add(patch)
-    welder.flush()
-    wasted += welder.wasted_comparisons()
-    mesh = welder.finish()
-    check_corners(patch, mesh)
-    vertex_count -= mesh.vertices.size
-  }
-
-  if vertex_count != 0 {
-    fail WrongAnswer { reason: "{vertex_count} vertices too many" }
-  }
-
-  Run { time, wasted }
-}
-
-data Edge { low: u32, high: u32 }
-
-Edge is Hashable {
-  fn hash(self, state: u64) -> u64 { @high.hash(@low.hash(state)) }
-}
-
-// Finds the two faces of each edge. The map holds the edges that have met only one so far.
-fn pair_edges(mesh: Mesh) -> Run {
-  start = Clock.monotonic()
-  var waiting = FlatMap<Edge, u32>.new(), pair_count = 0
-  for face in 0..mesh.indices.size / 3 {
-    for corner in 0..3 {
-      a = mesh.indices[3 * face + corner]
-      b = mesh.indices[3 * face + (corner + 1) % 3]
-      edge = Edge { low: min(a, b), high: max(a, b) }
-      if waiting.get(edge) is some(neighbor) {
-        pair_count += Int(neighbor < face)
-        waiting.remove(edge)
-      } else {
-        waiting.insert(edge, u32(face))
-      }
+    if waste_per_corner >= job.most_wasted {
+      fail Failure { reason: "{job.name} wastes too many comparisons" }
     }
   }
 
-  time = Clock.monotonic() - start
-  if waiting.size != 0 or 2 * pair_count != mesh.indices.size {
-    fail WrongAnswer { reason: "{pair_count} pairs, and {waiting.size} edges left over" }
-  }
-
-  Run { time, wasted: waiting.wasted_comparisons }
-}
-
-fn run(job: Job, triangles: [Triangle]) -> Run {
-  match job {
-    :ordered | :shuffled => weld_together(triangles, triangle_count, ball_vertex_count)
-    :batches => weld_together(triangles, 4000, ball_vertex_count)
-    :patches => weld_apart(triangles, 500)
-    :scattered => weld_together(triangles, triangle_count, 3 * triangle_count)
-    :edges => pair_edges(weld.weld(triangles))
-    :singly => weld_together(triangles, 1, ball_vertex_count)
-    :pairs => weld_apart(triangles, 2)
-    :singles => weld_apart(triangles, 1)
-    :patches_within => weld_apart(triangles, 500, small_tolerance)
-    :pairs_within => weld_apart(triangles, 2, small_tolerance)
-    :singles_within => weld_apart(triangles, 1, small_tolerance)
+  if measurements is [exact, tolerant] and exact.median.time >= tolerant.median.time * 2 + 1s {
+    fail Failure { reason: "{job.name} is far slower without its tolerance" }
   }
 }
 
-fn measure(job: Job, repeats: Int) {
-  var triangles = if job is :scattered { shapes.confetti() } else { shapes.ball() }
-  var rng = random.new(1)
-  if job is :shuffled { rng.shuffle(edit triangles) }
+fn measure_group(group: Group) {
+  for job in Job.all.filter(one => one.group() == group) { measure(job, 1) }
+}
 
-  runs = List.filled_by(repeats, _ => run(job, triangles)).sorted_by(one => one.time)
-  median = runs[repeats / 2]
-  wasted = F64(median.wasted) / F64(3 * triangles.size)
-  Console.print(
-    "{job.name}: {triangles.size} triangles, {median.time.ms()} ms, {wasted.to_fixed(3)} wasted comparisons per corner"
-  )
+// The jobs are dealt out in turn, so the shares from 1 to `count` have each job once.
+fn share_of_jobs(share: Int, count: Int) -> List<Job> {
+  Job.all.filter(job => Int(job) % count == share - 1)
 }
 
 fn main() -> u8 {
-  match Env.args() {
-    [] => {
-      for job in Job.all { measure(job, 1) }
+  match Env.args().map(arg => arg.utf8_lossy()) {
+    [] => measure_group(:basic)
+    [name] if Group.from_name(name) is some(group) => measure_group(group)
+    [name, repeats] if Job.from_name(name) is some(job) and repeats.to_int() is some(n) and n > 0 =>
+      measure(job, n)
+    ["check", share, count]
+        if share.to_int() is some(k) and count.to_int() is some(n) and 1 <= k <= n => {
+      for job in share_of_jobs(k, n) { check_limits(job, measure(job, 1)) }
     }
-    [name, count]
-      if Job.from_name(name.utf8_lossy()) is some(job) and count.to_int() is some(n) and n > 0 =>
-        measure(job, n)
-    [word] if word.utf8_lossy() == "within" => {
-      for job in within.Job.all { within.measure(job, 1) }
-    }
-    [name, count]
-      if within.Job.from_name(name.utf8_lossy()) is some(job)
-        and count.to_int() is some(n)
-        and n > 0 => within.measure(job, n)
-    [word] if word.utf8_lossy() == "flushing" => {
-      for job in flushing.Job.all { flushing.measure(job, 1) }
-    }
-    [name, count]
-      if flushing.Job.from_name(name.utf8_lossy()) is some(job)
-        and count.to_int() is some(n)
-        and n > 0 => flushing.measure(job, n)
     else => {
-      Log.line("usage: bench [within | flushing | JOB REPEATS]")
+      Log.line("usage: bench [within | flushing | JOB REPEATS | check SHARE COUNT]")
       return 2
     }
   }
