@@ -39,8 +39,6 @@ internal fn Catalog.catch_up(edit self, vertices: [Point]) {
   claim @lists(vertices)
 
   for index in @size..vertices.size {
-    invariant @lists(vertices[..index])
-
     if index % group_size == 0 { @prefetch_group(vertices[index..]) }
     _ = @map.get_or_insert(vertices[index], u32(index))
     @size += 1
@@ -60,7 +58,6 @@ inline fn Catalog.find(self, corner: Point, vertices: [Point]) -> u32? {
     every vertex in vertices { vertex != corner }
   }
 
-  proof finds_equals_alike(@map, corner, vertices)
   @map.get(corner)
 }
 
@@ -140,12 +137,11 @@ internal inline fn Catalog.weld_triangles(
   claim if known <= max_vertices { vertices.size <= max_vertices }
 
   for number, triangle in triangles {
-    invariant covers(corners[..3 * number], indices[..3 * number], vertices, known, vertices.size)
-
     if triangles.get(number + lookahead) is some(upcoming) { @map.prefetch_ahead(upcoming) }
     for place, corner in triangle {
       spec at = 3 * number + place
 
+      // Each corner so far has become a vertex, or has found one that equals it.
       invariant covers(corners[..at], indices[..at], vertices, known, vertices.size)
 
       spec (before, earlier) = (vertices, indices)
@@ -172,7 +168,5 @@ internal inline fn Catalog.weld_triangles(
 proof fn finds_equals_alike(map: PointMap, corner: Point, vertices: [Point]) {
   claim every vertex in vertices {
     if vertex == corner { map.index_of(vertex) == map.index_of(corner) }
-  } by {
-    map.treats_equals_alike(vertex, corner)
   }
 }

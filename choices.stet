@@ -145,9 +145,6 @@ fn Choices.remember(
 
     spec before = self
     @remember_one(point, indices[at], vertices[indices[at]], tolerance)
-    prove identical(all[..seen.size + at], seen + points[..at])
-      and identical(all[..seen.size + at + 1], seen + points[..at + 1])
-      and identical(all[seen.size + at], point)
     proof if was_right {
       prove every other: Point {
         suits(@choice_for(other), other, seen + points[..at + 1], tolerance)

@@ -42,7 +42,6 @@ fn catalog_patches(
   for number, welded in patches {
     // The patches before this one are part of the mesh, and the rest are as they were.
     invariant catalog.lists(vertices) and are_staged(corners, indices, vertices, patches[number..])
-    invariant vertices.size <= old vertices.size + number * block.max_points
 
     spec (indices_before, vertices_before) = (indices, vertices)
     end = patches.get(number + 1)?.start else indices.size

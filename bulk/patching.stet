@@ -58,6 +58,7 @@ fn BulkWelder.weld_patches(edit self, triangles: [Triangle]) {
   proof cuts_all(size, triangles.size)
   patches = weld_each(triangles, size, bounds, edit @indices.items(), seed, @indexed)
   for number, welded in take patches {
+    // The patches before this one have been staged.
     invariant are_staged(
       @indexed[..bounds[number]],
       @indices.items()[..bounds[number]],
