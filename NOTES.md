@@ -38,9 +38,9 @@ The work:
 
 ## Other rules
 - Screening a corner against the eight before it doesn't count as a wasted key comparison.
-- A `Welder.add` that fails isn't undone. The triangles before the one that didn't fit stay in the mesh,
-  with up to two of that one's vertices, perhaps unused. From then on rule 6's order counts those
-  corners too. Rule 4 doesn't, since they aren't in the mesh.
+- After a `Welder.add` has failed, rule 6's order counts the corners that the refused triangle left as
+  vertices, though they may stay unused. Rule 4 counts none of that triangle's corners, since they aren't
+  in the mesh.
 - The map mixes a caller's hash once, however weak it is.
 - The order of a map's entries changes with its seed and as it grows.
 - A map that's over half full, counting the room that `reserve` asks for, may double while its keys

@@ -1,68 +1,102 @@
 # weld
-A flat hash map that screens eight control bytes at a time with arithmetic on one ordinary word,
-and a welder built on it that turns loose triangles into a vertex list and indices.
+Sculpting programs often end up with loose triangles that each have their own copies of their corners.
+This Stet package welds them into a mesh, which is a list of shared vertices and three indices for each
+triangle. It welds ten million triangles in well under a second. It can also close small cracks, and drop
+the triangles that collapse when it does. The flat hash map that it's built on is yours to use too.
 
-Add it to a program with `stet add PATH/TO/THIS/FOLDER mesh/weld`, and then:
+## A first example
+This is demo/tour.stet:
 
 ```stet
-import mesh/weld { Point }
-import mesh/weld/flat_map { FlatMap }
+import weld { Point, Welder }
+import weld/flat_map { FlatMap }
 
 fn at(x: F32, y: F32) -> Point { Point { x, y, z: 0.0 } }
 
 fn main() {
-  square = weld.weld([
-    [at(0.0, 0.0), at(1.0, 0.0), at(0.0, 1.0)],
-    [at(1.0, -0.0), at(1.0, 1.0), at(0.0, 1.0)],
-  ])
-  Console.print("{square.vertices.size} {square.indices}")  // 4 [0, 1, 2, 1, 3, 2]
+  // The two halves of a square have two corners in common.
+  lower = [at(0.0, 0.0), at(1.0, 0.0), at(0.0, 1.0)]
+  upper = [at(1.0, 0.0), at(1.0, 1.0), at(0.0, 1.0)]
+  whole = weld.weld([lower, upper])
+  Console.print("whole: {whole.vertices.size} vertices, {whole.indices}")
 
+  // A welder takes triangles as they arrive, and gives the same mesh.
+  var welder = Welder.new()
+  welder.add([lower])
+  welder.add([upper])
+  batched = welder.finish()
+  Console.print("in batches: {batched.vertices.size} vertices, {batched.indices}")
+
+  // A tolerance closes the crack between these halves, and collapses the sliver that filled it.
+  sliver = [at(1.0, 0.0), at(1.001, 0.0), at(0.0, 1.0)]
+  shifted = [at(1.001, 0.0), at(1.0, 1.0), at(0.0, 1.0)]
+  var mended = weld.weld_within([lower, sliver, shifted], 0.01)
+  Console.print("within 0.01: {mended.vertices.size} vertices, {mended.indices}")
+  dropped = weld.drop_collapsed(edit mended)
+  Console.print("dropped {dropped}, leaving {mended.indices}")
+
+  // The map can be used by itself.
   var uses_of = FlatMap<u32, Int>.new()
-  for index in square.indices { uses_of.get_or_insert(index, 0) += 1 }
-  Console.print("{uses_of.get(1) else 0}")  // 2
+  for index in whole.indices { uses_of.get_or_insert(index, 0) += 1 }
+  Console.print("vertex 1 is used {uses_of.get(1) else 0} times")
 }
 ```
 
-demo/main.stet is a longer example, with a key type of its own.
+Run it from this folder:
 
-## The welder
-`weld(triangles)` returns a `Mesh`, with three indices for each triangle. For triangles that arrive
-in batches, make a `Welder`, `add` each batch and call `finish`.
+```sh
+stet run demo/tour.stet
+```
+
+It prints:
+
+```text
+whole: 4 vertices, [0, 1, 2, 1, 3, 2]
+in batches: 4 vertices, [0, 1, 2, 1, 3, 2]
+within 0.01: 4 vertices, [0, 1, 2, 1, 1, 2, 1, 3, 2]
+dropped [1], leaving [0, 1, 2, 1, 3, 2]
+vertex 1 is used 2 times
+```
+
+To use the package in a program of your own, run `stet add PATH/TO/THIS/FOLDER mesh/weld` there, and
+import `mesh/weld` and `mesh/weld/flat_map` instead. demo/main.stet is another example, with a key type
+of its own.
+
+## Welding
+`weld(triangles)` returns a `Mesh`. Corner `c` of triangle `t` is at `vertices[indices[3 * t + c]]`.
 
 - Corners share a vertex exactly when their coordinates are equal, unless you give a tolerance.
+- Coordinates are `F32`, and an infinity is welded like any other.
 - 0 and -0 are equal, and a vertex has the signs of the first corner that was there.
 - A NaN is equal to nothing, so each corner that has one gets its own vertex.
+- Vertices are numbered in the order that they're first met.
 - Welding drops no triangle, even if its corners coincide, and keeps its corners in their order.
 - Indices are `u32`, so it fails with `TooManyVertices` past 2^32 vertices.
 - A large mesh is welded on every core, and is the same on any number of them. `STET_CORES` limits
   how many are used.
 
-It works in three stages, so that every map is small enough for the cache:
-1. Each corner is screened against the eight before it, on vectors (neighbors.stet).
-2. What's left of each patch of about 20,000 triangles goes through a `FlatMap` (patch.stet). Its
-   keys are 32-bit fingerprints, and a match is confirmed by comparing the coordinates.
-3. The patches' vertices are dealt into shards by their hashes, and each shard goes through a
-   `FlatMap` too (shards.stet and join.stet). A whole mesh that's in no order starts here.
+**If strangers choose the triangles or a map's keys, pass a random `seed`.** The hash isn't cryptographic,
+so someone who knows the seed can choose points that collide, and stall the weld. `weld`, `weld_within`,
+`Welder.new`, `Welder.within` and `FlatMap.new` each take one as their last argument. It never changes the mesh.
+
+## Welding in batches
+If the triangles arrive a few at a time, as from a file, make a `Welder`, `add` each batch and call
+`finish`. You get the mesh that `weld` would give. An `add` that fails isn't undone, so the mesh keeps the
+triangles before the one that didn't fit, and perhaps one or two of that one's vertices.
 
 A `Welder` collects small batches before it welds them, so some calls of `add` take much longer than
-others, and `finish` does about a third of the work. `wasted_comparisons` counts the work done so
-far, so call `flush` first for the full count.
+others, and `finish` does about a third of the work. `wasted_comparisons` says how often a corner was
+compared with a vertex that it didn't take. It counts only the work done so far, so call `flush` first for
+the full count.
 
 You can flush as often as you like. It never changes the mesh, and the time stays in proportion to the
-triangles. Stage 3 goes over every vertex again, so a flush with too little new work to pay for that
-instead looks its corners up, on one core, in a map of all the vertices (catalog.stet). The welder keeps
-that map until it finishes. It takes 25 to 49 bytes for each vertex, and peaks at 72 while it doubles. A
-weld that's whole, or that flushes only at the end, never makes it.
+triangles. A welder that's flushed often keeps a map of all its vertices until it finishes. **That map takes
+25 to 49 bytes for each vertex, and peaks at 72 while it doubles.** A weld that's whole, or that flushes
+only at the end, never makes it.
 
 ## Welding within a tolerance
 Corners that should meet often differ by rounding. To close those cracks, call
-`weld_within(triangles, tolerance)`, or for batches start with `Welder.within(tolerance)`. Both take
-a `seed` too.
-
-```stet
-var mesh = weld.weld_within(triangles, 1e-5)
-dropped = weld.drop_collapsed(edit mesh)  // The old numbers of the triangles that went.
-```
+`weld_within(triangles, tolerance)`, or for batches start with `Welder.within(tolerance)`.
 
 - Two points are near when, on each axis, their coordinates are equal or differ by at most the
   tolerance, with no rounding. So an infinity is near only the same infinity, and a NaN nothing.
@@ -75,20 +109,19 @@ dropped = weld.drop_collapsed(edit mesh)  // The old numbers of the triangles th
 - A tolerance of 0 or -0 gives `weld`'s mesh. A negative, infinite or NaN one fails with
   `InvalidTolerance`.
 
-Equal corners are welded first, as above, and only the vertices of that mesh are merged
-(tolerant.stet). Space is divided into cubes four tolerances wide, so a point has to search at most
-eight (cells.stet), which it finds through a `FlatMap` (grid.stet). Every core searches, and one adds
-the new vertices (merging.stet). A `Welder` leaves that to `flush` or `finish`, which so do most of
-the work, and until then it keeps every corner that differs from the others. After a `flush` it
-still keeps those that are about half a tolerance or more from their vertices, in case they come again
-(choices.stet). At rest that takes 25 to 49 bytes each, by how full their map is. While the map doubles
-it peaks at 72 bytes each, so size a job by that. There are none if the tolerance is well over twice the
-gaps that it closes.
+**A tolerance can collapse a triangle or turn it over.** You can drop the collapsed ones, but nothing tells
+you of one that has turned.
+
+A `Welder` with a tolerance leaves most of its work to `flush` or `finish`, and until then it keeps every
+corner that differs from the others. After a `flush` it still keeps those that are about half a tolerance
+or more from their vertices, in case they come again. **At rest they take 25 to 49 bytes each, by how full
+their map is. While the map doubles it peaks at 72 bytes each, so size a job by that.** There are none if
+the tolerance is well over twice the gaps that it closes.
 
 With a tolerance, `wasted_comparisons` also counts each vertex that a point was measured against and
-didn't take, even a near one that lost to another. Equal corners are measured only once
-between flushes, and looking up a cube or an earlier corner isn't counted. So the count says how crowded the
-cubes are, and a high one doesn't mean a poor hash. It's about 0.1 per corner or less when the
+didn't take, even a near one that lost to another. Equal corners are measured only once between flushes,
+and looking up a region of space or an earlier corner isn't counted. So the count says how crowded the
+vertices are, and a high one doesn't mean a poor hash. It's about 0.1 per corner or less when the
 tolerance is far below the spacing of the vertices, and can pass 100 in a solid block of vertices
 that are only just over a tolerance apart. Unlike the mesh, it can change with the seed and the
 batches.
@@ -102,12 +135,6 @@ too, and the others are numbered in the order that the kept triangles first meet
 ## The map
 `FlatMap<K, V>` has `get`, `has`, `insert`, `get_or_insert`, `remove`, `entries`, `reserve`, `clear`
 and `prefetch`. A key is `Text`, `Int`, `i32`, `u8` to `u64`, or your own `Hashable` type.
-
-Entries lie in one flat list of slots, which is allocated only when the table is made or rebuilt.
-Each group of eight slots has one `u64` of control bytes, which say empty, deleted, or seven bits of
-the key's hash. A search moves between groups in steps of 1, 2, 3 and so on, and the load limit is
-7/8. The hash is a folded multiplication, which isn't cryptographic. If strangers choose the keys or
-the triangles, pass a random `seed` to `FlatMap.new`, `weld` or `Welder.new`.
 
 Have your own `hash` mix each part into its state, as demo/main.stet does. One that just returns the
 key works, but evenly spaced keys can then waste about two comparisons each, and not 0.06.
@@ -126,78 +153,88 @@ never shrinks. That makes two uses slow:
 - **Clearing a map that was once large** takes as long each time, which is about 20 ms after five million
   keys. Write `map = FlatMap.new(seed)` instead, which frees the memory and starts small.
 
-## Speed
-`stet build bench/main.stet -o tmp/bench && tmp/bench` does each of these jobs on ten million
-triangles, and `tmp/bench ordered 20` repeats one. All but `scattered` use a closed, bumpy surface
-with five million vertices. These are medians on a busy, shared Xeon server, which was up to a third
-faster when it was quiet. Peak memory leaves out the 343 MB of triangles, and includes the mesh.
+## Time and memory
+To time the jobs yourself, build the benchmark. It checks each answer too.
 
-| Job | What it does | Four cores | One core | Peak memory |
-|-|-|-:|-:|-:|
-| `ordered` | Welds the surface whole | 0.16 s | 0.45 s | 280 MB |
-| `shuffled` | The same, with its triangles shuffled | 0.45 s | 1.5 s | 350 MB |
-| `batches` | The same, in order, 4,000 triangles at a time | 0.20 s | 0.52 s | 300 MB |
-| `singly` | The same, one triangle at a time | 0.40 s | 0.63 s | 300 MB |
-| `patches` | Welds 20,000 meshes of 500 triangles | 0.17 s | 0.17 s | 1 MB |
-| `pairs` | Welds five million meshes of two triangles | 0.70 s | 0.70 s | 1 MB |
-| `scattered` | Welds triangles that share no corner | 0.25 s | 0.82 s | 485 MB |
-| `edges` | Pairs up 15 million edges with the map alone | 0.43 s | 0.43 s | |
+```sh
+stet build bench/main.stet -o tmp/bench
+tmp/bench             # One mesh, many small meshes and the map alone.
+tmp/bench within      # One mesh, with a tolerance.
+tmp/bench flushing    # A flush after each batch.
+tmp/bench ordered 20  # The median of twenty runs of one job.
+```
 
-Each wastes at most 0.02 key comparisons per corner. A smaller mesh in no order can waste 0.06.
+Each job in the table has ten million triangles, in one of these shapes:
+- The **ball** is a closed, bumpy surface, and the **sheet** is a flat one of unit squares. The **ring** has
+  seams that don't quite meet. Each has five million vertices.
+- The **shaken sheet** has each corner moved by up to 1/64 of a square on each axis.
+- The **doubled sheet** is half of the sheet, and then that half moved by a quarter of a square.
+- The **lattice** is a solid block of thirty million points, 1 apart, so its triangles share no corner.
 
-A tolerance makes small meshes 12 to 16 times slower. These jobs weld the same ten million triangles as
-separate meshes, and were timed together when the server was quiet. A busy one can take much longer.
+All of the times come from one sitting on a shared Xeon server, so you can compare any two. Each is the
+median of three passes through the whole table, and a single pass could be up to two fifths off. Waste is
+in comparisons per corner. Peak memory includes the mesh, but not the 343 MB of triangles, and is blank
+where we haven't measured it. A job flushes once, at the end, unless its heading says otherwise.
 
-| Jobs | Triangles in each mesh | No tolerance | Tolerance 1e-6 |
-|-|-:|-:|-:|
-| `patches` and `patches_within` | 500 | 0.12 s | 1.9 s |
-| `pairs` and `pairs_within` | 2 | 0.43 s | 5.3 s |
-| `singles` and `singles_within` | 1 | 0.58 s | 9.0 s |
-
-`tmp/bench within` does the large meshes that have a tolerance. The ring and the sheet have five million
-vertices, and the shaken sheet has each corner moved by up to 1/64 of a square on each axis. The
-doubled sheet is half of the sheet, and then that half moved by a quarter of a square. The lattice is
-a solid block of thirty million points, 1 apart. Each job flushes once, at the end. Waste is per corner.
-
-| Job | What it welds | Tolerance | Four cores | One core | Waste | Peak memory |
+| Job | What it does | Tolerance | Four cores | One core | Waste | Peak memory |
 |-|-|-:|-:|-:|-:|-:|
-| `seams` | A ring whose seams don't quite meet | 1e-5 | 1.6 s | 2.0 s | 0.02 | 490 MB |
-| `tiny` | The sheet | 2^-100 | 1.3 s | 1.5 s | 0.02 | 490 MB |
-| `huge` | The sheet, into one vertex | 4,096 | 0.6 s | 1.0 s | 0.01 | 200 MB |
-| `doubled` | The doubled sheet | 0.75 | 1.2 s | 1.7 s | 3 | 450 MB |
-| `shaken` | The shaken sheet | 1/16 | 2.6 s | 5.3 s | 0.03 | 800 MB |
-| `shaken_shuffled` | The same, shuffled | 1/16 | 3.5 s | 6.9 s | 0.03 | 780 MB |
-| `shaken_batches` | In order, 4,000 triangles at a time | 1/16 | 3.1 s | 5.9 s | 0.05 | 840 MB |
-| `shaken_singly` | Shuffled, one triangle at a time | 1/16 | 3.7 s | 7.5 s | 0.05 | 840 MB |
-| `shaken_wide` | Shuffled and whole | 0.9 | 4.8 s | 11 s | 25 | 810 MB |
-| `shaken_tight` | The same, so that the flush keeps many corners | 1/32 | 4.9 s | 8.6 s | 0.06 | 1,280 MB |
-| `sparse` | The lattice, shuffled | 0.0013 | 8.8 s | 15 s | 0.11 | 2,550 MB |
-| `packed` | The same | 0.99 | 11 s | 24 s | 105 | 1,850 MB |
+| **One mesh** | | | | | | |
+| `ordered` | The ball, whole | none | 0.18 s | 0.49 s | 0.01 | 280 MB |
+| `shuffled` | The ball, shuffled | none | 0.46 s | 1.4 s | 0.01 | 350 MB |
+| `batches` | The ball, 4,000 triangles at a time | none | 0.23 s | 0.57 s | 0.01 | 300 MB |
+| `singly` | The ball, one triangle at a time | none | 0.45 s | 0.71 s | 0.01 | 300 MB |
+| `lattice` | The lattice | none | 0.27 s | 0.81 s | 0.02 | 485 MB |
+| **One mesh, with a tolerance** | | | | | | |
+| `seams` | The ring | 1e-5 | 1.5 s | 2.3 s | 0.02 | 490 MB |
+| `tiny` | The sheet | 2^-100 | 1.2 s | 1.5 s | 0.02 | 490 MB |
+| `huge` | The sheet, into one vertex | 4,096 | 0.62 s | 1.1 s | 0.01 | 200 MB |
+| `doubled` | The doubled sheet | 0.75 | 1.2 s | 2.0 s | 3 | 450 MB |
+| `shaken` | The shaken sheet | 1/16 | 3.0 s | 4.2 s | 0.03 | 800 MB |
+| `shaken_shuffled` | The shaken sheet, shuffled | 1/16 | 3.5 s | 5.4 s | 0.03 | 780 MB |
+| `shaken_batches` | The shaken sheet, 4,000 at a time | 1/16 | 3.3 s | 5.3 s | 0.05 | 840 MB |
+| `shaken_singly` | The shaken sheet, shuffled, one at a time | 1/16 | 4.2 s | 6.8 s | 0.05 | 840 MB |
+| `shaken_wide` | The shaken sheet, shuffled | 0.9 | 5.2 s | 10 s | 25 | 810 MB |
+| `shaken_tight` | The same, where the flush keeps many corners | 1/32 | 5.3 s | 7.4 s | 0.06 | 1,280 MB |
+| `sparse` | The lattice, shuffled | 0.0013 | 8.7 s | 11 s | 0.11 | 2,550 MB |
+| `packed` | The lattice, shuffled | 0.99 | 11 s | 19 s | 105 | 1,850 MB |
+| **A flush after each batch** | | | | | | |
+| `flushed_seldom` | The sheet, a million at a time | none | 0.32 s | 0.99 s | 0.02 | 270 MB |
+| | The same | 1e-5 | 1.1 s | 1.5 s | 0.02 | |
+| `flushed` | The sheet, 4,000 at a time | none | 1.1 s | 1.0 s | 0.02 | 380 MB |
+| | The same | 1e-5 | 1.7 s | 1.9 s | 0.03 | |
+| `flushed_singly` | The sheet, one at a time | none | 2.8 s | 2.8 s | 0.06 | 380 MB |
+| | The same | 1e-5 | 14 s | 11 s | 0.02 | |
+| `flushed_midway` | Half of the sheet, then 1,000 singly, then the rest | none | 0.56 s | 1.3 s | 0.03 | 340 MB |
+| | The same | 1e-5 | 1.0 s | 1.4 s | 0.02 | |
+| `flushed_shuffled` | The sheet, shuffled, 4,000 at a time | none | 2.0 s | 2.2 s | 0.04 | 350 MB |
+| | The same | 1e-5 | 3.2 s | 4.9 s | 0.03 | |
+| `flushed_lattice` | The lattice, 4,000 at a time | none | 4.7 s | 5.0 s | 0.08 | 2,470 MB |
+| | The same | 1e-5 | 7.8 s | 9.5 s | 0.13 | |
+| **Many small meshes** | | | | | | |
+| `patches` | The ball, as meshes of 500 triangles | none | 0.17 s | 0.20 s | 0.01 | 1 MB |
+| `patches_within` | The same | 1e-6 | 3.1 s | 3.4 s | 0.04 | |
+| `pairs` | The ball, as meshes of two triangles | none | 0.84 s | 0.77 s | 0.01 | 1 MB |
+| `pairs_within` | The same | 1e-6 | 8.1 s | 7.6 s | 0.02 | |
+| `singles` | The ball, as meshes of one triangle | none | 0.92 s | 1.1 s | 0.01 | |
+| `singles_within` | The same | 1e-6 | 14 s | 11 s | 0.02 | |
+| **The map alone** | | | | | | |
+| `edges` | Pairing up the ball's 15 million edges | | 0.41 s | 0.33 s | 0.02 | |
 
-The last two are the slowest kind that we know to weld whole, since every corner becomes a vertex.
-After any of them, `drop_collapsed` takes at most 0.6 s, on one core.
+`drop_collapsed` takes at most 0.6 s after any of them, on one core. Smaller meshes can waste more without
+a tolerance. One in no order can waste 0.06 per corner. With frequent flushes, the most that we found was
+0.18, on 45,000 triangles that shared no corner. The benchmark has two smaller jobs that flush, whose names
+end in `_small`.
 
-`tmp/bench flushing` does the jobs that flush after each batch, with no tolerance and then with 1e-5.
-They were timed on four cores when the server was quiet. Waste and memory are for no tolerance.
-
-| Job | What it welds | Triangles in each batch | No tolerance | 1e-5 | Waste | Peak memory |
-|-|-|-|-:|-:|-:|-:|
-| `flushed_seldom` | The sheet | A million | 0.2 s | 0.7 s | 0.02 | 270 MB |
-| `flushed` | The sheet | 4,000 | 0.9 s | 1.1 s | 0.02 | 380 MB |
-| `flushed_singly` | The sheet | One | 2.1 s | 9.4 s | 0.06 | 380 MB |
-| `flushed_midway` | The sheet | Half, then one 1,000 times, then the rest | 0.3 s | 0.7 s | 0.03 | 340 MB |
-| `flushed_shuffled` | The sheet, shuffled | 4,000 | 1.5 s | 2.1 s | 0.04 | 350 MB |
-| `flushed_scattered` | The lattice, in order | 4,000 | 3.7 s | 5.9 s | 0.08 | 2,470 MB |
-
-Two more, whose names end in `_small`, have fewer triangles. Smaller meshes can waste more. Over a
-range of sizes and batches, the most was 0.18 per corner, on 45,000 triangles that shared no corner.
-
-With a tolerance, flushing often costs most when nearly every corner has to be kept. The shuffled lattice with a tolerance
-of 1 takes 5 s and 480 MB whole. With a flush every 4,000 triangles it takes 13 s and 1,190 MB, and with
-one after every triangle, 31 s.
+Three uses of a tolerance are slow:
+- **Small meshes take 10 to 18 times as long** as they do without one.
+- **A mesh in which every corner becomes a vertex,** as in `sparse` and `packed`, is the slowest kind that
+  we know to weld whole.
+- **Flushing often can take up to about half a minute,** when nearly every corner has to be kept. The
+  shuffled lattice with a tolerance of 1 takes 9 s and 480 MB whole. With a flush every 4,000 triangles it
+  takes 11 s and 1,190 MB, and with a flush after every triangle it takes 32 s.
 
 ## What's proved, and what's tested
-Proved of the welder, for every input and seed, whole or through any batches and flushes:
+These are proved of the welder, for every input and seed, whole or through any batches and flushes:
 - **Without a tolerance, corners share a vertex exactly when their coordinates are equal.** Each
   triangle keeps its place, positions and corner order. Vertices come in the order first met, and each
   is a copy of the first corner there.
@@ -217,7 +254,7 @@ Proved of the welder, for every input and seed, whole or through any batches and
 - Equal corners have one hash, and its arithmetic never lets two coordinates hide a change in the
   third. Different points can still collide.
 
-Proved of the map:
+These are proved of the map:
 - **It answers as a list of pairs does,** and has its size, through any series of `get`, `insert`,
   `get_or_insert`, `remove`, `reserve` and `clear` (proved.stet). `has` agrees with `get`, and changing
   a value in place changes no other. That's for any key type and however poor a hash, provided that
@@ -230,7 +267,7 @@ Proved of the map:
   `is_same_key`, which is how the map compares keys.
 - Testing eight control bytes at once finds just the bytes that testing them one by one would.
 
-Where those proofs stop:
+Those proofs have limits:
 - "Near" is whatever `is_near` says, and "nearest" and "farther" go by `distance`. That those two
   functions measure as this page describes is only tested.
 - The rules for a mesh cover a `Welder` only as long as no `add` has failed.
@@ -244,24 +281,65 @@ Where those proofs stop:
 The compiler checks that `has`, `remove` and storing an entry in its slot don't allocate, for the key
 types used here.
 
-Only tested:
+These are only tested:
 - `entries` visits each entry once.
 - `is_near` agrees with whole-number arithmetic, at the edge of tolerances of every size, and
   `distance` agrees with plain subtraction.
-- What's left in a mesh after `add` fails. Those tests lower the limit, and none reaches 2^32.
+- A failed `add` leaves the mesh as this page describes. Those tests lower the limit, and none reaches 2^32.
 - The built welder gives a plain one's mesh, bit for bit, with and without a tolerance, on one to
   four cores (test/cores.sh).
 - `insert` and `get_or_insert` allocate only when the table is rebuilt. On each of its routes, the
   welder keeps to a budget that one more byte for each corner would overspend.
 - However a welder without a tolerance is batched and flushed, its waste and the bytes that it allocates
-  stay in proportion to the corners. Its time is tested only for the jobs above.
-- The welder's count of wasted comparisons. It leaves out the one that a corner with a NaN can cost,
+  stay in proportion to the corners. Its time is tested only for the benchmark's jobs.
+- The welder counts its wasted comparisons. It leaves out the one that a corner with a NaN can cost,
   and those made once the mesh has all the vertices that it can hold.
 - Your seed reaches the hashes, and so parts keys or points that were made to collide. Only the first
   step is proved, which is that `weld` and `weld_within` give it to the welder that they start.
-- The time that ten million triangles take to weld and to drop, and that few comparisons are wasted
-  on a ball, a lattice and flat sheets. Someone who knows the seed can still choose points that
-  collide.
+- Ten million triangles weld and drop in seconds, and few comparisons are wasted on a ball, a lattice
+  and flat sheets. Someone who knows the seed can still choose points that collide.
 
-rules.stet states the welder's rules, and proofs/ has the lemmas. `stet doc FILE --code` prints a file
-without its claims and proof steps.
+To run the proofs and the tests, which takes several minutes, use these two commands:
+
+```sh
+stet prove --thorough
+stet test --thorough --scripts
+```
+
+## How it works
+You don't need this section to use the package.
+
+**The map** (flat_map.stet) keeps its entries in one flat list of slots, which is allocated only when the
+table is made or rebuilt. Each group of eight slots has one `u64` of control bytes, which say empty,
+deleted, or seven bits of the key's hash. A search tests all eight at once, with arithmetic on that word
+(control.stet). It moves between groups in steps of 1, 2, 3 and so on, and the load limit is 7/8. The hash
+is a folded multiplication (hashing.stet).
+
+**The public calls** are in weld.stet, which hands the triangles to one of three welders.
+
+The bulk welder (bulk.stet) does nearly every weld that has no tolerance. It works in three stages, so that
+every map is small enough for the cache, and bulk/routes.stet chooses which of them the triangles go through.
+1. Each corner is screened against the eight before it, on vectors (neighbors.stet).
+2. What's left of each patch of about 20,000 triangles goes through a `FlatMap` (patch.stet). Its
+   keys are 32-bit fingerprints, and a match is confirmed by comparing the coordinates.
+3. The patches' vertices are dealt into shards by their hashes, and each shard goes through a
+   `FlatMap` too (shards.stet and join.stet). A whole mesh that's in no order starts here.
+
+Stage 3 goes over every vertex again. So a flush with too little new work to pay for that instead searches
+for its corners, on one core, in a map of all the vertices (catalog.stet).
+
+The corner welder (corner_welder.stet) uses such a map alone. It takes meshes of under six triangles, and
+those that are near the limit on vertices.
+
+The tolerant welder (tolerant.stet) has the bulk welder weld equal corners first, and merges only the
+vertices of that mesh. Space is divided into cubes four tolerances wide, so a point has to search at most
+eight (cells.stet), which it finds through a `FlatMap` (grid.stet). Every core searches, and one adds the
+new vertices (merging.stet). choices.stet keeps the corners that might come again.
+
+**The claims** on the welder are written in the terms of rules.stet, and proofs/ has the lemmas.
+`stet doc FILE --code` prints a file without its claims and proof steps.
+
+**The tests** of a module are in the .tests file beside it. weld.tests checks the mesh without a tolerance,
+and tolerant.tests checks it with one. limit.tests, waste.tests and allocation.tests cover the limit on
+vertices, wasted comparisons and memory for both. testing/ has the plain welders that they compare with and
+the makers of their input. The scripts in test/ run the built welder, on every job in bench/jobs.stet.
