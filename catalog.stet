@@ -1,4 +1,4 @@
-// A map from positions to vertices, for welding a corner at a time.
+// Welds a corner at a time, through a map of all of a mesh's vertices.
 
 import ./geometry { Point, Triangle }
 import ./point_map { PointMap }
@@ -77,6 +77,28 @@ inline fn Catalog.index_for(edit self, corner: Point, edit vertices: List<Point>
   index
 }
 
+// The same, but returns none for a corner that would be a vertex too many.
+inline fn Catalog.index_if_fits(
+  edit self,
+  corner: Point,
+  edit vertices: List<Point>,
+  max_vertices: Int,
+) -> u32? {
+  proved require @lists(vertices)
+  claim @lists(vertices)
+  claim if result is some(index) {
+    is_next_index(index, corner, old vertices, vertices)
+  } else {
+    identical(vertices, old vertices)
+  }
+
+  claim (result is none)
+    == (old vertices.size == max_vertices and every vertex in old vertices { vertex != corner })
+
+  if vertices.size == max_vertices { return @find(corner, vertices) }
+  @index_for(corner, edit vertices)
+}
+
 // Sets each point's index in turn, and adds the vertices that are new.
 internal fn Catalog.weld_points(
   edit self,
@@ -145,12 +167,8 @@ internal inline fn Catalog.weld_triangles(
       invariant covers(corners[..at], indices[..at], vertices, known, vertices.size)
 
       spec (before, earlier) = (vertices, indices)
-      indices[3 * number + place] = if vertices.size == max_vertices {
-        @find(corner, vertices) else return number
-      } else {
-        @index_for(corner, edit vertices)
-      }
-
+      index = @index_if_fits(corner, edit vertices, max_vertices) else return number
+      indices[3 * number + place] = index
       proof covering.carries_over(
         corners[..at],
         earlier[..at],
