@@ -131,11 +131,6 @@ internal fn Catalog.weld_points(
 // How many triangles ahead the map's memory is asked for.
 const lookahead = 4
 
-// Asks for the triangles that `weld_triangles` comes to too soon to ask for itself.
-pub inline fn Catalog.prefetch_first(self, triangles: [Triangle]) {
-  for triangle in triangles.first_items(lookahead) { @prefetch_group(triangle) }
-}
-
 // Like `weld_points`, for triangles' corners, but stops at one that would be a vertex too many.
 // Returns how many of the triangles fitted.
 internal inline fn Catalog.weld_triangles(
@@ -157,6 +152,11 @@ internal inline fn Catalog.weld_triangles(
   }
 
   claim if known <= max_vertices { vertices.size <= max_vertices }
+
+  // The loop comes to the first few too soon to ask for them. A new map has nothing to wait for.
+  if @size > 0 {
+    for triangle in triangles.first_items(lookahead) { @prefetch_group(triangle) }
+  }
 
   for number, triangle in triangles {
     if triangles.get(number + lookahead) is some(upcoming) { @map.prefetch_ahead(upcoming) }

@@ -15,7 +15,6 @@ fn BulkWelder.weld_by_catalog(edit self) {
   spec before = @vertices
   (start, most_vertices) = (@indices.size, @vertices.size + 3 * @waiting.size)
   @indices.grow_by(3 * @waiting.size)
-  @catalog.prefetch_first(@waiting.items())
   _ = @catalog.weld_triangles(
     @waiting.items(),
     edit @indices.items()[start..],
